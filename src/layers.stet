@@ -1,0 +1,147 @@
+// Stacks the rules that apply to one group on one night. Everything here is on the clock's face,
+// and knows nothing of clock changes.
+import ./night { NightTime, Span, minutes_per_day }
+
+// A brightness in percent.
+pub type Level = Int where 0 <= it <= 100
+
+// `origin` says where the rule was written, for messages.
+pub data Rule { layer: Int, span: Span, level: Level, origin: Text }
+
+pub data Stretch { span: Span, level: Level }
+
+// The brightness through a whole night.
+pub type Plan { pub readonly stretches: List<Stretch> }
+  claim fills_up_to(@stretches, minutes_per_day)
+
+// The stretches run from noon to `end`, and each starts where the one before it ends.
+pub spec fn fills_up_to(stretches: [Stretch], end: Int) -> Bool {
+  if stretches.size == 0 { return end == 0 }
+  stretches[0].span.start == 0
+    and stretches[stretches.size - 1].span.end == end
+    and every i in 1..stretches.size { stretches[i - 1].span.end == stretches[i].span.start }
+}
+
+// Two rules, by their positions, that give one layer different levels throughout `span`.
+pub data Conflict { first: Size, second: Size, span: Span }
+
+// Why rules don't make a plan. A gap is a part of the night that no rule covers.
+pub data Faults { conflicts: List<Conflict>, gaps: List<Span> }
+
+pub spec fn covers(span: Span, at: Int) -> Bool { span.start <= at < span.end }
+
+pub spec fn is_covered(rules: [Rule], at: Int) -> Bool {
+  any rule in rules { covers(rule.span, at) }
+}
+
+// The rule covers this minute, and no higher layer does.
+pub spec fn is_on_top(rules: [Rule], rule: Rule, at: Int) -> Bool {
+  covers(rule.span, at) and every other in rules {
+    if covers(other.span, at) { other.layer <= rule.layer }
+  }
+}
+
+// Each minute of the stretch has the level of whichever rule is on top then.
+pub spec fn follows(rules: [Rule], stretch: Stretch) -> Bool {
+  every at in stretch.span.start..stretch.span.end {
+    every rule in rules {
+      if is_on_top(rules, rule, at) { stretch.level == rule.level }
+    }
+  }
+}
+
+pub spec fn disagree(a: Rule, b: Rule) -> Bool {
+  a.layer == b.layer
+    and a.level != b.level
+    and a.span.start < b.span.end
+    and b.span.start < a.span.end
+}
+
+pub fn Plan.of(rules: [Rule]) -> Plan {
+  // Rules are refused just when two of them disagree, or some minute has none.
+  claim succeeds
+    == ((every a in rules {
+      every b in rules { not disagree(a, b) }
+    }) and every at in 0..minutes_per_day { is_covered(rules, at) })
+
+  claim if succeeds {
+    every stretch in result.stretches { follows(rules, stretch) }
+  }
+
+  conflicts = find_conflicts(rules)
+  var stretches = List<Stretch>(), gaps = List<Span>(), start: NightTime = 0
+  while start < minutes_per_day {
+    invariant if gaps.is_empty() { fills_up_to(stretches, start) }
+    invariant gaps.is_empty() == every at in 0..start { is_covered(rules, at) }
+    invariant if conflicts.is_empty() {
+      every stretch in stretches { follows(rules, stretch) }
+    }
+
+    span = Span { start, end: next_edge(rules, start) }
+    match top_rule(rules, start) {
+      some(rule) => stretches.push(Stretch { span, level: rule.level })
+      none => gaps.push(span)
+    }
+
+    start = span.end
+  }
+
+  if not conflicts.is_empty() or not gaps.is_empty() { fail Faults { conflicts, gaps } }
+  Plan { stretches }
+}
+
+fn find_conflicts(rules: [Rule]) -> List<Conflict> {
+  // Every pair that disagrees is named, and no other.
+  claim every conflict in result {
+    conflict.first < conflict.second < rules.size
+      and disagree(rules[conflict.first], rules[conflict.second])
+  }
+
+  claim every second in 0..rules.size {
+    every first in 0..second {
+      if disagree(rules[first], rules[second]) {
+        any conflict in result { conflict.first == first and conflict.second == second }
+      }
+    }
+  }
+
+  var conflicts = List<Conflict>()
+  for second, b in rules {
+    for first, a in rules[..second] {
+      if a.layer == b.layer and a.level != b.level and a.span.overlap(b.span) is some(span) {
+        conflicts.push(Conflict { first, second, span })
+      }
+    }
+  }
+
+  conflicts
+}
+
+fn top_rule(rules: [Rule], at: NightTime) -> read Rule? {
+  claim (result is not none) == is_covered(rules, at)
+  claim if result is some(rule) { rules.has(rule) and is_on_top(rules, rule, at) }
+
+  var top: read Rule? = none
+  for rule in rules {
+    if rule.span.has(at) and (top is not some(best) or rule.layer > best.layer) { top = rule }
+  }
+
+  top
+}
+
+// Returns the first time after `at` when a rule starts or ends, or else the end of the night.
+fn next_edge(rules: [Rule], at: NightTime) -> NightTime {
+  require at < minutes_per_day
+  claim at < result
+  claim every rule in rules {
+    not (at < rule.span.start < result or at < rule.span.end < result)
+  }
+
+  var edge: NightTime = minutes_per_day
+  for rule in rules {
+    if at < rule.span.start < edge { edge = rule.span.start }
+    if at < rule.span.end < edge { edge = rule.span.end }
+  }
+
+  edge
+}

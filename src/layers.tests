@@ -1,0 +1,43 @@
+// Times here are hours after noon.
+fn hours(start: Int, end: Int) -> Span { Span { start: start * 60, end: end * 60 } }
+
+fn rule(layer: Int, start: Int, end: Int, level: Level) -> Rule {
+  Rule { layer, span: hours(start, end), level, origin: "" }
+}
+
+fn levels(rules: [Rule]) -> List<(Int, Int)> {
+  Plan.of(rules).stretches.map(stretch => (stretch.span.start / 60, Int(stretch.level)))
+}
+
+fn faults(rules: [Rule]) -> Faults {
+  _ = Plan.of(rules) catch found { return found }
+  panic("the rules were accepted")
+}
+
+test "a higher layer wins only for the hours that it covers, in whichever order they come" {
+  base = rule(1, 0, 24, 30)
+  festival = rule(2, 11, 14, 100)
+  expect levels([base, festival]) == [(0, 30), (11, 100), (14, 30)]
+  expect levels([festival, base]) == [(0, 30), (11, 100), (14, 30)]
+}
+
+test "a higher layer may be dimmer" {
+  expect levels([rule(1, 0, 24, 80), rule(2, 0, 6, 0)]) == [(0, 0), (6, 80)]
+}
+
+test "rules on one layer may touch, or overlap if they agree" {
+  expect levels([rule(1, 0, 12, 80), rule(1, 12, 24, 20)]) == [(0, 80), (12, 20)]
+  expect levels([rule(1, 0, 14, 80), rule(1, 12, 24, 80)]) == [(0, 80), (12, 80), (14, 80)]
+}
+
+test "rules on one layer that disagree are refused, even under a higher layer" {
+  rules = [rule(1, 0, 14, 80), rule(2, 0, 24, 50), rule(1, 12, 24, 20)]
+  expect faults(rules).gaps.is_empty()
+  expect faults(rules).conflicts == [Conflict { first: 0, second: 2, span: hours(12, 14) }]
+}
+
+test "hours without a rule are refused" {
+  expect faults([rule(1, 5, 19, 80)])
+    == Faults { conflicts: [], gaps: [hours(0, 5), hours(19, 24)] }
+  expect faults([]).gaps == [hours(0, 24)]
+}

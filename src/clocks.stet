@@ -1,0 +1,78 @@
+// Relates what the local clock reads to real time.
+import ./night { Reading, minutes_per_day }
+
+// A real moment, in minutes after 1970-01-01 00:00 UTC.
+pub type Instant = Int
+
+// How many minutes the local clock is ahead of UTC.
+pub type Offset = Int where -minutes_per_day < it < minutes_per_day
+
+// The clock takes this offset from `at` onward.
+data Change { at: Instant, offset: Offset }
+
+pub type Clocks { first_offset: Offset, changes: List<Change> }
+  claim every j in 0..@changes.size {
+    every i in 0..j { @changes[i].at < @changes[j].at }
+  }
+
+pub fn Clocks.new(offset: Offset) -> Clocks { Clocks { first_offset: offset, changes: [] } }
+
+// Adds a change that happens when the clock would have read `reading`. Returns false unless that's
+// after all the changes so far.
+pub fn Clocks.add_change(edit self, reading: Reading, offset: Offset) -> Bool {
+  at = reading - @last_offset()
+  if @changes.last() is some(last) and at <= last.at { return false }
+  @changes.push(Change { at, offset })
+  true
+}
+
+pub fn Clocks.last_offset(self) -> Offset { @offset_after(@changes.size) }
+
+// What the clock reads at a real moment, which depends on the latest change up to then.
+pub spec fn Clocks.reading(self, at: Int) -> Int {
+  at
+    + if @changes.find_last_where(change => change.at <= at) is some(latest) {
+      @changes[latest].offset
+    } else {
+      @first_offset
+    }
+}
+
+pub fn Clocks.offset_at(self, at: Instant) -> Offset {
+  claim at + result == @reading(at)
+
+  @offset_after(@count_changes(at))
+}
+
+// Returns the first moment when the clock shows `reading` or anything later. This one definition
+// gives clock changes their meaning: a skipped time is reached at the jump, and a repeated time
+// only on its first showing.
+pub fn Clocks.reaches(self, reading: Reading) -> Instant {
+  claim @reading(result) >= reading
+  claim every at: Int {
+    if at < result { @reading(at) < reading }
+  }
+
+  // No clock is a whole day ahead, so it can't reach the reading any sooner than this.
+  var earliest = reading - minutes_per_day
+  for count in @count_changes(earliest)..@changes.size {
+    candidate = max(earliest, reading - @offset_after(count))
+    if candidate < @changes[count].at { return candidate }
+    earliest = @changes[count].at
+  }
+
+  max(earliest, reading - @last_offset())
+}
+
+// Returns how many changes have happened by `at`.
+fn Clocks.count_changes(self, at: Instant) -> Size {
+  claim result <= @changes.size
+  claim every i, change in @changes { (i < result) == (change.at <= at) }
+
+  @changes.partition_point(change => change.at <= at)
+}
+
+// Returns the offset once the first `count` changes have happened.
+fn Clocks.offset_after(self, count: Size) -> Offset {
+  if count == 0 { @first_offset } else { @changes[count - 1].offset }
+}

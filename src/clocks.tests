@@ -1,0 +1,35 @@
+// A clock at UTC, and the readings at which it takes other offsets.
+fn clocks_with(changes: [(Int, Int)]) -> Clocks {
+  var clocks = Clocks.new(0)
+  for (reading, offset) in changes { expect clocks.add_change(reading, offset) }
+  clocks
+}
+
+test "a clock that never changes keeps its offset" {
+  expect Clocks.new(330).reaches(1000) == 670
+  expect Clocks.new(-1439).reaches(0) == 1439
+  expect Clocks.new(1439).reaches(0) == -1439
+}
+
+test "every skipped time is reached at the jump" {
+  clocks = clocks_with([(60, 60)])  // 01:00 becomes 02:00.
+  expect [59, 60, 90, 120, 121].map(reading => clocks.reaches(reading)) == [59, 60, 60, 60, 61]
+  expect clocks.offset_at(59) == 0 and clocks.offset_at(60) == 60
+}
+
+test "a repeated time is reached at its first showing" {
+  clocks = clocks_with([(120, -60)])  // 02:00 becomes 01:00.
+  expect [59, 60, 90, 119, 120].map(reading => clocks.reaches(reading)) == [59, 60, 90, 119, 180]
+}
+
+test "the clocks may change again during a repeated hour" {
+  clocks = clocks_with([(120, -60), (90, 0)])  // 02:00 becomes 01:00, then 01:30 becomes 02:30.
+  expect [119, 120, 150, 151].map(reading => clocks.reaches(reading)) == [119, 150, 150, 151]
+}
+
+test "a change has to come after the one before it" {
+  var clocks = clocks_with([(60, 60)])
+  expect not clocks.add_change(each(0, 90, 120), 0)
+  expect clocks == clocks_with([(60, 60)])
+  expect clocks.add_change(121, 0)
+}

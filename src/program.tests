@@ -1,0 +1,48 @@
+import ./layers { Rule }
+import ./night { Span }
+
+// Times here are hours after noon on this date, by a clock that starts at UTC.
+const evening = Date { year: 1970, month: 1, day: 1 }
+
+fn clocks_changing(hour: Int, offset_minutes: Int) -> Clocks {
+  var clocks = Clocks.new(0)
+  expect clocks.add_change(720 + hour * 60, offset_minutes)
+  clocks
+}
+
+// Returns the start, end and level of each period, for a plan that takes each level at its hour.
+fn periods(levels: [(Int, Int)], clocks: Clocks) -> List<(Int, Int, Int)> {
+  rules = levels.map(((hour, level)) => Rule {
+    layer: hour,
+    span: Span { start: hour * 60, end: minutes_per_day },
+    level,
+    origin: "",
+  })
+
+  Program.of(Plan.of(rules), evening, clocks).periods
+    .map(period => (period.start / 60 - 12, period.end / 60 - 12, Int(period.level)))
+}
+
+test "a program lists only changes of brightness" {
+  expect periods([(0, 0), (5, 80), (9, 80), (19, 0)], Clocks.new(0))
+    == [(0, 5, 0), (5, 19, 80), (19, 24, 0)]
+}
+
+test "a level that lies wholly in the skipped hour is never shown" {
+  expect periods([(0, 50), (13, 10), (14, 50)], clocks_changing(13, 60)) == [(0, 23, 50)]
+}
+
+test "a level that starts in the skipped time starts at the jump" {
+  expect periods([(0, 50), (14, 10)], clocks_changing(13, 120)) == [(0, 13, 50), (13, 22, 10)]
+}
+
+test "the lamps hold their level through repeated time" {
+  expect periods([(0, 80), (13, 30), (14, 10)], clocks_changing(14, -120))
+    == [(0, 13, 80), (13, 16, 30), (16, 26, 10)]
+}
+
+test "a night that the clocks skip has no periods" {
+  var clocks = Clocks.new(-600)
+  expect clocks.add_change(720, 840)
+  expect periods([(0, 80), (13, 30)], clocks).is_empty()
+}

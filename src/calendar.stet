@@ -1,0 +1,27 @@
+// Calendars, and which of them apply to a group on a night.
+import time { Date }
+import ./dates { Nights }
+import ./layers { Rule }
+
+// An empty `groups`, `on` or `during` means that the calendar has no such line, and so no such
+// limit.
+pub data Calendar {
+  groups: Set<Text> = Set(),
+  on: List<Nights> = [],
+  during: List<Nights> = [],
+  except: List<Nights> = [],
+  rules: List<Rule> = [],
+}
+
+// All that the calendar files say.
+pub data Town { groups: List<Text>, calendars: List<Calendar> }
+
+pub fn Calendar.has_group(self, group: Str) -> Bool { @groups.is_empty() or @groups.has(group) }
+
+pub fn Calendar.has_night(self, night: Date) -> Bool {
+  (@on.is_empty() or any_has(@on, night))
+    and (@during.is_empty() or any_has(@during, night))
+    and not any_has(@except, night)
+}
+
+fn any_has(list: [Nights], night: Date) -> Bool { list.any(nights => nights.has(night)) }

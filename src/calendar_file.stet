@@ -1,0 +1,124 @@
+// Reads the calendar language, and stops at the first mistake.
+import ./calendar { Calendar, Town }
+import ./dates { Nights, parse_nights }
+import ./layers { Level, Rule }
+import ./night { Span }
+import ./source { Line, Mistake, Source }
+
+// Each file may use the groups of any other, so their order doesn't matter.
+pub fn parse(sources: [Source]) -> Town {
+  groups = declared_groups(sources)
+  var calendars = List<Calendar>(), names = Map<Text, Text>()
+  for source in sources {
+    lines = source.lines()
+    var start = count_group_lines(lines)
+    for end in start + 1..=lines.size {
+      if end < lines.size and keyword(lines[end]) != "calendar" { continue }
+      header = parse_header(lines[start])
+      declare(edit names, "calendar", header.name, lines[start])
+      calendar = parse_body(header, lines[start + 1..end], groups)
+      if calendar.rules.is_empty() { fail lines[start].mistake("this calendar has no rules") }
+      calendars.push(calendar)
+      start = end
+    }
+  }
+
+  Town { groups: groups.keys(), calendars }
+}
+
+// Returns where each group is declared.
+fn declared_groups(sources: [Source]) -> Map<Text, Text> {
+  var groups = Map<Text, Text>()
+  for source in sources {
+    lines = source.lines()
+    for line in lines[..count_group_lines(lines)] {
+      for name in items(line) { declare(edit groups, "group", name, line) }
+    }
+  }
+
+  groups
+}
+
+// `groups` lines are only read at the top of a file, where they can't be mistaken for `for`.
+fn count_group_lines(lines: [Line]) -> Size {
+  lines.find_where(line => keyword(line) != "groups") else lines.size
+}
+
+fn declare(edit places: Map<Text, Text>, kind: Str, name: Str, line: Line) {
+  if name.is_empty() or name.chars.any(c => c.is_space() or c.is_unsafe_to_print()) {
+    fail line.mistake("a {kind}'s name has to be one word, which `{name}` isn't")
+  }
+
+  if places.get(name) is some(place) {
+    fail line.mistake("the {kind} `{name}` is already declared at {place}")
+  }
+
+  places[name] = line.place
+}
+
+data Header { name: Str, layer: Int }
+
+fn parse_header(line: Line) -> Header {
+  ["calendar", name, "layer", digits] =
+    line.words() else fail line.mistake("expected a line such as `calendar weekend layer 2`")
+
+  layer = digits.parse_digits(10) else fail line.mistake("`{digits}` isn't a layer's number")
+  Header { name, layer }
+}
+
+fn parse_body(header: Header, lines: [Line], groups: Map<Text, Text>) -> Calendar {
+  var calendar = Calendar {}
+  for line in lines {
+    word = keyword(line)
+
+    // Below a rule, such a line would look as if it only applied to the rules after it.
+    if word is "for" | "on" | "during" | "except" and not calendar.rules.is_empty() {
+      fail line.mistake("`{word}` applies to the whole calendar, so it goes above the rules")
+    }
+
+    match word {
+      "groups" => fail line.mistake("`groups` goes at the top of a file, and a calendar uses `for`")
+      "for" => for name in items(line) {
+        if not groups.has(name) { fail line.mistake("no `groups` line declares `{name}`") }
+        calendar.groups.add(name)
+      }
+      "on" => calendar.on.append(parse_night_list(line))
+      "during" => calendar.during.append(parse_night_list(line))
+      "except" => calendar.except.append(parse_night_list(line))
+      else => calendar.rules.push(parse_rule(header, line))
+    }
+  }
+
+  calendar
+}
+
+fn parse_night_list(line: Line) -> List<Nights> {
+  items(line).map(item => {
+    parse_nights(item.words().list()) catch e { fail line.mistake("`{item}`: {e.message}") }
+  })
+}
+
+fn parse_rule(header: Header, line: Line) -> Rule {
+  [start, "to", end, "at", percent] = line.words() else fail line.mistake(
+    "expected a rule such as `23:00 to 05:00 at 40%`, or `for`, `on`, `during` or `except`"
+  )
+
+  span = Span.between(line.time(start), line.time(end)) else fail line.mistake(
+    "{start} to {end} isn't within one night, which runs from 12:00 to 12:00"
+  )
+
+  level = parse_level(percent) else fail line.mistake("`{percent}` isn't a level from 0% to 100%")
+  Rule { layer: header.layer, span, level, origin: "{line.place}: calendar {header.name}" }
+}
+
+fn parse_level(word: Str) -> Level? { Level.of(try (try word.strip_suffix("%")).parse_digits(10)) }
+
+fn keyword(line: Line) -> Str {
+  line.text.words().first() else panic("a line is never blank")
+}
+
+// Returns what follows the keyword, split at commas. There's always an item, though it may be
+// empty.
+fn items(line: Line) -> List<Str> {
+  line.text[keyword(line).size..].split(',').map(item => item.trim())
+}

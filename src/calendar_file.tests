@@ -1,0 +1,87 @@
+import time { Date }
+
+fn town(text: Str) -> Town { parse([Source { name: "t", text }]) }
+
+fn mistake(text: Str) -> Text {
+  _ = town(text) catch e { return e.text() }
+  "accepted"
+}
+
+// Puts one line into a file that's otherwise right, as line 3.
+fn mistake_in(line: Str) -> Text {
+  mistake("groups park\ncalendar base layer 1\n{line}\n12:00 to 12:00 at 0%")
+}
+
+test "a calendar's rules take its layer, and remember their lines" {
+  parsed = town(
+    "\u{feff}groups park, Söder # two\r\n\r\ncalendar late layer 7\r\n\t23:00  to 02:00 at 40%\r\n"
+  )
+
+  expect parsed.groups == ["park", "Söder"]
+  expect parsed.calendars.flat_map(calendar => calendar.rules) == [
+    Rule { layer: 7, span: Span { start: 660, end: 840 }, level: 40, origin: "t:4: calendar late" },
+  ]
+}
+
+test "a calendar with no `for` is for every group, and a file may use a later file's groups" {
+  rule = "12:00 to 12:00 at 0%"
+  parsed = parse([
+    Source {
+      name: "a",
+      text: "calendar a layer 1\n{rule}\ncalendar b layer 2\nfor x\nfor z\n{rule}",
+    },
+    Source { name: "b", text: "groups x, y\ngroups z" },
+  ])
+
+  expect parsed.groups.filter(group => parsed.calendars[0].has_group(group)) == ["x", "y", "z"]
+  expect parsed.groups.filter(group => parsed.calendars[1].has_group(group)) == ["x", "z"]
+}
+
+test "a night has to match `on` and `during`, and not `except`" {
+  parsed = town("""
+    calendar weekend layer 2
+      on fri, sat
+      during 1 feb to 13 feb
+      during 2027-02-26
+      except 2027-02-06
+      23:00 to 02:00 at 100%
+    """)
+
+  february = Date { year: 2027, month: 2, day: 1 }.through(Date { year: 2027, month: 2, day: 28 })
+  expect february.filter(night => parsed.calendars[0].has_night(night)).map(night => Int(night.day))
+    == [5, 12, 13, 26]
+}
+
+test "mistakes in a rule" {
+  expect mistake_in("7:00 to 09:00 at 5%") == "t:3: error: `7:00` isn't a time from 00:00 to 23:59"
+  expect mistake_in("07:00 to 17:00 at 0%")
+    == "t:3: error: 07:00 to 17:00 isn't within one night, which runs from 12:00 to 12:00"
+  level = each("101%", "-1%", "50", "%", "12.5%")
+  expect mistake_in("22:00 to 23:00 at {level}")
+    == "t:3: error: `{level}` isn't a level from 0% to 100%"
+  expect mistake_in("22:00 23:00 5%").starts_with("t:3: error: expected a rule such as")
+}
+
+test "mistakes in the groups and nights" {
+  expect mistake_in("for prak") == "t:3: error: no `groups` line declares `prak`"
+  expect mistake_in("for") == "t:3: error: no `groups` line declares ``"
+  expect mistake_in("on fri,").starts_with("t:3: error: ``: expected nights such as")
+  expect mistake_in("except 2027-01-02 to 2027-01-01")
+    == "t:3: error: `2027-01-02 to 2027-01-01`: the range ends before it starts"
+  expect mistake_in("22:00 to 23:00 at 5%\non sat")
+    == "t:4: error: `on` applies to the whole calendar, so it goes above the rules"
+}
+
+test "mistakes in declarations" {
+  expect mistake("groups high street")
+    == "t:1: error: a group's name has to be one word, which `high street` isn't"
+  expect mistake("groups a\ngroups b, a") == "t:2: error: the group `a` is already declared at t:1"
+  expect mistake_in("groups pond")
+    == "t:3: error: `groups` goes at the top of a file, and a calendar uses `for`"
+  expect mistake_in("22:00 to 23:00 at 5%\ncalendar base layer 2")
+    == "t:4: error: the calendar `base` is already declared at t:2"
+  expect mistake_in("calendar next layer 2") == "t:2: error: this calendar has no rules"
+  expect mistake("calendar base layer top") == "t:1: error: `top` isn't a layer's number"
+  expect mistake(each("calendar base", "22:00 to 23:00 at 5%"))
+    == "t:1: error: expected a line such as `calendar weekend layer 2`"
+}

@@ -1,0 +1,32 @@
+// What calendar files and clock files have in common: lines, comments and mistakes.
+import ./night { ClockTime, parse_time }
+
+pub data Source { name: Text, text: Text }
+
+// A line without its comment. `place` is written as in "town.lamps:12".
+pub data Line { place: Text, text: Str }
+
+pub data Mistake { place: Text, message: Text }
+
+pub Mistake is Shown {
+  fn text(self) -> Text { "{@place}: error: {@message}" }
+}
+
+// Returns the lines that say something.
+pub fn Source.lines(self) -> List<Line> {
+  var lines = List<Line>()
+  for index, line in @text.lines() {
+    text = line.cut('#').0.trim()
+    if not text.is_empty() { lines.push(Line { place: "{@name}:{index + 1}", text }) }
+  }
+
+  lines
+}
+
+pub fn Line.words(self) -> List<Str> { @text.words().list() }
+pub fn Line.mistake(self, message: Str) -> Mistake { Mistake { place: @place, message } }
+
+// Reads a word of this line as a time.
+pub fn Line.time(self, word: Str) -> ClockTime {
+  parse_time(word) else fail @mistake("`{word}` isn't a time from 00:00 to 23:59")
+}

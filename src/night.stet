@@ -72,3 +72,8 @@ pub fn parse_time(text: Str) -> ClockTime? {
 }
 
 pub fn format_time(at: ClockTime) -> Text { "{(at / 60).zero_pad(2)}:{(at % 60).zero_pad(2)}" }
+
+// Returns none outside the years 0000 to 9999.
+pub fn date_of(reading: Reading) -> Date? {
+  Date.from_day_number(try time.DayNumber.of(reading.floor_div(minutes_per_day)))
+}

@@ -1,0 +1,56 @@
+// Reads the file of clock changes, and stops at the first mistake.
+import time { Date }
+import ./clocks { Clocks, Offset }
+import ./night { date_of, parse_time, reading_on_date }
+import ./source { Line, Mistake, Source }
+
+pub fn parse(source: Source) -> Clocks {
+  lines = source.lines()
+  first = lines.first() else fail Mistake { place: source.name, message: offset_expected }
+  ["offset", word] = first.words() else fail first.mistake(offset_expected)
+  offset =
+    parse_offset(word) else fail first.mistake("`{word}` isn't an offset from -23:59 to +23:59")
+
+  var clocks = Clocks.new(offset)
+  for line in lines[1..] { add_change(edit clocks, line) }
+  clocks
+}
+
+const offset_expected = "a clock file begins with a line such as `offset +00:00`"
+
+fn add_change(edit clocks: Clocks, line: Line) {
+  [day, at, direction, amount] = line.words() else fail line.mistake(change_expected)
+  date = Date.parse(day) else fail line.mistake("`{day}` isn't a date such as 2027-03-28")
+  reading = reading_on_date(date, line.time(at))
+  minutes = parse_minutes(amount)
+    else fail line.mistake("`{amount}` isn't a number of whole minutes above 0, such as 1h or 30m")
+
+  shift = match direction {
+    "forward" => minutes
+    "back" => -minutes
+    else => fail line.mistake(change_expected)
+  }
+
+  offset = Offset.of(clocks.last_offset() + shift)
+    else fail line.mistake("this would put the clocks a day or more from UTC")
+
+  if date_of(reading + shift) is none {
+    fail line.mistake("this would put the clocks outside the years 0000 to 9999")
+  }
+
+  if not clocks.add_change(reading, offset) {
+    fail line.mistake("this change has to come later than the one above it")
+  }
+}
+
+const change_expected = "expected a change such as `2027-03-28 01:00 forward 1h`, or `back 1h`"
+
+fn parse_offset(word: Str) -> Offset? {
+  if word.strip_prefix("-") is some(behind) { return -(try parse_time(behind)) }
+  parse_time(try word.strip_prefix("+"))
+}
+
+fn parse_minutes(word: Str) -> Int? {
+  duration = try time.parse_duration(word)
+  if duration > 0s and duration.micros() % 60_000_000 == 0 { duration.seconds() / 60 } else { none }
+}

@@ -1,0 +1,46 @@
+fn read(text: Str) -> Clocks { parse(Source { name: "c", text }) }
+
+fn mistake(text: Str) -> Text {
+  _ = read(text) catch e { return e.text() }
+  "accepted"
+}
+
+fn mistake_in(change: Str) -> Text { mistake("offset +01:00\n{change}") }
+
+test "a place whose clocks never change only gives its offset" {
+  expect read("# India\noffset +05:30\n") == Clocks.new(330)
+  expect read("offset -00:30") == Clocks.new(-30)
+}
+
+test "a change is at the time that the clocks would have shown" {
+  clocks = read("offset +01:00\n1970-01-01 02:00 forward 1h30m\n1970-01-02 00:00 back 30m")
+  expect [59, 60, 1289, 1290].map(at => Int(clocks.offset_at(at))) == [60, 150, 150, 120]
+}
+
+test "mistakes in the offset" {
+  expect mistake("# nothing") == "c: error: {offset_expected}"
+  expect mistake("2027-03-28 01:00 forward 1h") == "c:1: error: {offset_expected}"
+  word = each("01:00", "+1", "+24:00", "-")
+  expect mistake("offset {word}") == "c:1: error: `{word}` isn't an offset from -23:59 to +23:59"
+}
+
+test "mistakes in a change" {
+  expect mistake_in(each("offset +02:00", "2027-03-28 01:00 ahead 1h"))
+    == "c:2: error: {change_expected}"
+  expect mistake_in("2027-02-29 01:00 back 1h")
+    == "c:2: error: `2027-02-29` isn't a date such as 2027-03-28"
+  expect mistake_in("2027-03-28 24:00 back 1h")
+    == "c:2: error: `24:00` isn't a time from 00:00 to 23:59"
+  amount = each("1", "0m", "-1h", "90s", "hour")
+  expect mistake_in("2027-03-28 01:00 back {amount}")
+    == "c:2: error: `{amount}` isn't a number of whole minutes above 0, such as 1h or 30m"
+}
+
+test "changes that can't happen" {
+  expect mistake_in("2027-03-28 01:00 {each("forward 23h", "back 25h", "back 99999h")}")
+    == "c:2: error: this would put the clocks a day or more from UTC"
+  expect mistake_in(each("9999-12-31 23:30 forward 1h", "0000-01-01 00:30 back 1h"))
+    == "c:2: error: this would put the clocks outside the years 0000 to 9999"
+  expect mistake_in("2027-10-31 03:00 back 1h\n2027-03-28 02:00 forward 1h")
+    == "c:3: error: this change has to come later than the one above it"
+}

@@ -1,0 +1,79 @@
+import ./calendar_file
+import ./source { Source }
+
+// Schedules two groups from Thursday 7 January 2027 to the Saturday after.
+fn schedule(calendars: Str) -> Schedule {
+  thursday = Date { year: 2027, month: 1, day: 7 }
+  town = calendar_file.parse([Source { name: "t", text: "groups park, square\n{calendars}" }])
+  Schedule.of(town, thursday.through(Date { ..thursday, day: 9 }))
+}
+
+fn problems(calendars: Str) -> List<Text> {
+  _ = schedule(calendars) catch Problems(found) {
+    return found.sightings.map(sighting => sighting.text())
+  }
+
+  []
+}
+
+test "a calendar touches only its own groups and nights" {
+  var levels = List<Text>()
+  schedule("""
+    calendar base layer 1
+      12:00 to 12:00 at 10%
+    calendar market layer 2
+      for square
+      on fri
+      12:00 to 12:00 at 90%
+    """)
+    .each_plan((night, group, plan) => {
+      levels.push("{night.day} {group} {plan.stretches[0].level}")
+    })
+
+  expect levels
+    == ["7 park 10", "7 square 10", "8 park 10", "8 square 90", "9 park 10", "9 square 10"]
+}
+
+test "two rules that disagree are named once, at the first night and group" {
+  calendars = """
+    calendar base layer 1
+      12:00 to 12:00 at 10%
+    calendar weekend layer 2
+      on fri, sat
+      23:00 to 02:00 at 90%
+    calendar bats layer 2
+      01:00 to 04:00 at 5%
+    """
+
+  expect problems(calendars) == [
+    """
+      error: two rules on layer 2 disagree from 01:00 to 02:00 for park on the night of Fri 2027-01-08
+        t:6: calendar weekend: 23:00 to 02:00 at 90%
+        t:8: calendar bats: 01:00 to 04:00 at 5%
+      """,
+  ]
+}
+
+test "calendars on one layer may differ if they never meet in the range" {
+  limit = each("for park", "on thu, sat", "during 2027-01-10")
+  calendars = """
+    calendar base layer 1
+      12:00 to 12:00 at 10%
+    calendar a layer 2
+      for square
+      on fri, sun
+      23:00 to 02:00 at 90%
+    calendar b layer 2
+      {limit}
+      23:00 to 02:00 at 5%
+    """
+
+  expect problems(calendars).is_empty()
+}
+
+test "a gap is reported once for each group" {
+  expect problems("calendar base layer 1\n12:00 to 07:00 at 10%") == [
+    "error: no rule covers 07:00 to 12:00 for park on the night of Thu 2027-01-07",
+    "error: no rule covers 07:00 to 12:00 for square on the night of Thu 2027-01-07",
+  ]
+}

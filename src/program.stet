@@ -8,7 +8,7 @@ import ./night { NightTime, minutes_per_day, reading_in_night }
 pub data Period { start: Instant, end: Instant, level: Level } where start < end
 
 // What a group does in one night. It has no periods only if the clocks skip the whole night.
-pub data Program { periods: List<Period> }
+pub data Program { periods: List<Period>, end: Instant }
 
 // The real moment at which a time of this night takes effect.
 fn moment(clocks: Clocks, night: Date, at: NightTime) -> Instant {
@@ -39,7 +39,7 @@ pub fn Program.of(plan: Plan, night: Date, clocks: Clocks) -> Program {
   spec night_end = moment(clocks, night, minutes_per_day)
 
   // The moments are in order, and every real moment of the night has exactly one brightness.
-  claim fills(result.periods, night_start, night_end)
+  claim fills(result.periods, night_start, night_end) and result.end == night_end
   claim every at: Int {
     count_levels(result.periods, at) == if night_start <= at < night_end { 1 } else { 0 }
   }
@@ -83,7 +83,7 @@ pub fn Program.of(plan: Plan, night: Date, clocks: Clocks) -> Program {
     start = end
   }
 
-  Program { periods }
+  Program { periods, end: start }
 }
 
 // Lengthens the last period instead, if the brightness doesn't change.

@@ -26,10 +26,10 @@ pub fn Schedule.of(take town: Town, take nights: List<Date>) -> Schedule {
   var plans = Map<Stack, Plan>(), refused = Set<(Text, Stack)>()
   var sightings = Map<ProblemKey, Sighting>()
   each_stack(town, nights, (night, group, stack) => {
-    if plans.has(stack) or refused.has((group, stack)) { return }
+    if plans.has(stack) or refused.has((group, copy stack)) { return }
     rules = stack.flat_map(index => town.calendars[index].rules)
     plan = Plan.of(rules) catch faults {
-      refused.add((group, stack))
+      refused.add((group, copy stack))
       note_faults(edit sightings, faults, rules, night, group)
       return
     }

@@ -1,0 +1,32 @@
+// Writes programs as text.
+import time { Date }
+import ./clocks { Clocks, Instant, Offset }
+import ./dates { format_night }
+import ./night { date_of, format_time, minutes_per_day }
+import ./program { Program }
+
+pub fn format_program(group: Str, night: Date, program: Program, clocks: Clocks) -> Text {
+  var text = "program {group} {format_night(night)}\n"
+  for period in program.periods {
+    text.add("  {format_instant(period.start, clocks)} {period.level}%\n")
+  }
+
+  text.add("  {format_instant(program.end, clocks)} end\n")
+  text
+}
+
+// The offset tells apart the two showings of a repeated time.
+fn format_instant(at: Instant, clocks: Clocks) -> Text {
+  offset = clocks.offset_at(at)
+  reading = at + offset
+  date = date_of(reading) else panic("nights and clock changes end within the year 9999")
+  "{date}T{format_time(reading.floor_mod(minutes_per_day))}{format_offset(offset)}"
+}
+
+fn format_offset(offset: Offset) -> Text {
+  "{if offset < 0 { "-" } else { "+" }}{format_time(offset.abs())}"
+}
+
+expect format_instant(0, Clocks.new(0)) == "1970-01-01T00:00+00:00"
+expect format_instant(0, Clocks.new(345)) == "1970-01-01T05:45+05:45"
+expect format_instant(0, Clocks.new(-30)) == "1969-12-31T23:30-00:30"

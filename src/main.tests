@@ -1,5 +1,5 @@
 // These tests run the real main on a simulated machine.
-import server/scenarios { CommandResult, run_command }
+import server/scenarios { CommandResult, check_all_or_nothing, run_command }
 
 const town: [u8] = embed "../examples/town.lamps"
 const uk: [u8] = embed "../examples/uk.clocks"
@@ -107,5 +107,30 @@ test "the range has to be in order, and end by the year 9999" with scenarios {
     expect too_late.exit_code == 2 and too_late.stderr.contains("would end in the year 10000")
     expect run_night("town", "9999-12-30").stdout.ends_with("9999-12-31T12:00+00:00 end\n")
     expect run_night("town", "0000-01-01").stdout.ends_with("0000-01-02T12:00+00:00 end\n")
+  })
+}
+
+test "--out holds the programs, and a refused run leaves it alone" with scenarios {
+  with_tool(() => {
+    expect run_night("town --out programs", "2027-01-08") == CommandResult {}
+    scenarios.write_file("bats", "calendar bats layer 1\n02:00 to 04:00 at 5%")
+    expect run_night("town bats --out programs", "2027-01-09").exit_code == 1
+    expect scenarios.read_file("programs") == run_night("town", "2027-01-08").stdout
+  })
+}
+
+test "--out can't replace an input" with scenarios {
+  input = each("town", "./uk")
+  with_tool(() => {
+    run = run_night("town --out {input}", "2027-01-08")
+    expect run.exit_code == 2 and run.stderr.contains("--out is one of the inputs")
+    expect run_night("town", "2027-01-08").exit_code == 0
+  })
+}
+
+test "whatever fails, --out holds the old programs or all the new ones" with scenarios {
+  with_tool(() => {
+    scenarios.write_file("programs", "old")
+    check_all_or_nothing("town --clocks uk --from 2027-01-08 --to 2027-01-09 --out programs")
   })
 }

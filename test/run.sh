@@ -31,6 +31,11 @@ program park Sat 2027-10-30
   2027-10-31T12:00+00:00 end
 END
 
+mv out printed
+expect_exit 0 town $night --out saved
+diff printed saved
+expect_exit 3 town $night --out missing/saved
+
 printf 'calendar other layer 1\n01:00 to 01:30 at 5%%\n' > other
 expect_exit 1 town other $night
 grep -q 'town:3: calendar base' err

@@ -16,3 +16,22 @@
 5. A clock change never makes the lamps go through part of their calendar twice.
 6. A calendar touches only the groups and the nights that it names.
 7. If anything is wrong with my calendars, no program is written.
+
+## Other rules
+- Conflicts and gaps are only looked for in the nights being compiled. They're judged by the times as
+  written, so one that lies in a skipped hour is still an error.
+- Each pair of rules that disagree is reported once, with the first night and group where they meet.
+  Each gap is reported once for each group. Reading stops at the first mistake in a file.
+- Rules of one calendar share its layer, so they can conflict with each other. Overlapping rules with
+  the same level don't conflict.
+- Programs come night by night, and within a night in the order that the groups were declared. A
+  program has a line for its start, and then only where the brightness changes.
+- A name is one word, and capitals matter. No two groups, or two calendars, may share one.
+- Weekdays and months may be written in full or by three letters, in capitals or not. `29 feb` only
+  matches in a leap year, and a range that ends on `28 feb` leaves it out.
+- A calendar with no rules is an error, and so is a run with no groups.
+- A clock change may be of any whole number of minutes, at any time, as long as the clocks stay less
+  than a day from UTC. Noon follows the same rule as any other time, and a night that's skipped
+  altogether has a program with only its `end` line.
+- Dates are in the years 0000 to 9999, so the last night that can be compiled is 9999-12-30.
+- `--out` is refused if it names one of the inputs.

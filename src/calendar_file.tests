@@ -52,6 +52,21 @@ test "a night has to match `on` and `during`, and not `except`" {
     == [5, 12, 13, 26]
 }
 
+// Returns the days of February 2027 on which a calendar with these lines applies.
+fn february_days(lines: Str) -> List<Int> {
+  calendar = town("calendar c layer 1\n{lines}\n12:00 to 12:00 at 0%").calendars[0]
+  Date { year: 2027, month: 2, day: 1 }.through(Date { year: 2027, month: 2, day: 28 })
+    .filter(night => calendar.has_night(night))
+    .map(night => Int(night.day))
+}
+
+test "a repeated line adds to its list" {
+  word = each("on", "during")
+  expect february_days("{word} 3 feb, 5 feb\n{word} 9 feb\n{word} 1 feb") == [1, 3, 5, 9]
+  expect february_days("except 2 feb to 20 feb, sun\nexcept 22 feb\nexcept thu to sat")
+    == [1, 23, 24]
+}
+
 test "mistakes in a rule" {
   expect mistake_in("7:00 to 09:00 at 5%") == "t:3: error: `7:00` isn't a time from 00:00 to 23:59"
   expect mistake_in("07:00 to 17:00 at 0%")

@@ -120,11 +120,15 @@ test "--out holds the programs, and a refused run leaves it alone" with scenario
 }
 
 test "--out can't replace an input" with scenarios {
-  input = each("town", "./uk")
+  input = each("town", "second", "./third", "./uk")
   with_tool(() => {
-    run = run_night("town --out {input}", "2027-01-08")
+    scenarios.write_file("second", "groups pond")
+    scenarios.write_file("third", "groups quay")
+    before = scenarios.read_file(input.trim_prefix("./")) else panic("no such input")
+    run = run_night("town second third --out {input}", "2027-01-08")
     expect run.exit_code == 2 and run.stderr.contains("--out is one of the inputs")
-    expect run_night("town", "2027-01-08").exit_code == 0
+    expect scenarios.read_file(input.trim_prefix("./")) == before
+    expect run_night("town second third", "2027-01-08").exit_code == 0
   })
 }
 

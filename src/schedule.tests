@@ -54,6 +54,34 @@ test "two rules that disagree are named once, at the first night and group" {
   ]
 }
 
+test "rules of one calendar that disagree are named, pair by pair" {
+  calendars = """
+    calendar base layer 1
+      12:00 to 12:00 at 10%
+      22:00 to 01:00 at 90%
+      00:00 to 04:00 at 5%
+    """
+
+  occasion = "for park on the night of Thu 2027-01-07"
+  expect problems(calendars) == [
+    """
+      error: two rules on layer 1 disagree from 22:00 to 01:00 {occasion}
+        t:3: calendar base: 12:00 to 12:00 at 10%
+        t:4: calendar base: 22:00 to 01:00 at 90%
+      """,
+    """
+      error: two rules on layer 1 disagree from 00:00 to 04:00 {occasion}
+        t:3: calendar base: 12:00 to 12:00 at 10%
+        t:5: calendar base: 00:00 to 04:00 at 5%
+      """,
+    """
+      error: two rules on layer 1 disagree from 00:00 to 01:00 {occasion}
+        t:4: calendar base: 22:00 to 01:00 at 90%
+        t:5: calendar base: 00:00 to 04:00 at 5%
+      """,
+  ]
+}
+
 test "calendars on one layer may differ if they never meet in the range" {
   limit = each("for park", "on thu, sat", "during 2027-01-10")
   calendars = """
@@ -75,5 +103,24 @@ test "a gap is reported once for each group" {
   expect problems("calendar base layer 1\n12:00 to 07:00 at 10%") == [
     "error: no rule covers 07:00 to 12:00 for park on the night of Thu 2027-01-07",
     "error: no rule covers 07:00 to 12:00 for square on the night of Thu 2027-01-07",
+  ]
+}
+
+test "all of a group's gaps are reported, in one night or in several" {
+  calendars = """
+    calendar base layer 1
+      18:00 to 07:00 at 10%
+    calendar park-by-day layer 0
+      for park
+      12:00 to 12:00 at 0%
+    calendar market layer 1
+      on sat
+      07:00 to 09:00 at 10%
+    """
+
+  expect problems(calendars) == [
+    "error: no rule covers 12:00 to 18:00 for square on the night of Thu 2027-01-07",
+    "error: no rule covers 07:00 to 12:00 for square on the night of Thu 2027-01-07",
+    "error: no rule covers 09:00 to 12:00 for square on the night of Sat 2027-01-09",
   ]
 }

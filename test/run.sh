@@ -36,6 +36,14 @@ expect_exit 0 town $night --out saved
 diff printed saved
 expect_exit 3 town $night --out missing/saved
 
+# An input is still an input under another name.
+ln -s town link
+ln clocks hard-link
+expect_exit 2 town $night --out link
+grep -q 'one of the inputs' err
+expect_exit 2 town $night --out hard-link
+grep -q 'one of the inputs' err
+
 printf 'calendar other layer 1\n01:00 to 01:30 at 5%%\n' > other
 expect_exit 1 town other $night
 grep -q 'town:3: calendar base' err

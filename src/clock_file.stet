@@ -19,6 +19,19 @@ pub fn parse(source: Source) -> Clocks {
 const offset_expected = "a clock file begins with a line such as `offset +00:00`"
 
 fn add_change(edit clocks: Clocks, line: Line) {
+  // The clocks move at the date and time on the line, by its amount and in its direction.
+  claim if succeeds {
+    line.words() is [day, at, direction, amount]
+      and Date.parse(day) is some(date)
+      and parse_time(at) is some(time_of_day)
+      and parse_minutes(amount) is some(minutes)
+      and clocks.is_moved_from(
+        old clocks,
+        date.day_number() * 24 * 60 + time_of_day,
+        if direction == "back" { -minutes } else { minutes },
+      )
+  }
+
   [day, at, direction, amount] = line.words() else fail line.mistake(change_expected)
   date = Date.parse(day) else fail line.mistake("`{day}` isn't a date such as 2027-03-28")
   reading = reading_on_date(date, line.time(at))

@@ -15,11 +15,40 @@ pub type Clocks { first_offset: Offset, changes: List<Change> }
     every i in 0..j { @changes[i].at < @changes[j].at }
   }
 
-pub fn Clocks.new(offset: Offset) -> Clocks { Clocks { first_offset: offset, changes: [] } }
+pub fn Clocks.new(offset: Offset) -> Clocks {
+  claim every at: Int { result.reading(at) == at + offset }
+  claim every at: Int { result.is_settled_before(at) }
+
+  Clocks { first_offset: offset, changes: [] }
+}
+
+// All the changes come before this moment.
+pub spec fn Clocks.is_settled_before(self, at: Int) -> Bool {
+  every change in @changes { change.at < at }
+}
+
+// This clock is `before` with one more change: just as that would have shown `shown`, it moves by
+// `shift` minutes. Every earlier moment reads as it did.
+pub spec fn Clocks.is_moved_from(self, before: Clocks, shown: Int, shift: Int) -> Bool {
+  jump = shown - before.last_offset()
+  before.is_settled_before(jump)
+    and before.reading(jump) == shown
+    and @is_settled_before(jump + 1)
+    and every at: Int {
+      @reading(at) == before.reading(at) + if at < jump { 0 } else { shift }
+    }
+}
 
 // Adds a change that happens when the clock would have read `reading`. Returns false unless that's
 // after all the changes so far.
 pub fn Clocks.add_change(edit self, reading: Reading, offset: Offset) -> Bool {
+  claim result == (old self).is_settled_before(reading - (old self).last_offset())
+  claim if result {
+    @is_moved_from(old self, reading, offset - (old self).last_offset())
+  } else {
+    self == old self
+  }
+
   at = reading - @last_offset()
   if @changes.last() is some(last) and at <= last.at { return false }
   @changes.push(Change { at, offset })

@@ -57,6 +57,44 @@ pub spec fn disagree(a: Rule, b: Rule) -> Bool {
     and b.span.start < a.span.end
 }
 
+// The rules disagree, and the span is all the time that they share.
+pub spec fn disagree_over(a: Rule, b: Rule, span: Span) -> Bool {
+  disagree(a, b)
+    and span.start == max(a.span.start, b.span.start)
+    and span.end == min(a.span.end, b.span.end)
+}
+
+pub spec fn is_conflict_of(conflict: Conflict, rules: [Rule]) -> Bool {
+  conflict.first < conflict.second < rules.size
+    and disagree_over(rules[conflict.first], rules[conflict.second], conflict.span)
+}
+
+// Every pair that disagrees is named, and no other.
+pub spec fn are_conflicts_of(conflicts: [Conflict], rules: [Rule]) -> Bool {
+  (every conflict in conflicts { is_conflict_of(conflict, rules) })
+    and every second in 0..rules.size {
+      every first in 0..second {
+        if disagree(rules[first], rules[second]) {
+          any conflict in conflicts { conflict.first == first and conflict.second == second }
+        }
+      }
+    }
+}
+
+// No rule covers any of the span, which reaches a rule or noon at each end.
+pub spec fn is_gap_of(span: Span, rules: [Rule]) -> Bool {
+  (every at in span.start..span.end { not is_covered(rules, at) })
+    and (span.start == 0 or is_covered(rules, span.start - 1))
+    and (span.end == minutes_per_day or is_covered(rules, span.end))
+}
+
+// Every minute without a rule is in one of the gaps.
+pub spec fn are_gaps_of(gaps: [Span], rules: [Rule]) -> Bool {
+  (every gap in gaps { is_gap_of(gap, rules) }) and every at in 0..minutes_per_day {
+    is_covered(rules, at) or any gap in gaps { covers(gap, at) }
+  }
+}
+
 pub fn Plan.of(rules: [Rule]) -> Plan {
   // Rules are refused just when two of them disagree, or some minute has none.
   claim succeeds
@@ -68,11 +106,24 @@ pub fn Plan.of(rules: [Rule]) -> Plan {
     every stretch in result.stretches { follows(rules, stretch) }
   }
 
+  claim if fails Faults(faults) {
+    are_conflicts_of(faults.conflicts, rules) and are_gaps_of(faults.gaps, rules)
+  }
+
   conflicts = find_conflicts(rules)
   var stretches = List<Stretch>(), gaps = List<Span>(), start: NightTime = 0
   while start < minutes_per_day {
     invariant if gaps.is_empty() { fills_up_to(stretches, start) }
     invariant gaps.is_empty() == every at in 0..start { is_covered(rules, at) }
+    invariant every gap in gaps { is_gap_of(gap, rules) }
+    invariant start == 0
+      or start == minutes_per_day
+      or is_covered(rules, start - 1)
+      or is_covered(rules, start)
+    invariant every at in 0..start {
+      is_covered(rules, at) or any gap in gaps { covers(gap, at) }
+    }
+
     invariant if conflicts.is_empty() {
       every stretch in stretches { follows(rules, stretch) }
     }
@@ -92,11 +143,7 @@ pub fn Plan.of(rules: [Rule]) -> Plan {
 
 fn find_conflicts(rules: [Rule]) -> List<Conflict> {
   // Every pair that disagrees is named, and no other.
-  claim every conflict in result {
-    conflict.first < conflict.second < rules.size
-      and disagree(rules[conflict.first], rules[conflict.second])
-  }
-
+  claim every conflict in result { is_conflict_of(conflict, rules) }
   claim every second in 0..rules.size {
     every first in 0..second {
       if disagree(rules[first], rules[second]) {
@@ -133,6 +180,8 @@ fn top_rule(rules: [Rule], at: NightTime) -> read Rule? {
 fn next_edge(rules: [Rule], at: NightTime) -> NightTime {
   require at < minutes_per_day
   claim at < result
+  claim result == minutes_per_day
+    or any rule in rules { result == rule.span.start or result == rule.span.end }
   claim every rule in rules {
     not (at < rule.span.start < result or at < rule.span.end < result)
   }

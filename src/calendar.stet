@@ -16,9 +16,25 @@ pub data Calendar {
 // All that the calendar files say.
 pub data Town { groups: List<Text>, calendars: List<Calendar> }
 
-pub fn Calendar.has_group(self, group: Str) -> Bool { @groups.is_empty() or @groups.has(group) }
+pub spec fn Calendar.names_group(self, group: Str) -> Bool {
+  @groups.size == 0 or @groups.has(group)
+}
+
+pub spec fn Calendar.names_night(self, night: Date) -> Bool {
+  (@on.size == 0 or any nights in @on { nights.includes(night) })
+    and (@during.size == 0 or any nights in @during { nights.includes(night) })
+    and every nights in @except { not nights.includes(night) }
+}
+
+pub fn Calendar.has_group(self, group: Str) -> Bool {
+  claim result == @names_group(group)
+
+  @groups.is_empty() or @groups.has(group)
+}
 
 pub fn Calendar.has_night(self, night: Date) -> Bool {
+  claim result == @names_night(night)
+
   (@on.is_empty() or any_has(@on, night))
     and (@during.is_empty() or any_has(@during, night))
     and not any_has(@except, night)

@@ -19,7 +19,24 @@ pub table NightsError | message: Str {
 const weekday_names = ["Monday", "Tuesday", "Wednesday", "Thursday", "Friday", "Saturday", "Sunday"]
 const leap_year = 2000
 
+// Going forward from a range's first night, you get to this one no later than to its last.
+pub spec fn Nights.includes(self, night: Date) -> Bool {
+  match self {
+    :weekly(first, last) => (night.weekday() - first).floor_mod(7) <= (last - first).floor_mod(7)
+    :yearly(first, last) =>
+      steps_in_year(first, night.month, night.day) <= steps_in_year(first, last.month, last.day)
+    :once(first, last) => first.day_number() <= night.day_number() <= last.day_number()
+  }
+}
+
+// Counts forward to a day of the year as if every month had 31 days, which keeps their order.
+spec fn steps_in_year(from: DayOfYear, month: Int, day: Int) -> Int {
+  ((month - from.month) * 31 + day - from.day).floor_mod(12 * 31)
+}
+
 pub fn Nights.has(self, night: Date) -> Bool {
+  claim result == @includes(night)
+
   match self {
     :weekly(first, last) => is_in_cycle(night.weekday(), first, last)
     :yearly(first, last) =>

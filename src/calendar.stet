@@ -26,6 +26,13 @@ pub spec fn Calendar.names_night(self, night: Date) -> Bool {
     and every nights in @except { not nights.includes(night) }
 }
 
+// The rules of just those calendars that name both the group and the night, as they were written.
+pub spec fn Town.rules_for(self, group: Str, night: Date) -> [Rule] {
+  @calendars
+    .filter(calendar => calendar.names_group(group) and calendar.names_night(night))
+    .flat_map(calendar => calendar.rules)
+}
+
 pub fn Calendar.has_group(self, group: Str) -> Bool {
   claim result == @names_group(group)
 

@@ -95,17 +95,20 @@ pub spec fn are_gaps_of(gaps: [Span], rules: [Rule]) -> Bool {
   }
 }
 
+// No two rules disagree, and every minute has one.
+pub spec fn can_be_planned(rules: [Rule]) -> Bool {
+  (every a in rules {
+    every b in rules { not disagree(a, b) }
+  }) and every at in 0..minutes_per_day { is_covered(rules, at) }
+}
+
+pub spec fn Plan.is_made_from(self, rules: [Rule]) -> Bool {
+  can_be_planned(rules) and every stretch in @stretches { follows(rules, stretch) }
+}
+
 pub fn Plan.of(rules: [Rule]) -> Plan {
-  // Rules are refused just when two of them disagree, or some minute has none.
-  claim succeeds
-    == ((every a in rules {
-      every b in rules { not disagree(a, b) }
-    }) and every at in 0..minutes_per_day { is_covered(rules, at) })
-
-  claim if succeeds {
-    every stretch in result.stretches { follows(rules, stretch) }
-  }
-
+  claim succeeds == can_be_planned(rules)
+  claim if succeeds { result.is_made_from(rules) }
   claim if fails Faults(faults) {
     are_conflicts_of(faults.conflicts, rules) and are_gaps_of(faults.gaps, rules)
   }

@@ -4,8 +4,44 @@ import ./clocks { Clocks, Instant, Offset }
 import ./dates { format_night }
 import ./night { date_of, format_time, minutes_per_day }
 import ./program { Program }
+import ./schedule { Schedule }
 
-pub fn format_program(group: Str, night: Date, program: Program, clocks: Clocks) -> Text {
+pub fn add_programs<E>(schedule: Schedule, clocks: Clocks, add: fn([u8]) fails E) {
+  spec groups = schedule.town.groups
+
+  // Every group and night gets one program, night by night and in the order of the groups.
+  claim if succeeds {
+    format_program.calls.size == schedule.nights.size * groups.size
+  }
+
+  claim before format_program(group, night, _, _) {
+    done = format_program.calls.size
+    done < schedule.nights.size * groups.size
+      and night == schedule.nights[done / groups.size]
+      and group == groups[done % groups.size]
+  }
+
+  // It's made from just the calendars that name them both, and laid on that night by these clocks.
+  claim before format_program(group, night, program, used) {
+    used == clocks
+      and any Program.of(plan, _, _) returned _ {
+        plan.is_made_from(schedule.town.rules_for(group, night))
+          and program == Program.of(plan, night, clocks)
+      }
+  }
+
+  for done, night in schedule.nights {
+    invariant format_program.calls.size == done * groups.size
+
+    for at, plan in schedule.plans_on(night) {
+      invariant format_program.calls.size == done * groups.size + at
+
+      add(format_program(schedule.town.groups[at], night, Program.of(plan, night, clocks), clocks))
+    }
+  }
+}
+
+fn format_program(group: Str, night: Date, program: Program, clocks: Clocks) -> Text {
   var text = "program {group} {format_night(night)}\n"
   for period in program.periods {
     text.add("  {format_instant(period.start, clocks)} {period.level}%\n")

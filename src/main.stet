@@ -5,8 +5,7 @@ import time { Date }
 import ./calendar_file
 import ./clock_file
 import ./clocks { Clocks }
-import ./listing { format_program }
-import ./program { Program }
+import ./listing { add_programs }
 import ./schedule { Problems, Schedule }
 import ./source { Mistake, Source }
 
@@ -51,11 +50,7 @@ fn compile(options: Options) -> (Schedule, Clocks) {
 }
 
 fn write_programs(schedule: Schedule, clocks: Clocks, out: Path?) {
-  io.save_or_print(out, add => {
-    schedule.each_plan((night, group, plan) => {
-      add(format_program(group, night, Program.of(plan, night, clocks), clocks))
-    })
-  })
+  io.save_or_print(out, add => add_programs(schedule, clocks, add))
 }
 
 fn report_errors(messages: [Text]) -> u8 {

@@ -1,8 +1,10 @@
 // Works out a plan for each group on each night of a range, or all the reasons why it can't.
+part proofs/schedule
+
 import time { Date }
-import ./calendar { Town }
+import ./calendar { Calendar, Town }
 import ./dates { format_night }
-import ./layers { Faults, Plan, Rule }
+import ./layers { Faults, Plan, Rule, can_be_planned }
 import ./night { Span }
 
 // The positions of the calendars that apply to a group on a night. Most groups and nights share a
@@ -10,7 +12,16 @@ import ./night { Span }
 type Stack = List<Size>
 
 // Only exists if every group has a plan for every night.
-pub type Schedule { town: Town, nights: List<Date>, plans: Map<Stack, Plan> }
+pub type Schedule {
+  pub readonly town: Town,
+  pub readonly nights: List<Date>,
+  by_group: List<Stack>,  // Each group's calendars, whatever their nights.
+  plans: Map<Stack, Plan>,
+}
+  claim are_by_group(@by_group, @town) and are_right(@plans, @town)
+  claim every night in @nights {
+    every group in @town.groups { @plans.has(stack_for(@town, group, night)) }
+  }
 
 pub type Problem = conflict(first: Rule, second: Rule, span: Span) | gap(span: Span)
 
@@ -22,43 +33,109 @@ pub data Problems { sightings: List<Sighting> }
 // Two rules are reported together once, and a gap once for each group.
 type ProblemKey = conflict(first: Text, second: Text) | gap(group: Text, span: Span)
 
+// What's been found so far about one town.
+type Findings {
+  plans: Map<Stack, Plan> = Map(),
+  refused: Set<(Text, Stack)> = Set(),
+  sightings: Map<ProblemKey, Sighting> = Map(),
+}
+
 pub fn Schedule.of(take town: Town, take nights: List<Date>) -> Schedule {
-  var plans = Map<Stack, Plan>(), refused = Set<(Text, Stack)>()
-  var sightings = Map<ProblemKey, Sighting>()
-  each_stack(town, nights, (night, group, stack) => {
-    if plans.has(stack) or refused.has((group, copy stack)) { return }
-    rules = stack.flat_map(index => town.calendars[index].rules)
-    plan = Plan.of(rules) catch faults {
-      refused.add((group, copy stack))
-      note_faults(edit sightings, faults, rules, night, group)
-      return
+  claim if succeeds { identical(result.town, town) and result.nights == nights }
+
+  var findings = Findings {}
+  by_group = calendars_by_group(town)
+  for done, night in nights {
+    invariant are_right(findings.plans, town)
+    invariant every past in nights[..done] {
+      every group in town.groups { findings.has_seen(town, group, past) }
     }
 
-    plans[stack] = plan
-  })
+    for at, stack in stacks_on(town, by_group, night) {
+      invariant are_right(findings.plans, town)
+      invariant every past in nights[..done] {
+        every group in town.groups { findings.has_seen(town, group, past) }
+      }
 
-  if not refused.is_empty() { fail Problems { sightings: sightings.values() } }
-  Schedule { town, nights, plans }
-}
+      invariant every group in town.groups[..at] { findings.has_seen(town, group, night) }
 
-// Goes night by night, and through the groups in the order that they were declared.
-pub fn Schedule.each_plan<E>(self, handle: fn(Date, Str, Plan) fails E) {
-  each_stack(@town, @nights, (night, group, stack) => {
-    handle(night, group, @plans.get(stack) else panic("Schedule.of planned every stack"))
-  })
-}
-
-fn each_stack<E>(town: Town, nights: [Date], handle: fn(Date, Str, Stack) fails E) {
-  stacks_by_group = town.groups.map(group => calendars_for(town, group))
-  for night in nights {
-    is_tonight = town.calendars.map(calendar => calendar.has_night(night))
-    for at, group in town.groups {
-      handle(night, group, stacks_by_group[at].filter(index => is_tonight[index]))
+      findings.add(town, night, town.groups[at], stack)
     }
   }
+
+  if not findings.refused.is_empty() { fail Problems { sightings: findings.sightings.values() } }
+  Schedule { town, nights, by_group, plans: take findings.plans }
+}
+
+fn Findings.add(edit self, town: Town, night: Date, group: Text, stack: Stack) {
+  proved require are_right(@plans, town) and stack == stack_for(town, group, night)
+  claim are_right(@plans, town)
+  claim @has_seen(town, group, night)
+  claim every other, _ in old @plans { @plans.has(other) }
+  claim every other in old @refused { @refused.has(other) }
+
+  if @plans.has(stack) or @refused.has((group, copy stack)) { return }
+  rules = stack.flat_map(index => town.calendars[index].rules)
+  prove rules == rules_in(town, stack)
+  plan = Plan.of(rules) catch faults {
+    @refused.add((group, copy stack))
+    note_faults(edit @sightings, faults, rules, night, group)
+    return
+  }
+
+  @plans[stack] = plan
+}
+
+// Returns each group's plan for one of the nights, in the order that the groups were declared.
+pub fn Schedule.plans_on(self, night: Date) -> List<read Plan> {
+  proved require @nights.has(night)
+  claim never panics
+  claim result.size == @town.groups.size
+  claim every at, group in @town.groups { result[at].is_made_from(@town.rules_for(group, night)) }
+
+  prove every group in @town.groups {
+    rules_in(@town, stack_for(@town, group, night)) == @town.rules_for(group, night)
+  } by {
+    stack_holds_the_rules(@town, group, night)
+  }
+
+  var plans = List<read Plan>()
+  for stack in stacks_on(@town, @by_group, night) {
+    plans.push(@plans.get(stack) else panic("Schedule.of planned every stack"))
+  }
+
+  plans
+}
+
+// Returns each group's stack for one night.
+fn stacks_on(town: Town, by_group: [Stack], night: Date) -> List<Stack> {
+  proved require are_by_group(by_group, town)
+  claim result.size == town.groups.size
+  claim every at, group in town.groups { result[at] == stack_for(town, group, night) }
+
+  is_tonight = town.calendars.map(calendar => calendar.has_night(night))
+  prove every at, group in town.groups {
+    by_group[at].filter(index => is_tonight[index]) == stack_for(town, group, night)
+  } by {
+    filter_same(
+      stack_of_group(town.calendars, group),
+      index => is_tonight[index],
+      index => town.calendars[index].names_night(night),
+    )
+  }
+
+  by_group.map(stack => stack.filter(index => is_tonight[index]))
+}
+
+fn calendars_by_group(town: Town) -> List<Stack> {
+  claim are_by_group(result, town)
+
+  town.groups.map(group => calendars_for(town, group))
 }
 
 fn calendars_for(town: Town, group: Str) -> Stack {
+  claim result == stack_of_group(town.calendars, group)
+
   var stack: Stack = []
   for index, calendar in town.calendars {
     if calendar.has_group(group) { stack.push(index) }

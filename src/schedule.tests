@@ -18,7 +18,7 @@ fn problems(calendars: Str) -> List<Text> {
 
 test "a calendar touches only its own groups and nights" {
   var levels = List<Text>()
-  schedule("""
+  planned = schedule("""
     calendar base layer 1
       12:00 to 12:00 at 10%
     calendar market layer 2
@@ -26,9 +26,12 @@ test "a calendar touches only its own groups and nights" {
       on fri
       12:00 to 12:00 at 90%
     """)
-    .each_plan((night, group, plan) => {
-      levels.push("{night.day} {group} {plan.stretches[0].level}")
-    })
+
+  for night in planned.nights {
+    for at, plan in planned.plans_on(night) {
+      levels.push("{night.day} {planned.town.groups[at]} {plan.stretches[0].level}")
+    }
+  }
 
   expect levels
     == ["7 park 10", "7 square 10", "8 park 10", "8 square 90", "9 park 10", "9 square 10"]

@@ -1,0 +1,59 @@
+// The terms and lemmas that only the proofs in schedule.stet use.
+part of schedule
+
+// The positions of the calendars that name a group, and of those that also name a night.
+spec fn stack_of_group(calendars: [Calendar], group: Str) -> [Int] {
+  range_list(0, calendars.size).filter(index => calendars[index].names_group(group))
+}
+
+spec fn stack_for(town: Town, group: Str, night: Date) -> [Int] {
+  claim every index in result { 0 <= index < town.calendars.size }
+
+  stack_of_group(town.calendars, group).filter(index => town.calendars[index].names_night(night))
+}
+
+spec fn rules_in(town: Town, stack: [Int]) -> [Rule] {
+  stack.flat_map(index => if 0 <= index < town.calendars.size {
+    town.calendars[index].rules
+  } else {
+    []
+  })
+}
+
+proof fn stack_holds_the_rules(town: Town, group: Str, night: Date) {
+  claim rules_in(town, stack_for(town, group, night)) == town.rules_for(group, night)
+
+  first_calendars_hold_the_rules(town, group, night, town.calendars.size)
+}
+
+proof fn first_calendars_hold_the_rules(town: Town, group: Str, night: Date, count: Int) {
+  require 0 <= count <= town.calendars.size
+  claim rules_in(
+    town,
+    range_list(0, count)
+      .filter(index => town.calendars[index].names_group(group))
+      .filter(index => town.calendars[index].names_night(night)),
+  )
+    == town.calendars[..count]
+      .filter(calendar => calendar.names_group(group) and calendar.names_night(night))
+      .flat_map(calendar => calendar.rules)
+
+  if count > 0 {
+    first_calendars_hold_the_rules(town, group, night, count - 1)
+  }
+}
+
+spec fn are_right(plans: Map<Stack, Plan>, town: Town) -> Bool {
+  every stack, plan in plans { plan.is_made_from(rules_in(town, stack)) }
+}
+
+spec fn are_by_group(by_group: [Stack], town: Town) -> Bool {
+  by_group.size == town.groups.size
+    and every at, group in town.groups { by_group[at] == stack_of_group(town.calendars, group) }
+}
+
+spec fn Findings.has_seen(self, town: Town, group: Text, night: Date) -> Bool {
+  @plans.has(stack_for(town, group, night)) or any refusal in @refused {
+    refusal.0 == group and refusal.1 == stack_for(town, group, night)
+  }
+}

@@ -4,8 +4,11 @@ part proofs/schedule
 import time { Date }
 import ./calendar { Calendar, Town }
 import ./dates { format_night }
-import ./layers { Faults, Plan, Rule, can_be_planned }
-import ./night { Span }
+import ./layers {
+  Faults, Plan, Rule, are_conflicts_of, are_gaps_of, can_be_planned, covers, disagree,
+  disagree_over, is_covered, is_gap_of,
+}
+import ./night { Span, minutes_per_day }
 
 // The positions of the calendars that apply to a group on a night. Most groups and nights share a
 // few of these, so each is only planned once.
@@ -31,7 +34,38 @@ pub data Sighting { problem: Problem, night: Date, group: Text }
 pub data Problems { sightings: List<Sighting> }
 
 // Two rules are reported together once, and a gap once for each group.
-type ProblemKey = conflict(first: Text, second: Text) | gap(group: Text, span: Span)
+type ProblemKey = conflict(first: Rule, second: Rule) | gap(group: Text, span: Span)
+
+// The sighting's group really has this problem on its night.
+pub spec fn Sighting.is_real(self, town: Town, nights: [Date]) -> Bool {
+  town.groups.has(@group) and nights.has(@night) and @problem.is_in(town.rules_for(@group, @night))
+}
+
+pub spec fn Problem.is_in(self, rules: [Rule]) -> Bool {
+  match self {
+    :conflict(first, second, span) =>
+      rules.has(first) and rules.has(second) and disagree_over(first, second, span)
+    :gap(span) => is_gap_of(span, rules)
+  }
+}
+
+// Each pair of a group's rules that disagree is named, and so is each minute that has none.
+pub spec fn Problems.cover(self, group: Str, rules: [Rule]) -> Bool {
+  (every second in 0..rules.size {
+    every first in 0..second {
+      if disagree(rules[first], rules[second]) {
+        any sighting in @sightings {
+          sighting.problem is :conflict(a, b, _) and a == rules[first] and b == rules[second]
+        }
+      }
+    }
+  })
+    and every at in 0..minutes_per_day {
+      is_covered(rules, at) or any sighting in @sightings {
+        sighting.group == group and sighting.problem is :gap(span) and covers(span, at)
+      }
+    }
+}
 
 // What's been found so far about one town.
 type Findings {
@@ -41,42 +75,72 @@ type Findings {
 }
 
 pub fn Schedule.of(take town: Town, take nights: List<Date>) -> Schedule {
+  claim succeeds == every night in nights {
+    every group in town.groups { can_be_planned(town.rules_for(group, night)) }
+  }
+
+  claim if fails Problems(problems) {
+    (every sighting in problems.sightings { sighting.is_real(town, nights) })
+      and every night in nights {
+        every group in town.groups { problems.cover(group, town.rules_for(group, night)) }
+      }
+  }
+
   claim if succeeds { identical(result.town, town) and result.nights == nights }
 
   var findings = Findings {}
   by_group = calendars_by_group(town)
   for done, night in nights {
-    invariant are_right(findings.plans, town)
+    invariant findings.are_true(town, nights)
     invariant every past in nights[..done] {
       every group in town.groups { findings.has_seen(town, group, past) }
     }
 
     for at, stack in stacks_on(town, by_group, night) {
-      invariant are_right(findings.plans, town)
+      invariant findings.are_true(town, nights)
       invariant every past in nights[..done] {
         every group in town.groups { findings.has_seen(town, group, past) }
       }
 
       invariant every group in town.groups[..at] { findings.has_seen(town, group, night) }
 
-      findings.add(town, night, town.groups[at], stack)
+      findings.add(town, proof_only(nights), night, town.groups[at], stack)
     }
   }
 
-  if not findings.refused.is_empty() { fail Problems { sightings: findings.sightings.values() } }
+  proof findings_decide(findings, town, nights)
+  if not findings.refused.is_empty() {
+    problems = Problems { sightings: findings.sightings.values() }
+    prove every night in nights {
+      every group in town.groups { problems.cover(group, town.rules_for(group, night)) }
+    } by {
+      noted_is_reported(findings.sightings, problems, group, town.rules_for(group, night))
+    }
+
+    fail problems
+  }
+
   Schedule { town, nights, by_group, plans: take findings.plans }
 }
 
-fn Findings.add(edit self, town: Town, night: Date, group: Text, stack: Stack) {
-  proved require are_right(@plans, town) and stack == stack_for(town, group, night)
-  claim are_right(@plans, town)
-  claim @has_seen(town, group, night)
+fn Findings.add(
+  edit self,
+  town: Town,
+  nights: ProofOnly<List<Date>>,
+  night: Date,
+  group: Text,
+  stack: Stack,
+) {
+  proved require @are_true(town, nights) and stack == stack_for(town, group, night)
+  proved require nights.has(night) and town.groups.has(group)
+  claim @are_true(town, nights) and @has_seen(town, group, night)
   claim every other, _ in old @plans { @plans.has(other) }
   claim every other in old @refused { @refused.has(other) }
 
   if @plans.has(stack) or @refused.has((group, copy stack)) { return }
   rules = stack.flat_map(index => town.calendars[index].rules)
   prove rules == rules_in(town, stack)
+  proof stack_holds_the_rules(town, group, night)
   plan = Plan.of(rules) catch faults {
     @refused.add((group, copy stack))
     note_faults(edit @sightings, faults, rules, night, group)
@@ -151,10 +215,21 @@ fn note_faults(
   night: Date,
   group: Str,
 ) {
+  proved require are_conflicts_of(faults.conflicts, rules) and are_gaps_of(faults.gaps, rules)
+  claim are_noted(sightings, group, rules)
+  claim every key, _ in old sightings { sightings.has(key) }
+  claim every key, sighting in sightings {
+    (old sightings).get(key) == sighting
+      or sighting.is_keyed(key)
+        and sighting.group == group
+        and sighting.night == night
+        and sighting.problem.is_in(rules)
+  }
+
   for conflict in faults.conflicts {
     first = rules[conflict.first]
     second = rules[conflict.second]
-    _ = sightings.get_or_insert_by(:conflict(first.origin, second.origin), () => {
+    _ = sightings.get_or_insert_by(:conflict(first, second), () => {
       Sighting { problem: :conflict(first, second, conflict.span), night, group }
     })
   }

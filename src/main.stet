@@ -30,20 +30,63 @@ Options is cli.Cli {
 type NoGroups {}
 type OutIsInput {}
 
+// The system has said that `out` is none of the files that the command reads.
+spec fn spares_inputs(options: Options, out: Path) -> Bool {
+  io.is_same_file(options.clocks.path(), out) returned false
+    and every file in options.calendars { io.is_same_file(file.path(), out) returned false }
+}
+
 fn check_out(options: Options) {
+  claim if succeeds and options.out is some(out) { spares_inputs(options, out.path()) }
+
   out = options.out else return
   for file in options.calendars + [options.clocks] {
     if io.is_same_file(file.path(), out.path()) { fail OutIsInput {} }
   }
 }
 
+spec fn is_read_from(source: Source, file: cli.File) -> Bool {
+  any io.read_text(path) returned text { path == file.path() and text == source.text }
+}
+
 fn read_source(file: cli.File) -> Source {
   Source { name: file.text(), text: io.read_text(file.path()) }
 }
 
+fn read_sources(files: [cli.File]) -> List<Source> {
+  claim if succeeds {
+    result.size == files.size and every at, file in files { is_read_from(result[at], file) }
+  }
+
+  var sources = List<Source>()
+  for done, file in files {
+    invariant sources.size == done and every at in 0..done { is_read_from(sources[at], files[at]) }
+
+    sources.push(read_source(file))
+  }
+
+  sources
+}
+
 fn compile(options: Options) -> (Schedule, Clocks) {
+  // The schedule is for the nights asked for, and for all the files named.
+  claim if succeeds { result.0.nights == options.first.through(options.last) }
+  claim if succeeds {
+    any calendar_file.parse(sources) returned town {
+      identical(town, result.0.town)
+        and sources.size == options.calendars.size
+        and every at, file in options.calendars { is_read_from(sources[at], file) }
+    }
+  }
+
+  claim if succeeds {
+    any clock_file.parse(source) returned clocks {
+      clocks == result.1 and is_read_from(source, options.clocks)
+    }
+  }
+
   check_out(options)
-  town = calendar_file.parse(options.calendars.map(file => read_source(file)))
+  town = calendar_file.parse(read_sources(options.calendars))
   if town.groups.is_empty() { fail NoGroups {} }
   clocks = clock_file.parse(read_source(options.clocks))
   (Schedule.of(town, options.first.through(options.last)), clocks)
@@ -54,6 +97,8 @@ fn write_programs(schedule: Schedule, clocks: Clocks, out: Path?) {
 }
 
 fn report_errors(messages: [Text]) -> u8 {
+  claim every message in messages { io.print_error(message) called }
+
   for message in messages { io.print_error(message) }
   1
 }
@@ -61,6 +106,32 @@ fn report_errors(messages: [Text]) -> u8 {
 fn main() -> u8 {
   // No program is written unless all of them compile.
   claim before io.save_or_print(_, _) { compile returned _ }
+  claim never uses files except [files.read, io.save_or_print]
+  claim never uses Stdout except [io.save_or_print, cli.read, cli.report]
+
+  // What's written is what was compiled, and it never replaces an input.
+  claim before add_programs(schedule, clocks, _) {
+    any compile(_) returned compiled { identical(compiled.0, schedule) and compiled.1 == clocks }
+  }
+
+  claim before io.save_or_print(out, _) {
+    any cli.read<Options>(_, _, _, _, _) returned options {
+      compile(options) returned _
+        and out == options.out?.path()
+        and if out is some(path) { spares_inputs(options, path) }
+    }
+  }
+
+  // It only reports success once all the programs have been written.
+  claim after compile(_) failed _ { result != 0 }
+  claim after compile(_) returned _ {
+    result != 0 or add_programs returned _ and io.save_or_print returned _
+  }
+
+  // Every conflict and gap is reported.
+  claim after Schedule.of(_, _) failed problems {
+    result == 1 and every sighting in problems.sightings { io.print_error(sighting.text()) called }
+  }
 
   options = cli.read<Options>("lampcal") catch e { return cli.report(e) }
   (schedule, clocks) = compile(options) catch e {

@@ -66,9 +66,52 @@ fn parse_header(line: Line) -> Header {
   Header { name, layer }
 }
 
+// One of the lines begins with this word, and lists these nights.
+spec fn lists_nights(lines: [Line], word: Str, nights: Nights) -> Bool {
+  any line in lines {
+    keyword(line) == word and parse_night_list(line) returns list and list.has(nights)
+  }
+}
+
+spec fn lists_group(lines: [Line], name: Text) -> Bool {
+  any line in lines {
+    keyword(line) == "for" and any item in items(line) { item == name }
+  }
+}
+
+// The calendar's limits are all that its lines list, however many lines that takes, and no more.
+spec fn has_limits_of(calendar: Calendar, lines: [Line]) -> Bool {
+  (every name: Text { calendar.groups.has(name) == lists_group(lines, name) })
+    and (every nights: Nights { calendar.on.has(nights) == lists_nights(lines, "on", nights) })
+    and (every nights: Nights {
+      calendar.during.has(nights) == lists_nights(lines, "during", nights)
+    })
+    and every nights: Nights {
+      calendar.except.has(nights) == lists_nights(lines, "except", nights)
+    }
+}
+
+spec fn is_limit(line: Line) -> Bool { keyword(line) is "for" | "on" | "during" | "except" }
+
+// Each of the other lines gives the calendar a rule on its layer, and it has no more.
+spec fn has_rules_of(calendar: Calendar, header: Header, lines: [Line]) -> Bool {
+  calendar.rules.size == lines.count(line => not is_limit(line))
+    and (every rule in calendar.rules { rule.layer == header.layer })
+    and every line in lines {
+      is_limit(line) or parse_rule(header, line) returns rule and calendar.rules.has(rule)
+    }
+}
+
 fn parse_body(header: Header, lines: [Line], groups: Map<Text, Text>) -> Calendar {
+  claim if succeeds {
+    has_limits_of(result, lines) and has_rules_of(result, header, lines)
+  }
+
   var calendar = Calendar {}
-  for line in lines {
+  for done, line in lines {
+    invariant has_limits_of(calendar, lines[..done])
+    invariant has_rules_of(calendar, header, lines[..done])
+
     word = keyword(line)
 
     // Below a rule, such a line would look as if it only applied to the rules after it.
@@ -78,7 +121,13 @@ fn parse_body(header: Header, lines: [Line], groups: Map<Text, Text>) -> Calenda
 
     match word {
       "groups" => fail line.mistake("`groups` goes at the top of a file, and a calendar uses `for`")
-      "for" => for name in items(line) {
+      "for" => for at, name in items(line) {
+        invariant every group: Text {
+          calendar.groups.has(group)
+            == (lists_group(lines[..done], group)
+              or any item in items(line)[..at] { item == group })
+        }
+
         if not groups.has(name) { fail line.mistake("no `groups` line declares `{name}`") }
         calendar.groups.add(name)
       }

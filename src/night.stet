@@ -17,8 +17,14 @@ pub type Reading = Int
 // A part of a night, which includes its start and not its end.
 pub data Span { start: NightTime, end: NightTime } where start < end
 
+// How long until a clock that shows `from` next shows `to`, which is a whole day if they're equal.
+spec fn minutes_until(from: Int, to: Int) -> Int {
+  if from < to { to - from } else { to - from + 24 * 60 }
+}
+
 // Returns the part of a night between two times, or none if noon falls between them.
 pub fn Span.between(start: ClockTime, end: ClockTime) -> Span? {
+  claim (result is none) == (minutes_until(start, 12 * 60) < minutes_until(start, end))
   claim if result is some(span) {
     clock_time(span.start) == start and clock_time(span.end) == end
   }

@@ -1,33 +1,106 @@
 // Compares the whole command with a slow model, which watches the clock a minute at a time. The
 // model is written from the README's words, and calls nothing of the compiler's.
+import time { Date }
 import server/scenarios { CommandResult, run_command }
 import ./main
 
-// Every case compiles Friday 1 and Saturday 2 January 2027 for two groups. Times here are minutes
-// after the midnight that begins Friday.
+// Days here count from the first night's date, and times are minutes after that date's midnight.
 const day = 1440
-const groups = ["park", "square"]
 
-type Layer = Int where 0 <= it <= 3
-type Brightness = Int where 0 <= it <= 2  // In steps of 50%.
+// The first night to compile, and its weekday counting from Monday as 0.
+table Season | first: Str   | weekday: Int {
+  january    | "2027-01-01" | 4
+  new_year   | "2027-12-30" | 3
+  february   | "2027-02-27" | 5
+  leap_day   | "2028-02-28" | 0
+  autumn     | "2027-10-30" | 5
+  epoch      | "1969-12-30" | 1
+  far_future | "9000-06-29" | 6
+}
+
+fn Season.date(self, days: Int) -> Date {
+  Date.parse(@first)?.plus_days(days) else panic("not a date")
+}
+
+fn Season.weekday_name(self, days: Int) -> Str {
+  ["Mon", "Tue", "Wed", "Thu", "Fri", "Sat", "Sun"][(@weekday + days + 7) % 7]
+}
+
+fn Season.night_name(self, night: Int) -> Text { "{@weekday_name(night)} {@date(night)}" }
+
+// The offset before any change.
+table Zone  | minutes: Int {
+  paris     | 60
+  london    | 0
+  kathmandu | 345
+  st_johns  | -210
+  far_east  | 1439
+  far_west  | -1439
+}
+
+// The groups, in the order that they're declared.
+type Group = square | park | quay
+
+// A range of nights reaches at most a day or two past those compiled, so it's shorter than a week
+// unless it wraps around.
+type NearDay = Int where -1 <= it <= 4
+type RangeKind = weekdays | days_of_year | dates
+data Range { kind: RangeKind, first: NearDay, last: NearDay } where kind != :dates or first <= last
+
+fn Range.has(self, night: Int) -> Bool {
+  if @first <= @last { @first <= night <= @last } else { not (@last < night < @first) }
+}
+
+fn Range.words(self, season: Season) -> Text {
+  ends = [@first, @last].map(days => match @kind {
+    :weekdays => "{season.weekday_name(days)}"
+    :days_of_year => "{season.date(days).day} {time.month_names[season.date(days).month - 1]}"
+    :dates => "{season.date(days)}"
+  })
+
+  if @first == @last { ends[0] } else { ends.join(" to ") }
+}
+
+// A line above a calendar's rules.
+type Limit = groups(Groups) | nights(Keyword, Ranges)
+type Keyword = on | during | except
+type Groups = List<Group> where 1 <= it.size <= 2
+type Ranges = List<Range> where 1 <= it.size <= 2
 
 // The times that rules and changes can use, in order through a night. There are only a few, so that
 // they often tie.
 const times = [720, 750, 1380, 1440, 1500, 1530, 1559, 1560, 1620, 2130, 2160]
 type TimeIndex = Int where 0 <= it <= 10
+type Brightness = Int where 0 <= it <= 2  // In steps of 50%.
 
-table Scope | line: Str                | park: Bool | friday: Bool | saturday: Bool {
-  always    | ""                       | true       | true         | true
-  square    | "for square"             | false      | true         | true
-  fridays   | "on fri"                 | true       | true         | false
-  weekend   | "on sat to mon"          | true       | false        | true
-  yule      | "during 24 dec to 1 jan" | true       | true         | false
-  working   | "except 2027-01-01"      | true       | false        | true
-  both      | "for square\non sat"     | false      | false        | true
+data Entry { from: TimeIndex, to: TimeIndex, brightness: Brightness } where from < to
+
+const file_names = ["a", "b", "c"]
+type FileIndex = Int where 0 <= it <= 2
+type Layer = Int where 0 <= it <= 3
+type Limits = List<Limit> where it.size <= 4
+type Entries = List<Entry> where 1 <= it.size <= 3
+
+data Calendar { file: FileIndex, layer: Layer, limits: Limits, entries: Entries }
+type Calendars = List<Calendar> where it.size <= 6
+
+fn Calendar.applies(self, group: Group, night: Int) -> Bool {
+  var named = List<Group>(), has_line = Set<Keyword>(), has_match = Set<Keyword>()
+  for limit in @limits {
+    match limit {
+      :groups(groups) => named.extend(groups)
+      :nights(keyword, ranges) => {
+        has_line.add(keyword)
+        if ranges.any(range => range.has(night)) { has_match.add(keyword) }
+      }
+    }
+  }
+
+  (named.is_empty() or named.has(group))
+    and has_line.has(:on) == has_match.has(:on)
+    and has_line.has(:during) == has_match.has(:during)
+    and not has_match.has(:except)
 }
-
-data Entry { layer: Layer, scope: Scope, from: TimeIndex, to: TimeIndex, brightness: Brightness }
-  where from < to
 
 table Shift | words: Str    | minutes: Int {
   forward   | "forward 1h"  | 60
@@ -37,47 +110,75 @@ table Shift | words: Str    | minutes: Int {
   fall      | "back 13h"    | -780
 }
 
-// A change of the clocks in one of the two nights.
-data Jump { is_second_night: Bool, at: TimeIndex, shift: Shift }
+// A change of the clocks, which may come before the nights that are compiled, or after them.
+data Jump { night: NearDay, at: TimeIndex, shift: Shift }
 type Jumps = List<Jump> where it.size <= 3
-type Entries = List<Entry> where it.size <= 6
 
-fn Jump.reading(self) -> Int {
-  times[@at] + if @is_second_night { day } else { 0 }
-}
+fn Jump.reading(self) -> Int { @night * day + times[@at] }
+
+// What the command is asked to do with the calendars.
+type NightCount = Int where 1 <= it <= 3
+data Job { season: Season, nights: NightCount, zone: Zone, is_saved: Bool }
 
 fn hh_mm(minutes: Int) -> Text {
-  "{(minutes / 60 % 24).zero_pad(2)}:{(minutes % 60).zero_pad(2)}"
+  "{(minutes.floor_mod(day) / 60).zero_pad(2)}:{minutes.floor_mod(60).zero_pad(2)}"
 }
 
-fn date_at(reading: Int) -> Text { "2027-01-0{reading / day + 1}" }
+fn offset_text(offset: Int) -> Text { "{if offset < 0 { "-" } else { "+" }}{hh_mm(offset.abs())}" }
 
-// Each entry takes four lines, and its rule is the last.
-fn calendar_text(entries: [Entry]) -> Text {
-  var text = "groups park, square\n"
-  for index, entry in entries {
-    text.add("calendar c{index} layer {entry.layer}\n{entry.scope.line}\n")
-    if not entry.scope.line.has('\n') { text.add("\n") }
-    text.add("{rule_text(entry)}\n")
+// A rule as it was written. `citation` is the line that an error names it by.
+data Rule { calendar: Calendar, start: Int, end: Int, level: Int, citation: Text }
+
+fn Rule.covers(self, at: Int) -> Bool { @start <= at < @end }
+
+// Writes the calendar files, and returns their rules in order. Some groups are used before the file
+// that declares them.
+fn write_calendars(calendars: [Calendar], season: Season) -> List<Rule> {
+  var rules = List<Rule>()
+  for file, name in file_names {
+    var lines: List<Text> = [["groups square", "# no groups", "groups park, quay"][file]]
+    for index, calendar in calendars {
+      if calendar.file != file { continue }
+      lines.push("calendar c{index} layer {calendar.layer}")
+      for limit in calendar.limits {
+        lines.push(match limit {
+          :groups(groups) => "for {groups.map(group => group.name).join(", ")}"
+          :nights(keyword, ranges) =>
+            "{keyword.name} {ranges.map(range => range.words(season)).join(", ")}"
+        })
+      }
+
+      for entry in calendar.entries {
+        (start, end, level) = (times[entry.from], times[entry.to], entry.brightness * 50)
+        line = "{hh_mm(start)} to {hh_mm(end)} at {level}%"
+        citation = "  {name}:{lines.size + 1}: calendar c{index}: {line}\n"
+        rules.push(Rule { calendar, start, end, level, citation })
+        lines.push(line)
+      }
+
+      lines.push("")
+    }
+
+    scenarios.write_file("./{name}", lines.join("\n"))
   }
 
-  text
+  rules
 }
 
-fn rule_text(entry: Entry) -> Text {
-  "{hh_mm(times[entry.from])} to {hh_mm(times[entry.to])} at {entry.brightness * 50}%"
+fn write_clocks(job: Job, jumps: [Jump]) {
+  changes = jumps.map(jump => {
+    "{job.season.date(jump.reading().floor_div(day))} {hh_mm(jump.reading())} {jump.shift.words}"
+  })
+
+  scenarios.write_file("clocks", "offset {offset_text(job.zone.minutes)}\n{changes.join("\n")}")
 }
 
-fn Entry.governs(self, group: Str, night: Int, at: Int) -> Bool {
-  (group == "square" or @scope.park)
-    and [@scope.friday, @scope.saturday][night]
-    and times[@from] <= at < times[@to]
-}
+const first_minute = -2 * day
 
-// Returns the offset in each real minute of five days, or none if the jumps can't happen.
-fn watch_offsets(jumps: [Jump]) -> List<Int>? {
-  var offsets = List<Int>(), offset = 60, done = 0
-  for minute in 0..5 * day {
+// Returns the offset in each real minute of nine days, or none if the jumps can't happen.
+fn watch_offsets(zone: Zone, jumps: [Jump]) -> List<Int>? {
+  var offsets = List<Int>(), offset = zone.minutes, done = 0
+  for minute in first_minute..7 * day {
     if jumps.get(done) is some(jump) and minute + offset == jump.reading() {
       offset += jump.shift.minutes
       done += 1
@@ -90,22 +191,24 @@ fn watch_offsets(jumps: [Jump]) -> List<Int>? {
   if done == jumps.size { offsets } else { none }
 }
 
-fn model_program(entries: [Entry], offsets: [Int], group: Str, night: Int) -> Text {
-  var text = "program {group} {["Fri", "Sat"][night]} {date_at(night * day)}\n"
-  var latest = 0, shown: Int? = none
-  for minute, offset in offsets {
-    reading = minute + offset
+// Returns the lines of one group's program, given the rules that apply to it on this night.
+fn model_program(rules: [Rule], offsets: [Int], season: Season, night: Int) -> Text {
+  var text = "", latest = Int.min_value(), shown: Int? = none
+  for index, offset in offsets {
+    reading = first_minute + index + offset
     latest = max(latest, reading)
     at = latest - night * day
     if at < 720 { continue }
-    level = entries
-      .filter(entry => entry.governs(group, night, at))
-      .max_by(entry => entry.layer)
-      .map(entry => entry.brightness * 50)
-    if level is not none and level == shown { continue }
+    var level: Int? = none, top = -1
+    for rule in rules {
+      if rule.covers(at) and rule.calendar.layer > top {
+        level = rule.level
+        top = rule.calendar.layer
+      }
+    }
 
-    sign = if offset < 0 { "-" } else { "+" }
-    text.add("  {date_at(reading)}T{hh_mm(reading)}{sign}{hh_mm(offset.abs())} ")
+    if level is not none and level == shown { continue }
+    text.add("  {season.date(reading.floor_div(day))}T{hh_mm(reading)}{offset_text(offset)} ")
     if at >= 720 + day { return text + "end\n" }
     text.add("{level else panic("no rule")}%\n")
     shown = level
@@ -114,76 +217,138 @@ fn model_program(entries: [Entry], offsets: [Int], group: Str, night: Int) -> Te
   panic("the night never ended")
 }
 
-// Returns whether the test holds for some group in some minute of some night.
-fn is_ever(holds: fn(Str, Int, Int) -> Bool) -> Bool {
-  for group in groups {
-    for night in 0..2 {
-      for at in 720..720 + day {
-        if holds(group, night, at) { return true }
+// Returns each unbroken run of a night's minutes for which the test holds, as a rule would write
+// it.
+fn runs_where(holds: fn(Int) -> Bool) -> List<Text> {
+  var runs = List<Text>(), since: Int? = none
+  for at in 720..=720 + day {
+    if at < 720 + day and holds(at) {
+      since = since else at
+    } else if since.take() is some(start) {
+      runs.push("{hh_mm(start)} to {hh_mm(at)}")
+    }
+  }
+
+  runs
+}
+
+// Returns each error, without its first word: a pair of rules once, and a gap once for each group.
+fn model_errors(all_rules: [Rule], job: Job) -> List<Text> {
+  var errors = List<Text>(), seen = Set<Text>()
+  for night in 0..job.nights {
+    for group in Group.all {
+      rules = all_rules.filter(rule => rule.calendar.applies(group, night))
+      occasion = "for {group.name} on the night of {job.season.night_name(night)}\n"
+      for j, b in rules {
+        for a in rules[..j] {
+          layer = a.calendar.layer
+          if b.calendar.layer != layer or a.level == b.level { continue }
+          pair = a.citation + b.citation
+          if not seen.add(pair) { continue }
+          for span in runs_where(at => a.covers(at) and b.covers(at)) {
+            errors.push("two rules on layer {layer} disagree from {span} {occasion}{pair}")
+          }
+        }
+      }
+
+      for span in runs_where(at => not rules.any(rule => rule.covers(at))) {
+        if seen.add("{group.name} {span}") { errors.push("no rule covers {span} {occasion}") }
       }
     }
   }
 
-  false
+  errors
 }
 
-// Returns the two lines that name each pair of rules that disagree.
-fn model_conflicts(entries: [Entry]) -> List<Text> {
-  var pairs = List<Text>()
-  for j, b in entries {
-    for i, a in entries[..j] {
-      if a.layer != b.layer or a.brightness == b.brightness { continue }
-      if is_ever(
-        (group, night, at) => a.governs(group, night, at) and b.governs(group, night, at)
-      ) {
-        pairs.push("{rule_line(i, a)}{rule_line(j, b)}")
-      }
+fn check_against_model(calendars: [Calendar], job: Job, jumps: [Jump]) {
+  all_rules = write_calendars(calendars, job.season)
+  write_clocks(job, jumps)
+  scenarios.write_file("saved", "old")
+  range = "--from {job.season.date(0)} --to {job.season.date(job.nights - 1)}"
+  run = run_command("a b c --clocks clocks {range}{if job.is_saved { " --out saved" } else { "" }}")
+  saved = scenarios.read_file("saved")
+
+  offsets = watch_offsets(job.zone, jumps) else {
+    expect run.exit_code == 1 and run.stdout == "" and saved == "old"
+    expect run.stderr.starts_with("clocks:")
+    return
+  }
+
+  errors = model_errors(all_rules, job)
+  if not errors.is_empty() {
+    expect run.exit_code == 1 and run.stdout == "" and saved == "old"
+    reported = run.stderr.split_text("error: ").map(error => copy error)
+    expect reported.sorted() == ([""] + errors).sorted()
+    return
+  }
+
+  var programs = ""
+  for night in 0..job.nights {
+    for group in Group.all {
+      rules = all_rules.filter(rule => rule.calendar.applies(group, night))
+      programs.add("program {group.name} {job.season.night_name(night)}\n")
+      programs.add(model_program(rules, offsets, job.season, night))
     }
   }
 
-  pairs
-}
-
-fn rule_line(index: Int, entry: Entry) -> Text {
-  "  town:{5 + 4 * index}: calendar c{index}: {rule_text(entry)}\n"
-}
-
-fn check_against_model(entries: [Entry], jumps: [Jump]) {
-  changes =
-    jumps.map(jump => "{date_at(jump.reading())} {hh_mm(jump.reading())} {jump.shift.words}")
-  scenarios.write_file("town", calendar_text(entries))
-  scenarios.write_file("clocks", "offset +01:00\n{changes.join("\n")}")
-  run = run_command("town --clocks clocks --from 2027-01-01 --to 2027-01-02")
-
-  offsets = watch_offsets(jumps) else {
-    expect run.exit_code == 1 and run.stdout == "" and run.stderr.starts_with("clocks:")
-    return
+  if job.is_saved {
+    expect run == CommandResult {} and saved == programs
+  } else {
+    expect run == CommandResult { stdout: programs } and saved == "old"
   }
-
-  conflicts = model_conflicts(entries)
-  has_gap = is_ever((group, night, at) => not entries.any(entry => entry.governs(group, night, at)))
-  if has_gap or not conflicts.is_empty() {
-    expect run.exit_code == 1 and run.stdout == ""
-    expect run.stderr.contains("no rule covers") == has_gap
-    expect run.stderr.count("disagree") == conflicts.size
-    for pair in conflicts { expect run.stderr.contains(pair) }
-    return
-  }
-
-  programs =
-    [0, 1].flat_map(night => groups.map(group => model_program(entries, offsets, group, night)))
-  expect run == CommandResult { stdout: programs.join("") }
 }
 
-test "any calendars are compiled or refused as the model says" (entries: Entries) with scenarios {
-  scenarios.run(main.main, autostart: false, () => check_against_model(entries, []))
-}
-
-// A base on the lowest layer leaves no gaps, so that most cases get as far as real time.
-test "programs match the model across clock changes" (entries: Entries, jumps: Jumps)
+test "any calendars are compiled or refused as the model says" (calendars: Calendars, job: Job)
     with scenarios {
-  base = Entry { layer: 0, scope: :always, from: 0, to: 10, brightness: 1 }
+  scenarios.run(main.main, autostart: false, () => check_against_model(calendars, job, []))
+}
+
+// A base on the lowest layer leaves no gaps, so that more cases get as far as real time.
+const base = Calendar {
+  file: 1,
+  layer: 0,
+  limits: [],
+  entries: [Entry { from: 0, to: 10, brightness: 1 }],
+}
+
+test "programs match the model across clock changes" (calendars: Calendars, job: Job, jumps: Jumps)
+    with scenarios {
   scenarios.run(main.main, autostart: false, () => {
-    check_against_model([base] + entries, jumps.sorted_by(jump => jump.reading()))
+    check_against_model([base] + calendars, job, jumps.sorted_by(jump => jump.reading()))
+  })
+}
+
+// Most long lists of rules have a conflict. This drops each rule that might cause one.
+fn without_conflicts(calendars: [Calendar]) -> List<Calendar> {
+  var kept = List<Calendar>(), taken = List<(Int, Entry)>()
+  for calendar in calendars {
+    var entries = List<Entry>()
+    for entry in calendar.entries {
+      clashes = taken.any(((layer, other)) => {
+        layer == calendar.layer
+          and other.brightness != entry.brightness
+          and other.from < entry.to
+          and entry.from < other.to
+      })
+
+      if clashes { continue }
+      entries.push(entry)
+      taken.push((calendar.layer, entry))
+    }
+
+    if not entries.is_empty() { kept.push(Calendar { ..calendar, entries }) }
+  }
+
+  kept
+}
+
+test "many rules that agree match the model" (calendars: Calendars, job: Job, jumps: Jumps)
+    with scenarios {
+  scenarios.run(main.main, autostart: false, () => {
+    check_against_model(
+      without_conflicts([base] + calendars),
+      job,
+      jumps.sorted_by(jump => jump.reading()),
+    )
   })
 }

@@ -5,6 +5,12 @@ import ./night { date_of, parse_time, reading_on_date }
 import ./source { Line, Mistake, Source }
 
 pub fn parse(source: Source) -> Clocks {
+  // Each line after the first is added as a change, once and in order.
+  claim if succeeds { add_change.calls.size == source.lines().size - 1 }
+  claim before add_change(_, line) {
+    source.lines().get(add_change.calls.size + 1) is some(next) and line == next
+  }
+
   lines = source.lines()
   first = lines.first() else fail Mistake { place: source.name, message: offset_expected }
   ["offset", word] = first.words() else fail first.mistake(offset_expected)
@@ -12,7 +18,12 @@ pub fn parse(source: Source) -> Clocks {
     parse_offset(word) else fail first.mistake("`{word}` isn't an offset from -23:59 to +23:59")
 
   var clocks = Clocks.new(offset)
-  for line in lines[1..] { add_change(edit clocks, line) }
+  for done, line in lines[1..] {
+    invariant add_change.calls.size == done
+
+    add_change(edit clocks, line)
+  }
+
   clocks
 }
 

@@ -17,6 +17,29 @@ test "a change is at the time that the clocks would have shown" {
   expect [59, 60, 1289, 1290].map(at => Int(clocks.offset_at(at))) == [60, 150, 150, 120]
 }
 
+test "a change may be of any whole number of minutes" {
+  for minutes in 1..1440 {
+    expect read("offset +00:00\n2027-03-28 01:00 forward {minutes}m").last_offset() == minutes
+    expect read("offset +00:00\n2027-03-28 01:00 back {minutes}m").last_offset() == -minutes
+  }
+}
+
+test "all of a century's changes take effect, each at its minute" {
+  var text = "offset +00:00\n"
+  for year in 2000..2100 {
+    text.add("{year}-03-28 01:00 forward 1h\n{year}-10-31 02:00 back 1h\n")
+  }
+
+  clocks = read(text)
+  for year in 2000..2100 {
+    // Both changes are at 01:00 UTC.
+    spring = Date { year, month: 3, day: 28 }.day_number() * 1440 + 60
+    autumn = Date { year, month: 10, day: 31 }.day_number() * 1440 + 60
+    expect [spring - 1, spring, autumn - 1, autumn].map(at => Int(clocks.offset_at(at)))
+      == [0, 60, 60, 0]
+  }
+}
+
 test "mistakes in the offset" {
   expect mistake("# nothing") == "c: error: {offset_expected}"
   expect mistake("2027-03-28 01:00 forward 1h") == "c:1: error: {offset_expected}"

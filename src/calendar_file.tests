@@ -23,6 +23,33 @@ test "a calendar's rules take its layer, and remember their lines" {
   ]
 }
 
+test "every level and any layer is read as it's written" {
+  layer = each(0, 1, 10, 256, 70_000, Int.max_value())
+  for level in 0..=100 {
+    rule = town("calendar c layer {layer}\n22:00 to 23:00 at {level}%").calendars[0].rules[0]
+    expect rule.layer == layer and rule.level == level
+  }
+}
+
+test "a comment runs from the first # to the end of its line" {
+  expect town("# groups a # b\ngroups park # was #1, then #2\n  #").groups == ["park"]
+}
+
+test "a list may be long" {
+  names = List.filled_by(50, index => "g{index}")
+  parsed = town(
+    "groups {names.join(",")}\ncalendar c layer 1\nfor {names[1..].join(" , ")}\n12:00 to 12:00 at 0%"
+  )
+  expect parsed.groups == names
+  expect names.filter(name => parsed.calendars[0].has_group(name)) == names[1..]
+  expect february_days("except 1 feb, 3 feb, 5 feb, 7 feb, 9 feb to 27 feb") == [2, 4, 6, 8, 28]
+}
+
+test "capitals matter in a name" {
+  expect town("groups park, Park, PARK").groups == ["park", "Park", "PARK"]
+  expect mistake_in("for Park") == "t:3: error: no `groups` line declares `Park`"
+}
+
 test "a calendar with no `for` is for every group, and a file may use a later file's groups" {
   rule = "12:00 to 12:00 at 0%"
   parsed = parse([
@@ -83,8 +110,9 @@ test "mistakes in the groups and nights" {
   expect mistake_in("on fri,").starts_with("t:3: error: ``: expected nights such as")
   expect mistake_in("except 2027-01-02 to 2027-01-01")
     == "t:3: error: `2027-01-02 to 2027-01-01`: the range ends before it starts"
-  expect mistake_in("22:00 to 23:00 at 5%\non sat")
-    == "t:4: error: `on` applies to the whole calendar, so it goes above the rules"
+  (word, list) = each(("for", "park"), ("on", "sat"), ("during", "1 may"), ("except", "sun"))
+  expect mistake_in("22:00 to 23:00 at 5%\n{word} {list}")
+    == "t:4: error: `{word}` applies to the whole calendar, so it goes above the rules"
 }
 
 test "mistakes in declarations" {
@@ -99,4 +127,28 @@ test "mistakes in declarations" {
   expect mistake("calendar base layer top") == "t:1: error: `top` isn't a layer's number"
   expect mistake(each("calendar base", "22:00 to 23:00 at 5%"))
     == "t:1: error: expected a line such as `calendar weekend layer 2`"
+}
+
+test "a name can't be empty, or hide a space or a control character" {
+  name = each("", "a\u{a0}b", "a\u{1b}b", "a\u{202e}b")
+  expect mistake("groups park,{name}")
+    == "t:1: error: a group's name has to be one word, which `{name}` isn't"
+}
+
+test "a name can't be declared again in another file" {
+  (kind, text) =
+    each(("group", "groups x"), ("calendar", "calendar x layer 1\n12:00 to 12:00 at 0%"))
+  expect parse([Source { name: "a", text }, Source { name: "b", text }]) fails Mistake {
+    place: "b:1",
+    message: "the {kind} `x` is already declared at a:1",
+  }
+}
+
+test "a line of any one character is skipped or refused" {
+  for code in 0..256 {
+    line = "{Char(u8(code))}"
+    is_skipped = " \t\n\r\u{c}#".contains(line)
+    expect mistake_in(line)
+      .starts_with(if is_skipped { "accepted" } else { "t:3: error: expected a rule" })
+  }
 }

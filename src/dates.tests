@@ -14,6 +14,22 @@ test "weekdays, which may wrap around the week" {
   expect days("sat to mon", monday, "2027-02-07") == [1, 6, 7]
 }
 
+test "every weekday and month, in full or by three letters" {
+  for index, name in "monday tuesday wednesday thursday friday saturday sunday".words().list() {
+    for word in [name, name[..3]] { expect days(word, "2027-02-01", "2027-02-07") == [index + 1] }
+  }
+
+  months = "january february march april may june july august september october november december"
+  for index, name in months.words().list() {
+    first = "2027-{(index + 1).zero_pad(2)}-01"
+    for word in [name, name[..3]] { expect days("1 {word}", first, first) == [1] }
+  }
+}
+
+test "a range that ends on 28 February leaves out the 29th" {
+  expect days("1 mar to 28 feb", "2028-02-27", "2028-03-01") == [27, 28, 1]
+}
+
 test "days of every year, which may wrap around the year" {
   expect days("24 dec", "2027-01-01", "2028-12-31") == [24, 24]
   expect days("30 jan to 2 February", "2027-01-01", "2027-12-31") == [30, 31, 1, 2]

@@ -88,6 +88,22 @@ test "a conflict on the last night names both rules, and nothing is written" wit
   })
 }
 
+test "a conflict or a gap in the skipped hour is still an error" with scenarios {
+  (rules, error) = each(
+    ("12:00 to 12:00 at 5%\n01:10 to 01:50 at 9%", "two rules on layer 1 disagree from"),
+    ("12:00 to 01:10 at 5%\n01:50 to 12:00 at 9%", "no rule covers"),
+  )
+
+  with_tool(() => {
+    scenarios.write_file("town", "groups park\ncalendar base layer 1\n{rules}")
+    run = run_night("town", "2027-03-27")
+    expect run.exit_code == 1 and run.stdout == ""
+    expect run.stderr.starts_with(
+      "error: {error} 01:10 to 01:50 for park on the night of Sat 2027-03-27\n"
+    )
+  })
+}
+
 test "mistakes in the files" with scenarios {
   with_tool(() => {
     scenarios.write_file("empty", "")

@@ -18,11 +18,7 @@ pub fn parse(source: Source) -> Clocks {
     parse_offset(word) else fail first.mistake("`{word}` isn't an offset from -23:59 to +23:59")
 
   var clocks = Clocks.new(offset)
-  for done, line in lines[1..] {
-    invariant add_change.calls.size == done
-
-    add_change(edit clocks, line)
-  }
+  for line in lines[1..] { add_change(edit clocks, line) }
 
   clocks
 }

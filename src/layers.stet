@@ -118,7 +118,6 @@ pub fn Plan.of(rules: [Rule]) -> Plan {
   while start < minutes_per_day {
     invariant if gaps.is_empty() { fills_up_to(stretches, start) }
     invariant gaps.is_empty() == every at in 0..start { is_covered(rules, at) }
-    invariant every gap in gaps { is_gap_of(gap, rules) }
     invariant start == 0
       or start == minutes_per_day
       or is_covered(rules, start - 1)

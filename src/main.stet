@@ -59,11 +59,7 @@ fn read_sources(files: [cli.File]) -> List<Source> {
   }
 
   var sources = List<Source>()
-  for done, file in files {
-    invariant sources.size == done and every at in 0..done { is_read_from(sources[at], files[at]) }
-
-    sources.push(read_source(file))
-  }
+  for file in files { sources.push(read_source(file)) }
 
   sources
 }

@@ -49,4 +49,5 @@ test "dates, which include both ends" {
 expect parse("2027-01-02 to 2027-01-01") fails :backward
 expect parse(each("", "to", "fr", "fri sat", "fri to", "fri to 2027-01-01")) fails :unknown
 expect parse(each("30 feb", "0 jan", "99999999999999 jan", "dec 24", "2027-02-29")) fails :unknown
+expect parse("2027-01-01 to fri") fails :unknown
 expect format_night(date("2027-01-08")) == "Fri 2027-01-08"

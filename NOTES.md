@@ -26,6 +26,8 @@
   the same level don't conflict.
 - Programs come night by night, and within a night in the order that the groups were declared. A
   program has a line for its start, and then only where the brightness changes.
+- Only ASCII spaces, tabs and the like separate words or make a line blank. Outside a comment, a
+  no-break space is a mistake.
 - A name is one word, and capitals matter. No two groups, or two calendars, may share one.
 - Weekdays and months may be written in full or by three letters, in capitals or not. `29 feb` only
   matches in a leap year, and a range that ends on `28 feb` leaves it out.
@@ -34,4 +36,4 @@
   than a day from UTC. Noon follows the same rule as any other time, and a night that's skipped
   altogether has a program with only its `end` line.
 - Dates are in the years 0000 to 9999, so the last night that can be compiled is 9999-12-30.
-- `--out` is refused if it names one of the inputs.
+- `--out` is refused if it names one of the inputs, even through a link.

@@ -104,17 +104,39 @@ move, and an amount such as `1h` or `30m`. List every change up to the last nigh
 
 ## What's proved, and what's tested
 
-Proved, for any rules and clock changes once they've been read:
+Proved, for any calendars and clock changes once they've been read:
+- Every group gets one program for each night from `--from` to `--to`, in order. It's made from just
+  the calendars that name that group and that night, by `for`, `on`, `during` and `except`.
+- Of those calendars' rules, each minute takes the highest layer that covers it.
+- The calendars are refused if, and only if, two rules on one layer disagree or some minute has none,
+  for some group on one of those nights. The command then reports every such pair and every gap, and
+  exits with 1. Each one that it reports is real, for the group, night and times that it's given with.
 - Every real moment of a night has exactly one brightness. A program's moments are in order, and each
   night ends just as the next begins.
-- Of the rules that apply to a group on a night, each minute takes the highest layer that covers it.
-  They're refused if, and only if, two on one layer disagree or some minute has none. Every pair that
-  disagrees is found.
 - A night's times before noon fall on the date after its evening's.
 - The lamps follow the latest time that the clock has shown, through any skip or repeat.
-- The command only starts writing programs after all its files have compiled.
 
-Only tested: reading the files, choosing which calendars apply to a group and a night, the text of
-programs and errors, and that `--out` is never left half written. One test compares the whole command,
-on generated calendars and clock changes, with a model that watches the clock a minute at a time.
-Another compiles a year for 1,000 groups, which takes about a second.
+Proved of reading and writing:
+- Every file on the command line is read and handed to its parser.
+- A calendar keeps all that its `for`, `on`, `during` and `except` lines list, and no more. Each of its
+  other lines becomes a rule on its layer.
+- Each change in the clock file is applied, in order. The clocks move just as they would have shown its
+  date and time, by its amount and in its direction, and no earlier moment is affected.
+- The command only starts writing programs after all its files have compiled, and changes no file but
+  `--out`. It doesn't write that unless the system has said that it's none of the inputs.
+
+The proofs stop at text, and say nothing of a run that crashes or runs out of memory. These are only
+tested:
+- Splitting a file into calendars, lines and words, and what a name, date, time, amount, offset, layer
+  or level is read as. So is which mistakes in a file are refused, and that a right file isn't.
+- The text of programs and errors, and that each program's text reaches the output.
+- That a pair or a gap is reported only once, with the first night and group that have it.
+- That `--out` is never left half written.
+
+Three tests compare the whole command, its errors included, with a model that watches the clock a
+minute at a time. They generate calendars with several rules and limits in three files, up to three
+clock changes from one of six offsets, and up to three nights at one of seven times of year. Another
+compiles a year for 1,000 groups, which takes about a second.
+
+Checked at run time: that a moment which is printed lies in the years 0000 to 9999, and that no sum or
+index is out of range. The command crashes if one isn't, which no known input causes.

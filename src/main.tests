@@ -126,6 +126,23 @@ test "the range has to be in order, and end by the year 9999" with scenarios {
   })
 }
 
+test "no option can be given twice, so none is dropped" with scenarios {
+  (option, value) = each(
+    ("--clocks", "next-year"),
+    ("--from", "2027-07-02"),
+    ("--to", "2027-07-03"),
+    ("--out", "other"),
+  )
+
+  with_tool(() => {
+    scenarios.write_file("next-year", "offset +00:00\n2028-03-26 01:00 forward 1h")
+    expect run_command(
+      "town --clocks uk --from 2027-07-01 --to 2027-07-02 --out saved {option} {value}"
+    ) == refused(2, "lampcal: {option} was given twice (see --help)")
+    expect scenarios.read_file("saved") is none and scenarios.read_file("other") is none
+  })
+}
+
 test "--out holds the programs, and a refused run leaves it alone" with scenarios {
   with_tool(() => {
     expect run_night("town --out programs", "2027-01-08") == CommandResult {}

@@ -36,4 +36,5 @@
   than a day from UTC. Noon follows the same rule as any other time, and a night that's skipped
   altogether has a program with only its `end` line.
 - Dates are in the years 0000 to 9999, so the last night that can be compiled is 9999-12-30.
+- An option can only be given once, so all the clock changes go in one file.
 - `--out` is refused if it names one of the inputs, even through a link.

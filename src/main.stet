@@ -129,7 +129,7 @@ fn main() -> u8 {
     result == 1 and every sighting in problems.sightings { io.print_error(sighting.text()) called }
   }
 
-  options = cli.read<Options>("lampcal") catch e { return cli.report(e) }
+  options = cli.read<Options>("lampcal", reject_repeats: true) catch e { return cli.report(e) }
   (schedule, clocks) = compile(options) catch e {
     return match e {
       Mistake(mistake) => report_errors([mistake.text()])

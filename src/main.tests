@@ -115,6 +115,16 @@ test "mistakes in the files" with scenarios {
   })
 }
 
+test "a comment can't hide the rest of a file whose lines end with CR" with scenarios {
+  error = "error: this comment hides more lines, so save the file with LF or CR LF line endings"
+  with_tool(() => {
+    scenarios.write_file("bats", "# roost\rcalendar bats layer 9\r02:00 to 04:00 at 5%\r")
+    expect run_night("town bats", "2027-07-01") == refused(1, "bats:1: {error}")
+    scenarios.write_file("uk", "offset +00:00 # UK\r2027-03-28 01:00 forward 1h\r")
+    expect run_night("town", "2027-07-01") == refused(1, "uk:1: {error}")
+  })
+}
+
 test "the range has to be in order, and end by the year 9999" with scenarios {
   with_tool(() => {
     backward = run_command("town --clocks uk --from 2027-01-08 --to 2027-01-07")

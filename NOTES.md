@@ -28,6 +28,8 @@
   program has a line for its start, and then only where the brightness changes.
 - Only ASCII spaces, tabs and the like separate words or make a line blank. Outside a comment, a
   no-break space is a mistake.
+- Lines end with LF or CR LF. A comment with any other line break inside it, such as a bare CR, is a
+  mistake, since it would hide what looks like the next line.
 - A name is one word, and capitals matter. No two groups, or two calendars, may share one.
 - Weekdays and months may be written in full or by three letters, in capitals or not. `29 feb` only
   matches in a leap year, and a range that ends on `28 feb` leaves it out.

@@ -6,9 +6,12 @@ import ./source { Line, Mistake, Source }
 
 pub fn parse(source: Source) -> Clocks {
   // Each line after the first is added as a change, once and in order.
-  claim if succeeds { add_change.calls.size == source.lines().size - 1 }
+  claim if succeeds {
+    source.lines() returns all and add_change.calls.size == all.size - 1
+  }
+
   claim before add_change(_, line) {
-    source.lines().get(add_change.calls.size + 1) is some(next) and line == next
+    source.lines() returns all and all.get(add_change.calls.size + 1) is some(next) and line == next
   }
 
   lines = source.lines()

@@ -12,12 +12,24 @@ pub Mistake is Shown {
   fn text(self) -> Text { "{@place}: error: {@message}" }
 }
 
+// Only LF and CR LF end a line here, but an editor may show any of these as ending one too.
+const other_line_ends = "\r\u{b}\u{c}\u{85}\u{2028}\u{2029}"
+
 // Returns the lines that say something.
 pub fn Source.lines(self) -> List<Line> {
   var lines = List<Line>()
   for index, line in @text.lines() {
-    text = line.cut('#').0.trim()
-    if not text.is_empty() { lines.push(Line { place: "{@name}:{index + 1}", text }) }
+    place = "{@name}:{index + 1}"
+    (before, comment) = line.trim().cut('#')
+    if comment is some(words) and words.chars.any(c => other_line_ends.chars.has(c)) {
+      fail Mistake {
+        place,
+        message: "this comment hides more lines, so save the file with LF or CR LF line endings",
+      }
+    }
+
+    text = before.trim()
+    if not text.is_empty() { lines.push(Line { place, text }) }
   }
 
   lines

@@ -16,7 +16,7 @@ data Written { has_word: Bool, has_comment: Bool, ending: Ending }
 // Returns what's left of a file for its parser, or none if it's refused.
 fn kept(text: Str) -> Text? {
   source = Source { name: "s", text }
-  lines = source.lines()
+  lines = source.lines() catch _ { return none }
   lines.map(line => line.text).join("\n")
 }
 

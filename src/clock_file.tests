@@ -67,3 +67,9 @@ test "changes that can't happen" {
   expect mistake_in("2027-10-31 03:00 back 1h\n2027-03-28 02:00 forward 1h")
     == "c:3: error: this change has to come later than the one above it"
 }
+
+test "a change that's listed twice is refused" {
+  change = "2027-10-31 02:00 {each("back", "forward")} 1h"
+  expect mistake_in("{change}\n{change}")
+    == "c:3: error: the clocks already change at this date and time"
+}

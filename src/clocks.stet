@@ -15,6 +15,17 @@ pub type Clocks { first_offset: Offset, changes: List<Change> }
     every i in 0..j { @changes[i].at < @changes[j].at }
   }
 
+  // The clocks never move twice for one date and time, even if they come round to it again.
+  claim every j in 0..@changes.size {
+    every i in 0..j { @due(i) != @due(j) }
+  }
+
+// What the clock would have read as one of its changes happens.
+spec fn Clocks.due(self, index: Int) -> Int {
+  if not (0 <= index < @changes.size) { return 0 }
+  @changes[index].at + if index == 0 { @first_offset } else { @changes[index - 1].offset }
+}
+
 pub fn Clocks.new(offset: Offset) -> Clocks {
   claim every at: Int { result.reading(at) == at + offset }
   claim every at: Int { result.is_settled_before(at) }

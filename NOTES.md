@@ -34,9 +34,9 @@
 - Weekdays and months may be written in full or by three letters, in capitals or not. `29 feb` only
   matches in a leap year, and a range that ends on `28 feb` leaves it out.
 - A calendar with no rules is an error, and so is a run with no groups.
-- A clock change may be of any whole number of minutes, at any time, as long as the clocks stay less
-  than a day from UTC. Noon follows the same rule as any other time, and a night that's skipped
-  altogether has a program with only its `end` line.
+- A clock change may be of any whole number of minutes, at any time that no other change has, as
+  long as the clocks stay less than a day from UTC. Noon follows the same rule as any other time, and
+  a night that's skipped altogether has a program with only its `end` line.
 - Dates are in the years 0000 to 9999, so the last night that can be compiled is 9999-12-30.
 - An option can only be given once, so all the clock changes go in one file.
 - `--out` is refused if it names one of the inputs, even through a link.

@@ -94,7 +94,8 @@ This is examples/uk.clocks:
 
 The first line is the offset from UTC before any change, and is all that's needed where the clocks
 never change. Each change, in order, has the ordinary date and the time on the clock as it's about to
-move, and an amount such as `1h` or `30m`. List every change up to the last night that you compile.
+move, and an amount such as `1h` or `30m`. No two may have the same date and time. List every change
+up to the end of the last night that you compile, since nothing can tell that one is missing.
 
 **A time in a calendar takes effect when the clock first shows that time, or a later one.**
 - **Skipped times** take effect at the jump. If 01:00 becomes 02:00, `01:30 to 03:00` starts at

@@ -61,6 +61,10 @@ fn add_change(edit clocks: Clocks, line: Line) {
     fail line.mistake("this would put the clocks outside the years 0000 to 9999")
   }
 
+  if clocks.has_change_due(reading) {
+    fail line.mistake("the clocks already change at this date and time")
+  }
+
   if not clocks.add_change(reading, offset) {
     fail line.mistake("this change has to come later than the one above it")
   }

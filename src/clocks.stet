@@ -7,24 +7,22 @@ pub type Instant = Int
 // How many minutes the local clock is ahead of UTC.
 pub type Offset = Int where -minutes_per_day < it < minutes_per_day
 
-// The clock takes this offset from `at` onward.
-data Change { at: Instant, offset: Offset }
+// The clock takes this offset from `at` onward, when it would have read `due`.
+data Change { at: Instant, due: Reading, offset: Offset }
 
 pub type Clocks { first_offset: Offset, changes: List<Change> }
   claim every j in 0..@changes.size {
     every i in 0..j { @changes[i].at < @changes[j].at }
   }
 
-  // The clocks never move twice for one date and time, even if they come round to it again.
-  claim every j in 0..@changes.size {
-    every i in 0..j { @due(i) != @due(j) }
+  claim every i, change in @changes {
+    change.due == change.at + if i == 0 { @first_offset } else { @changes[i - 1].offset }
   }
 
-// What the clock would have read as one of its changes happens.
-spec fn Clocks.due(self, index: Int) -> Int {
-  if not (0 <= index < @changes.size) { return 0 }
-  @changes[index].at + if index == 0 { @first_offset } else { @changes[index - 1].offset }
-}
+  // The clocks never move twice for one date and time, even if they come round to it again.
+  claim every j in 0..@changes.size {
+    every i in 0..j { @changes[i].due != @changes[j].due }
+  }
 
 pub fn Clocks.new(offset: Offset) -> Clocks {
   claim every at: Int { result.reading(at) == at + offset }
@@ -53,6 +51,7 @@ pub spec fn Clocks.is_moved_from(self, before: Clocks, shown: Int, shift: Int) -
 // Adds a change that happens when the clock would have read `reading`. Returns false unless that's
 // after all the changes so far.
 pub fn Clocks.add_change(edit self, reading: Reading, offset: Offset) -> Bool {
+  proved require not @has_change_due(reading)
   claim result == (old self).is_settled_before(reading - (old self).last_offset())
   claim if result {
     @is_moved_from(old self, reading, offset - (old self).last_offset())
@@ -62,8 +61,12 @@ pub fn Clocks.add_change(edit self, reading: Reading, offset: Offset) -> Bool {
 
   at = reading - @last_offset()
   if @changes.last() is some(last) and at <= last.at { return false }
-  @changes.push(Change { at, offset })
+  @changes.push(Change { at, due: reading, offset })
   true
+}
+
+pub fn Clocks.has_change_due(self, reading: Reading) -> Bool {
+  @changes.any(change => change.due == reading)
 }
 
 pub fn Clocks.last_offset(self) -> Offset { @offset_after(@changes.size) }

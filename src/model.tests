@@ -177,6 +177,7 @@ const first_minute = -2 * day
 
 // Returns the offset in each real minute of nine days, or none if the jumps can't happen.
 fn watch_offsets(zone: Zone, jumps: [Jump]) -> List<Int>? {
+  if Set.of(jumps.map(jump => jump.reading())).size < jumps.size { return none }
   var offsets = List<Int>(), offset = zone.minutes, done = 0
   for minute in first_minute..7 * day {
     if jumps.get(done) is some(jump) and minute + offset == jump.reading() {

@@ -21,7 +21,8 @@
 - Conflicts and gaps are only looked for in the nights being compiled. They're judged by the times as
   written, so one that lies in a skipped hour is still an error.
 - Each pair of rules that disagree is reported once, with the first night and group where they meet.
-  Each gap is reported once for each group. Reading stops at the first mistake in a file.
+  Each gap is reported once for each group. Errors come night by night, conflicts before gaps.
+- Reading stops at the first mistake in a file.
 - Rules of one calendar share its layer, so they can conflict with each other. Overlapping rules with
   the same level don't conflict.
 - Programs come night by night, and within a night in the order that the groups were declared. A

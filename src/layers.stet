@@ -22,11 +22,9 @@ pub spec fn fills_up_to(stretches: [Stretch], end: Int) -> Bool {
     and every i in 1..stretches.size { stretches[i - 1].span.end == stretches[i].span.start }
 }
 
-// Two rules, by their positions, that give one layer different levels throughout `span`.
-pub data Conflict { first: Size, second: Size, span: Span }
-
-// Why rules don't make a plan. A gap is a part of the night that no rule covers.
-pub data Faults { conflicts: List<Conflict>, gaps: List<Span> }
+// The rules don't make a plan. A gap is a part of the night that no rule covers, and if there are
+// none, then two rules disagree.
+pub data Refusal { gaps: List<Span> }
 
 pub spec fn covers(span: Span, at: Int) -> Bool { span.start <= at < span.end }
 
@@ -64,21 +62,12 @@ pub spec fn disagree_over(a: Rule, b: Rule, span: Span) -> Bool {
     and span.end == min(a.span.end, b.span.end)
 }
 
-pub spec fn is_conflict_of(conflict: Conflict, rules: [Rule]) -> Bool {
-  conflict.first < conflict.second < rules.size
-    and disagree_over(rules[conflict.first], rules[conflict.second], conflict.span)
-}
+// Returns the time over which two rules disagree, if they do.
+pub fn Rule.clash(self, other: Rule) -> Span? {
+  claim (result is not none) == disagree(self, other)
+  claim if result is some(span) { disagree_over(self, other, span) }
 
-// Every pair that disagrees is named, and no other.
-pub spec fn are_conflicts_of(conflicts: [Conflict], rules: [Rule]) -> Bool {
-  (every conflict in conflicts { is_conflict_of(conflict, rules) })
-    and every second in 0..rules.size {
-      every first in 0..second {
-        if disagree(rules[first], rules[second]) {
-          any conflict in conflicts { conflict.first == first and conflict.second == second }
-        }
-      }
-    }
+  if @layer == other.layer and @level != other.level { @span.overlap(other.span) } else { none }
 }
 
 // No rule covers any of the span, which reaches a rule or noon at each end.
@@ -109,11 +98,9 @@ pub spec fn Plan.is_made_from(self, rules: [Rule]) -> Bool {
 pub fn Plan.of(rules: [Rule]) -> Plan {
   claim succeeds == can_be_planned(rules)
   claim if succeeds { result.is_made_from(rules) }
-  claim if fails Faults(faults) {
-    are_conflicts_of(faults.conflicts, rules) and are_gaps_of(faults.gaps, rules)
-  }
+  claim if fails Refusal(refusal) { are_gaps_of(refusal.gaps, rules) }
 
-  conflicts = find_conflicts(rules)
+  is_conflicted = has_conflict(rules)
   var stretches = List<Stretch>(), gaps = List<Span>(), start: NightTime = 0
   while start < minutes_per_day {
     invariant if gaps.is_empty() { fills_up_to(stretches, start) }
@@ -126,7 +113,7 @@ pub fn Plan.of(rules: [Rule]) -> Plan {
       is_covered(rules, at) or any gap in gaps { covers(gap, at) }
     }
 
-    invariant if conflicts.is_empty() {
+    invariant if not is_conflicted {
       every stretch in stretches { follows(rules, stretch) }
     }
 
@@ -139,31 +126,20 @@ pub fn Plan.of(rules: [Rule]) -> Plan {
     start = span.end
   }
 
-  if not conflicts.is_empty() or not gaps.is_empty() { fail Faults { conflicts, gaps } }
+  if is_conflicted or not gaps.is_empty() { fail Refusal { gaps } }
   Plan { stretches }
 }
 
-fn find_conflicts(rules: [Rule]) -> List<Conflict> {
-  // Every pair that disagrees is named, and no other.
-  claim every conflict in result { is_conflict_of(conflict, rules) }
-  claim every second in 0..rules.size {
-    every first in 0..second {
-      if disagree(rules[first], rules[second]) {
-        any conflict in result { conflict.first == first and conflict.second == second }
-      }
-    }
+fn has_conflict(rules: [Rule]) -> Bool {
+  claim result == any a in rules {
+    any b in rules { disagree(a, b) }
   }
 
-  var conflicts = List<Conflict>()
-  for second, b in rules {
-    for first, a in rules[..second] {
-      if a.layer == b.layer and a.level != b.level and a.span.overlap(b.span) is some(span) {
-        conflicts.push(Conflict { first, second, span })
-      }
-    }
+  for done, rule in rules {
+    if rules[..done].any(earlier => earlier.clash(rule) is not none) { return true }
   }
 
-  conflicts
+  false
 }
 
 fn top_rule(rules: [Rule], at: NightTime) -> read Rule? {

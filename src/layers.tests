@@ -9,11 +9,6 @@ fn levels(rules: [Rule]) -> List<(Int, Int)> {
   Plan.of(rules).stretches.map(stretch => (stretch.span.start / 60, Int(stretch.level)))
 }
 
-fn faults(rules: [Rule]) -> Faults {
-  _ = Plan.of(rules) catch found { return found }
-  panic("the rules were accepted")
-}
-
 test "a higher layer wins only for the hours that it covers, in whichever order they come" {
   base = rule(1, 0, 24, 30)
   festival = rule(2, 11, 14, 100)
@@ -32,12 +27,12 @@ test "rules on one layer may touch, or overlap if they agree" {
 
 test "rules on one layer that disagree are refused, even under a higher layer" {
   rules = [rule(1, 0, 14, 80), rule(2, 0, 24, 50), rule(1, 12, 24, 20)]
-  expect faults(rules).gaps.is_empty()
-  expect faults(rules).conflicts == [Conflict { first: 0, second: 2, span: hours(12, 14) }]
+  expect Plan.of(rules) fails Refusal { gaps: [] }
+  expect rules[0].clash(rules[2]) == hours(12, 14)
+  expect rules[0].clash(rules[1]) is none and rules[1].clash(rules[2]) is none
 }
 
 test "hours without a rule are refused" {
-  expect faults([rule(1, 5, 19, 80)])
-    == Faults { conflicts: [], gaps: [hours(0, 5), hours(19, 24)] }
-  expect faults([]).gaps == [hours(0, 24)]
+  expect Plan.of([rule(1, 5, 19, 80)]) fails Refusal { gaps: [hours(0, 5), hours(19, 24)] }
+  expect Plan.of([]) fails Refusal { gaps: [hours(0, 24)] }
 }

@@ -3,10 +3,10 @@ part proofs/schedule
 
 import time { Date }
 import ./calendar { Calendar, Town }
+import ./conflicts { Conflict, find_conflicts, name_all }
 import ./dates { format_night }
 import ./layers {
-  Faults, Plan, Rule, are_conflicts_of, are_gaps_of, can_be_planned, covers, disagree,
-  disagree_over, is_covered, is_gap_of,
+  Plan, Rule, are_gaps_of, can_be_planned, covers, disagree, disagree_over, is_covered, is_gap_of,
 }
 import ./night { Span, minutes_per_day }
 
@@ -33,9 +33,6 @@ pub data Sighting { problem: Problem, night: Date, group: Text }
 
 pub data Problems { sightings: List<Sighting> }
 
-// Two rules are reported together once, and a gap once for each group.
-type ProblemKey = conflict(first: Rule, second: Rule) | gap(group: Text, span: Span)
-
 // The sighting's group really has this problem on its night.
 pub spec fn Sighting.is_real(self, town: Town, nights: [Date]) -> Bool {
   town.groups.has(@group) and nights.has(@night) and @problem.is_in(town.rules_for(@group, @night))
@@ -51,13 +48,9 @@ pub spec fn Problem.is_in(self, rules: [Rule]) -> Bool {
 
 // Each pair of a group's rules that disagree is named, and so is each minute that has none.
 pub spec fn Problems.cover(self, group: Str, rules: [Rule]) -> Bool {
-  (every second in 0..rules.size {
-    every first in 0..second {
-      if disagree(rules[first], rules[second]) {
-        any sighting in @sightings {
-          sighting.problem is :conflict(a, b, _) and a == rules[first] and b == rules[second]
-        }
-      }
+  (every a in rules {
+    every b in rules {
+      if disagree(a, b) { @name(a, b) or @name(b, a) }
     }
   })
     and every at in 0..minutes_per_day {
@@ -67,12 +60,21 @@ pub spec fn Problems.cover(self, group: Str, rules: [Rule]) -> Bool {
     }
 }
 
+pub spec fn Problems.name(self, first: Rule, second: Rule) -> Bool {
+  any sighting in @sightings {
+    sighting.problem is :conflict(a, b, _) and a == first and b == second
+  }
+}
+
 // What's been found so far about one town.
 type Findings {
   plans: Map<Stack, Plan> = Map(),
-  refused: Set<(Text, Stack)> = Set(),
-  sightings: Map<ProblemKey, Sighting> = Map(),
+  refused: Map<Stack, List<Span>> = Map(),  // Each with its gaps, if it has any.
+  gaps: Gaps = Map(),
 }
+
+// A gap is reported once for each group.
+type Gaps = Map<(Text, Span), Sighting>
 
 pub fn Schedule.of(take town: Town, take nights: List<Date>) -> Schedule {
   claim succeeds == every night in nights {
@@ -109,17 +111,7 @@ pub fn Schedule.of(take town: Town, take nights: List<Date>) -> Schedule {
   }
 
   proof findings_decide(findings, town, nights)
-  if not findings.refused.is_empty() {
-    problems = Problems { sightings: findings.sightings.values() }
-    prove every night in nights {
-      every group in town.groups { problems.cover(group, town.rules_for(group, night)) }
-    } by {
-      noted_is_reported(findings.sightings, problems, group, town.rules_for(group, night))
-    }
-
-    fail problems
-  }
-
+  if not findings.refused.is_empty() { fail Problems.of(town, nights, findings.gaps) }
   Schedule { town, nights, by_group, plans: take findings.plans }
 }
 
@@ -135,15 +127,20 @@ fn Findings.add(
   proved require nights.has(night) and town.groups.has(group)
   claim @are_true(town, nights) and @has_seen(town, group, night)
   claim every other, _ in old @plans { @plans.has(other) }
-  claim every other in old @refused { @refused.has(other) }
+  claim every other, _ in old @refused { @refused.has(other) }
+  claim every key, _ in old @gaps { @gaps.has(key) }
 
-  if @plans.has(stack) or @refused.has((group, copy stack)) { return }
+  if @plans.has(stack) { return }
+  proof stack_holds_the_rules(town, group, night)
+  if not @refused.has(stack) { @plan(town, stack) }
+  if @refused.get(stack) is some(spans) { note_gaps(edit @gaps, spans, night, group) }
+}
+
+fn Findings.plan(edit self, town: Town, stack: Stack) {
   rules = stack.flat_map(index => town.calendars[index].rules)
   prove rules == rules_in(town, stack)
-  proof stack_holds_the_rules(town, group, night)
-  plan = Plan.of(rules) catch faults {
-    @refused.add((group, copy stack))
-    note_faults(edit @sightings, faults, rules, night, group)
+  plan = Plan.of(rules) catch refusal {
+    @refused[stack] = refusal.gaps
     return
   }
 
@@ -208,34 +205,42 @@ fn calendars_for(town: Town, group: Str) -> Stack {
   stack
 }
 
-fn note_faults(
-  edit sightings: Map<ProblemKey, Sighting>,
-  faults: Faults,
-  rules: [Rule],
-  night: Date,
-  group: Str,
-) {
-  proved require are_conflicts_of(faults.conflicts, rules) and are_gaps_of(faults.gaps, rules)
-  claim are_noted(sightings, group, rules)
-  claim every key, _ in old sightings { sightings.has(key) }
-  claim every key, sighting in sightings {
-    (old sightings).get(key) == sighting
-      or sighting.is_keyed(key)
-        and sighting.group == group
-        and sighting.night == night
-        and sighting.problem.is_in(rules)
+fn note_gaps(edit gaps: Gaps, spans: [Span], night: Date, group: Str) {
+  claim every span in spans { gaps.has((group, span)) }
+  claim every key, _ in old gaps { gaps.has(key) }
+  claim every key, sighting in gaps {
+    (old gaps).get(key) == sighting
+      or key.0 == group
+        and spans.has(key.1)
+        and sighting == Sighting { problem: :gap(key.1), night, group }
   }
 
-  for conflict in faults.conflicts {
-    first = rules[conflict.first]
-    second = rules[conflict.second]
-    _ = sightings.get_or_insert_by(:conflict(first, second), () => {
-      Sighting { problem: :conflict(first, second, conflict.span), night, group }
-    })
+  for span in spans {
+    _ = gaps.get_or_insert_by((group, span), () => Sighting { problem: :gap(span), night, group })
+  }
+}
+
+// Lists the problems night by night, with each night's conflicts before its gaps.
+fn Problems.of(town: Town, nights: [Date], gaps: Gaps) -> Problems {
+  proved require are_real(gaps, town, nights)
+  proved require every night in nights {
+    every group in town.groups { are_noted(gaps, group, town.rules_for(group, night)) }
   }
 
-  for span in faults.gaps {
-    _ = sightings.get_or_insert(:gap(group, span), Sighting { problem: :gap(span), night, group })
+  claim every sighting in result.sightings { sighting.is_real(town, nights) }
+  claim every night in nights {
+    every group in town.groups { result.cover(group, town.rules_for(group, night)) }
+  }
+
+  sightings = find_conflicts(town, nights).map(sighting_of) + gaps.values()
+  Problems { sightings: sightings.sorted_by(sighting => sighting.night.day_number()) }
+}
+
+fn sighting_of(conflict: Conflict) -> Sighting {
+  Sighting {
+    problem: :conflict(conflict.first, conflict.second, conflict.span),
+    night: conflict.night,
+    group: conflict.group,
   }
 }
 

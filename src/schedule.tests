@@ -127,3 +127,28 @@ test "all of a group's gaps are reported, in one night or in several" {
     "error: no rule covers 09:00 to 12:00 for square on the night of Sat 2027-01-09",
   ]
 }
+
+test "problems come night by night, with each night's conflicts before its gaps" {
+  calendars = """
+    calendar base layer 1
+      12:00 to 07:00 at 10%
+    calendar day layer 0
+      except fri, sat
+      12:00 to 12:00 at 0%
+    calendar market layer 1
+      for park
+      on sat
+      22:00 to 23:00 at 90%
+    calendar bats layer 1
+      for square
+      on fri, sat
+      01:00 to 04:00 at 5%
+    """
+
+  expect problems(calendars).map(problem => copy problem.lines()[0]) == [
+    "error: two rules on layer 1 disagree from 01:00 to 04:00 for square on the night of Fri 2027-01-08",
+    "error: no rule covers 07:00 to 12:00 for park on the night of Fri 2027-01-08",
+    "error: no rule covers 07:00 to 12:00 for square on the night of Fri 2027-01-08",
+    "error: two rules on layer 1 disagree from 22:00 to 23:00 for park on the night of Sat 2027-01-09",
+  ]
+}

@@ -1,6 +1,6 @@
 #!/bin/sh
 # Refuses a city's year with one mistake made many times, for each way that groups and nights can
-# share it. Each run takes a second or so if an error is only worked out once, and a minute or more
+# share it. Each run takes a few seconds if an error is only worked out once, and a minute or more
 # if it's worked out again for every group or night that has it.
 set -eu
 

@@ -53,41 +53,31 @@ spec fn are_by_group(by_group: [Stack], town: Town) -> Bool {
 }
 
 spec fn Findings.has_seen(self, town: Town, group: Text, night: Date) -> Bool {
-  @plans.has(stack_for(town, group, night)) or any refusal in @refused {
-    refusal.0 == group and refusal.1 == stack_for(town, group, night)
+  @plans.has(stack_for(town, group, night))
+    or @refused.has(stack_for(town, group, night))
+      and are_noted(@gaps, group, town.rules_for(group, night))
+}
+
+spec fn are_noted(gaps: Gaps, group: Text, rules: [Rule]) -> Bool {
+  every at in 0..minutes_per_day {
+    is_covered(rules, at) or any span: Span { covers(span, at) and gaps.has((group, span)) }
   }
 }
 
-spec fn Sighting.is_keyed(self, key: ProblemKey) -> Bool {
-  match key {
-    :conflict(first, second) => @problem is :conflict(a, b, _) and a == first and b == second
-    :gap(group, span) => @group == group and @problem == :gap(span)
+spec fn are_real(gaps: Gaps, town: Town, nights: [Date]) -> Bool {
+  every key, sighting in gaps {
+    sighting.group == key.0 and sighting.problem == :gap(key.1) and sighting.is_real(town, nights)
   }
-}
-
-spec fn are_noted(sightings: Map<ProblemKey, Sighting>, group: Text, rules: [Rule]) -> Bool {
-  (every second in 0..rules.size {
-    every first in 0..second {
-      if disagree(rules[first], rules[second]) {
-        sightings.has(:conflict(rules[first], rules[second]))
-      }
-    }
-  })
-    and every at in 0..minutes_per_day {
-      is_covered(rules, at)
-        or any span: Span { covers(span, at) and sightings.has(:gap(group, span)) }
-    }
 }
 
 spec fn Findings.are_true(self, town: Town, nights: [Date]) -> Bool {
-  are_right(@plans, town)
-    and (every key, sighting in @sightings {
-      sighting.is_keyed(key) and sighting.is_real(town, nights)
-    })
-    and every refusal in @refused {
-      not can_be_planned(rules_in(town, refusal.1))
-        and are_noted(@sightings, refusal.0, rules_in(town, refusal.1))
-    }
+  are_right(@plans, town) and are_real(@gaps, town, nights) and every stack, spans in @refused {
+    not can_be_planned(rules_in(town, stack))
+      and are_gaps_of(spans, rules_in(town, stack))
+      and any night in nights {
+        any group in town.groups { stack == stack_for(town, group, night) }
+      }
+  }
 }
 
 proof fn findings_decide(findings: Findings, town: Town, nights: [Date]) {
@@ -102,7 +92,7 @@ proof fn findings_decide(findings: Findings, town: Town, nights: [Date]) {
 
   claim every night in nights {
     every group in town.groups {
-      are_noted(findings.sightings, group, town.rules_for(group, night))
+      are_noted(findings.gaps, group, town.rules_for(group, night))
     }
   }
 
@@ -113,18 +103,4 @@ proof fn findings_decide(findings: Findings, town: Town, nights: [Date]) {
   } by {
     stack_holds_the_rules(town, group, night)
   }
-}
-
-proof fn noted_is_reported(
-  sightings: Map<ProblemKey, Sighting>,
-  problems: Problems,
-  group: Text,
-  rules: [Rule],
-) {
-  require are_noted(sightings, group, rules)
-  require every key, sighting in sightings {
-    sighting.is_keyed(key) and problems.sightings.has(sighting)
-  }
-
-  claim problems.cover(group, rules)
 }

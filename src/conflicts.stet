@@ -1,0 +1,220 @@
+// Names the rules that disagree, anywhere in a town. It goes by pairs of calendars, since one pair
+// may meet for every group on every night, and is still only one error.
+part proofs/conflicts
+
+import time { Date }
+import ./calendar { Calendar, Town }
+import ./layers { Rule, disagree, disagree_over }
+import ./night { Span }
+
+// Two rules that give one layer different levels throughout `span`, with the first night and group
+// that have them both.
+pub data Conflict { first: Rule, second: Rule, span: Span, night: Date, group: Text }
+
+type Found = Map<(Rule, Rule), Conflict>
+
+pub spec fn Conflict.is_real(self, town: Town, nights: [Date]) -> Bool {
+  town.groups.has(@group)
+    and nights.has(@night)
+    and town.rules_for(@group, @night).has(@first)
+    and town.rules_for(@group, @night).has(@second)
+    and disagree_over(@first, @second, @span)
+}
+
+// Each pair of these rules that disagree is among the conflicts, one way round or the other.
+pub spec fn name_all(conflicts: [Conflict], rules: [Rule]) -> Bool {
+  every a in rules {
+    every b in rules {
+      if disagree(a, b) {
+        any conflict in conflicts {
+          conflict.first == a and conflict.second == b
+            or conflict.first == b and conflict.second == a
+        }
+      }
+    }
+  }
+}
+
+pub fn find_conflicts(town: Town, nights: [Date]) -> List<Conflict> {
+  claim every conflict in result { conflict.is_real(town, nights) }
+  claim every night in nights {
+    every group in town.groups { name_all(result, town.rules_for(group, night)) }
+  }
+
+  calendars = town.calendars
+  nights_of = calendars.map(calendar => nights_for(calendar, nights))
+
+  // The latest group so far that has each calendar. Two calendars with the same one were compared
+  // by then.
+  var last_group = List<Int?>.filled(calendars.size, none), found: Found = Map()
+  for at, group in town.groups {
+    invariant are_real(found, town, nights) and last_group.size == calendars.size
+    invariant every past in town.groups[..at] { is_searched(found, calendars, nights, past) }
+    invariant every index, last in last_group {
+      if last is some(past) {
+        0 <= past < at and calendars[index].names_group(town.groups[past])
+      }
+    }
+
+    stack = calendars_in_use(calendars, nights_of, group)
+    search(edit found, town, proof_only(nights), nights_of, stack, last_group, group)
+    for index in stack { last_group[index] = at }
+  }
+
+  prove every night in nights {
+    every group in town.groups { name_all(found.values(), town.rules_for(group, night)) }
+  } by {
+    searched_is_named(found, town, nights, group, night)
+  }
+
+  found.values()
+}
+
+fn nights_for(calendar: Calendar, nights: [Date]) -> List<Date> {
+  claim are_nights_of(result, calendar, nights)
+
+  nights.filter(night => calendar.has_night(night))
+}
+
+// Returns the positions of a group's calendars, leaving out those that have no nights.
+fn calendars_in_use(calendars: [Calendar], nights_of: [List<Date>], group: Str) -> List<Size> {
+  proved require nights_of.size == calendars.size
+  claim is_stack_of(result, calendars, nights_of, group)
+
+  var stack = List<Size>()
+  for index, calendar in calendars {
+    invariant is_stack_of(stack, calendars[..index], nights_of[..index], group)
+
+    if not nights_of[index].is_empty() and calendar.has_group(group) { stack.push(index) }
+  }
+
+  stack
+}
+
+// Compares each pair of one group's calendars that share a night, unless they've been compared.
+fn search(
+  edit found: Found,
+  town: Town,
+  nights: ProofOnly<List<Date>>,
+  nights_of: [List<Date>],
+  stack: [Size],
+  last_group: [Int?],
+  group: Text,
+) {
+  spec calendars = town.calendars
+  proved require nights_of.size == calendars.size and last_group.size == calendars.size
+  proved require every index, own in nights_of { are_nights_of(own, calendars[index], nights) }
+  proved require is_stack_of(stack, calendars, nights_of, group) and town.groups.has(group)
+  proved require are_real(found, town, nights)
+  proved require every a in stack {
+    every b in stack {
+      if last_group[a] is not none and last_group[a] == last_group[b] {
+        is_compared(found, calendars[a], calendars[b], nights)
+      }
+    }
+  }
+
+  claim are_real(found, town, nights) and is_searched(found, calendars, nights, group)
+  claim every key, _ in old found { found.has(key) }
+
+  for done, later in stack {
+    invariant are_real(found, town, nights)
+    invariant every key, _ in old found { found.has(key) }
+    invariant every a in stack[..done] {
+      every b in stack[..done] { is_compared(found, calendars[a], calendars[b], nights) }
+    }
+
+    spec before = found
+    for at, earlier in stack[..done + 1] {
+      invariant are_real(found, town, nights)
+      invariant every key, _ in before { found.has(key) }
+      invariant every a in stack[..at] {
+        is_compared(found, calendars[a], calendars[later], nights)
+      }
+
+      spec so_far = found
+      prove if last_group[later] is not none and last_group[later] == last_group[earlier] {
+        is_compared(found, calendars[earlier], calendars[later], nights)
+      }
+
+      if last_group[later] is not none and last_group[later] == last_group[earlier] { continue }
+      night = first_shared_night(town.calendars, proof_only(nights), nights_of, earlier, later)
+        else continue
+      proof calendar_gives_rules(town, earlier, group, night)
+      proof calendar_gives_rules(town, later, group, night)
+      compare(edit found, town.calendars, earlier, later, night, group)
+      prove every a in stack[..at] {
+        is_compared(found, calendars[a], calendars[later], nights)
+      } by {
+        stays_compared(so_far, found, calendars[a], calendars[later], nights)
+      }
+    }
+  }
+}
+
+// Looks through the shorter list, which for most pairs has just one night.
+fn first_shared_night(
+  calendars: [Calendar],
+  nights: ProofOnly<List<Date>>,
+  nights_of: [List<Date>],
+  a: Size,
+  b: Size,
+) -> Date? {
+  proved require nights_of.size == calendars.size and a < calendars.size and b < calendars.size
+  proved require every index, own in nights_of { are_nights_of(own, calendars[index], nights) }
+  claim match result {
+    some(night) =>
+      nights.has(night) and calendars[a].names_night(night) and calendars[b].names_night(night)
+    none => every night in nights {
+      not (calendars[a].names_night(night) and calendars[b].names_night(night))
+    }
+  }
+
+  (rarer, other) = if nights_of[a].size <= nights_of[b].size { (a, b) } else { (b, a) }
+  nights_of[rarer].first_where(night => calendars[other].has_night(night))
+}
+
+// Adds the conflicts between two calendars, or within one if they're the same.
+fn compare(
+  edit found: Found,
+  calendars: [Calendar],
+  earlier: Size,
+  later: Size,
+  night: Date,
+  group: Str,
+) {
+  proved require earlier < calendars.size and later < calendars.size
+  claim has_pairs(found, calendars[earlier].rules, calendars[later].rules)
+  claim every key, _ in old found { found.has(key) }
+  claim every key, conflict in found {
+    (old found).get(key) == conflict
+      or key == (conflict.first, conflict.second)
+        and conflict.night == night
+        and conflict.group == group
+        and calendars[earlier].rules.has(conflict.first)
+        and calendars[later].rules.has(conflict.second)
+        and disagree_over(conflict.first, conflict.second, conflict.span)
+  }
+
+  rules = calendars[earlier].rules
+  for done, second in calendars[later].rules {
+    invariant has_pairs(
+      found,
+      if earlier == later { rules[..done] } else { rules },
+      calendars[later].rules[..done],
+    )
+
+    spec before = found
+    for at, first in rules[..if earlier == later { done } else { rules.size }] {
+      invariant every key, _ in before { found.has(key) }
+      invariant every past in rules[..at] {
+        if disagree(past, second) { found.has((past, second)) }
+      }
+
+      span = first.clash(second) else continue
+      _ = found.get_or_insert_by((first, second), () => {
+        Conflict { first, second, span, night, group }
+      })
+    }
+  }
+}

@@ -1,0 +1,90 @@
+// The terms and lemmas that only the proofs in conflicts.stet use.
+part of conflicts
+
+spec fn are_real(found: Found, town: Town, nights: [Date]) -> Bool {
+  every key, conflict in found {
+    key == (conflict.first, conflict.second) and conflict.is_real(town, nights)
+  }
+}
+
+spec fn are_nights_of(own: [Date], calendar: Calendar, nights: [Date]) -> Bool {
+  (every night in own { nights.has(night) and calendar.names_night(night) })
+    and every night in nights {
+      if calendar.names_night(night) { own.has(night) }
+    }
+}
+
+spec fn is_stack_of(
+  stack: [Size],
+  calendars: [Calendar],
+  nights_of: [List<Date>],
+  group: Str,
+) -> Bool {
+  nights_of.size == calendars.size
+    and (every index in stack {
+      index < calendars.size and calendars[index].names_group(group)
+    })
+    and every index, calendar in calendars {
+      if calendar.names_group(group) and nights_of[index].size > 0 { stack.has(index) }
+    }
+}
+
+spec fn has_pairs(found: Found, these: [Rule], those: [Rule]) -> Bool {
+  every a in these {
+    every b in those {
+      if disagree(a, b) { found.has((a, b)) or found.has((b, a)) }
+    }
+  }
+}
+
+// If the calendars share a night, all their conflicts have been found.
+spec fn is_compared(found: Found, a: Calendar, b: Calendar, nights: [Date]) -> Bool {
+  every night in nights {
+    if a.names_night(night) and b.names_night(night) { has_pairs(found, a.rules, b.rules) }
+  }
+}
+
+spec fn is_searched(found: Found, calendars: [Calendar], nights: [Date], group: Str) -> Bool {
+  every a in calendars {
+    every b in calendars {
+      if a.names_group(group) and b.names_group(group) { is_compared(found, a, b, nights) }
+    }
+  }
+}
+
+proof fn calendar_gives_rules(town: Town, index: Size, group: Str, night: Date) {
+  require index < town.calendars.size
+  require town.calendars[index].names_group(group) and town.calendars[index].names_night(night)
+  claim every rule in town.calendars[index].rules { town.rules_for(group, night).has(rule) }
+}
+
+proof fn searched_is_named(found: Found, town: Town, nights: [Date], group: Str, night: Date) {
+  require are_real(found, town, nights) and is_searched(found, town.calendars, nights, group)
+  require nights.has(night)
+  claim name_all(found.values(), town.rules_for(group, night))
+
+  rules = town.rules_for(group, night)
+  prove every rule in rules {
+    any calendar in town.calendars {
+      calendar.names_group(group) and calendar.names_night(night) and calendar.rules.has(rule)
+    }
+  }
+
+  prove has_pairs(found, rules, rules)
+  pairs_are_named(found, town, nights, rules)
+}
+
+proof fn pairs_are_named(found: Found, town: Town, nights: [Date], rules: [Rule]) {
+  require are_real(found, town, nights) and has_pairs(found, rules, rules)
+  claim name_all(found.values(), rules)
+
+  prove every key, conflict in found {
+    found.values().has(conflict) and key == (conflict.first, conflict.second)
+  }
+}
+
+proof fn stays_compared(before: Found, after: Found, a: Calendar, b: Calendar, nights: [Date]) {
+  require is_compared(before, a, b, nights)
+  require every key, _ in before { after.has(key) }
+  claim is_compared(after, a, b, nights)
+}

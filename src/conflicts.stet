@@ -48,7 +48,6 @@ pub fn find_conflicts(town: Town, nights: [Date]) -> List<Conflict> {
   // by then.
   var last_group = List<Int?>.filled(calendars.size, none), found: Found = Map()
   for at, group in town.groups {
-    invariant are_real(found, town, nights) and last_group.size == calendars.size
     invariant every past in town.groups[..at] { is_searched(found, calendars, nights, past) }
     invariant every index, last in last_group {
       if last is some(past) {
@@ -83,8 +82,6 @@ fn calendars_in_use(calendars: [Calendar], nights_of: [List<Date>], group: Str) 
 
   var stack = List<Size>()
   for index, calendar in calendars {
-    invariant is_stack_of(stack, calendars[..index], nights_of[..index], group)
-
     if not nights_of[index].is_empty() and calendar.has_group(group) { stack.push(index) }
   }
 
@@ -118,7 +115,6 @@ fn search(
   claim every key, _ in old found { found.has(key) }
 
   for done, later in stack {
-    invariant are_real(found, town, nights)
     invariant every key, _ in old found { found.has(key) }
     invariant every a in stack[..done] {
       every b in stack[..done] { is_compared(found, calendars[a], calendars[b], nights) }

@@ -113,6 +113,7 @@ pub fn Plan.of(rules: [Rule]) -> Plan {
       is_covered(rules, at) or any gap in gaps { covers(gap, at) }
     }
 
+    // Without a conflict, it doesn't matter which of the top layer's rules gives the level.
     invariant if not is_conflicted {
       every stretch in stretches { follows(rules, stretch) }
     }

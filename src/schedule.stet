@@ -137,6 +137,8 @@ fn Findings.add(
 }
 
 fn Findings.plan(edit self, town: Town, stack: Stack) {
+  claim @plans.has(stack) or @refused.has(stack)
+
   rules = stack.flat_map(index => town.calendars[index].rules)
   prove rules == rules_in(town, stack)
   plan = Plan.of(rules) catch refusal {

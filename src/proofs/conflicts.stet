@@ -70,17 +70,12 @@ proof fn searched_is_named(found: Found, town: Town, nights: [Date], group: Str,
     }
   }
 
-  prove has_pairs(found, rules, rules)
   pairs_are_named(found, town, nights, rules)
 }
 
 proof fn pairs_are_named(found: Found, town: Town, nights: [Date], rules: [Rule]) {
   require are_real(found, town, nights) and has_pairs(found, rules, rules)
   claim name_all(found.values(), rules)
-
-  prove every key, conflict in found {
-    found.values().has(conflict) and key == (conflict.first, conflict.second)
-  }
 }
 
 proof fn stays_compared(before: Found, after: Found, a: Calendar, b: Calendar, nights: [Date]) {

@@ -119,10 +119,11 @@ Proved, for any calendars and clock changes once they've been read:
 
 Proved of reading and writing:
 - Every file on the command line is read and handed to its parser.
-- A calendar keeps all that its `for`, `on`, `during` and `except` lines list, and no more. Each of its
-  other lines becomes a rule on its layer.
-- Each change in the clock file is applied, in order. The clocks move just as they would have shown its
-  date and time, by its amount and in its direction, and no earlier moment is affected.
+- Reading a calendar's lines keeps all that its `for`, `on`, `during` and `except` lines list, and no
+  more. Each of its other lines becomes a rule on its layer.
+- Each change in the clock file is read, in order. Reading one moves the clocks just as they would have
+  shown its date and time, by its amount and in its direction, and affects no earlier moment. They
+  never move twice for one date and time.
 - The command only starts writing programs after all its files have compiled, and changes no file but
   `--out`. It doesn't write that unless the system has said that it's none of the inputs.
 
@@ -130,6 +131,9 @@ The proofs stop at text, and say nothing of a run that crashes or runs out of me
 tested:
 - Splitting a file into calendars, lines and words, and what a name, date, time, amount, offset, layer
   or level is read as. So is which mistakes in a file are refused, and that a right file isn't.
+- That the calendars and clocks which were read from those lines are all handed on to be compiled,
+  unchanged.
+- That an option given twice is refused.
 - The text of programs and errors, and that each program's text reaches the output.
 - That a pair or a gap is reported only once, with the first night and group that have it.
 - That `--out` is never left half written.
@@ -137,7 +141,8 @@ tested:
 Three tests compare the whole command, its errors included, with a model that watches the clock a
 minute at a time. They generate calendars with several rules and limits in three files, up to three
 clock changes from one of six offsets, and up to three nights at one of seven times of year. Another
-compiles a year for 1,000 groups, which takes about a second.
+compiles a year for 1,000 groups, which takes about a second, and one checks that a year with the same
+mistake made hundreds of times is refused in seconds.
 
 Checked at run time: that a moment which is printed lies in the years 0000 to 9999, and that no sum or
 index is out of range. The command crashes if one isn't, which no known input causes.

@@ -1,19 +1,12 @@
 # Notes
 
 ## Open questions
-- **Do equal layers still conflict where a higher layer hides both?** The spec says that equal
-  layers that disagree are an error, with no exception, so they do.
-- **What is the brightness when no rule covers a time?** The spec wants every moment to have one,
-  and names no default. Guessing "off" could darken a street, so it's an error.
 - **Should a clock file say how far it goes?** Nights after its last change keep the last offset,
   with no warning. So examples/uk.clocks, which stops in 2027, puts July 2028 an hour out. A line such
   as `until 2027-12-31` would let later nights be refused, but every clock file would need one.
 - **Should `#` begin a comment in the middle of a word?** It does, so `groups road#1, road#2` silently
   declares one group, `road`, and `for road#2` means all of it. Refusing a `#` that touches a word
   would catch that, but would also refuse `at 5%# note`.
-- **Should the list of errors have a limit?** It has none, since the spec wants the rules that disagree
-  named. Leaving `for` off 1,000 calendars can give 490,000 errors, and that grows with the square of
-  their number. Stopping after, say, 100 would leave the others unnamed until those were mended.
 - **Should a no-break space count as a space?** It's refused, which is safe, but the error doesn't say
   why, and text pasted from a document may have them.
 
@@ -29,6 +22,11 @@
 7. If anything is wrong with my calendars, no program is written.
 
 ## Other rules
+- Equal layers conflict even where a higher layer hides both.
+- A time that no rule covers is an error. There's no default brightness.
+- The list of errors has no limit.
+- A conflict names its two rules in the order they were read: by file on the command line, then by
+  line.
 - Conflicts and gaps are only looked for in the nights being compiled. They're judged by the times as
   written, so one that lies in a skipped hour is still an error.
 - Each pair of rules that disagree is reported once, with the first night and group where they meet.

@@ -136,6 +136,16 @@ test "the range has to be in order, and end by the year 9999" with scenarios {
   })
 }
 
+test "a night in a year that the clock file doesn't have is refused" with scenarios {
+  (weekday, night) = each(("Sat", "2028-07-01"), ("Wed", "2026-07-01"))
+  with_tool(() => {
+    expect run_night("town", night) == refused(1, """
+      error: uk covers the nights 2027-01-01 to 2027-12-31, not {weekday} {night}
+        list every clock change up to the nights you want, and give the nights in a `covers` line
+      """)
+  })
+}
+
 test "no option can be given twice, so none is dropped" with scenarios {
   (option, value) = each(
     ("--clocks", "next-year"),

@@ -4,6 +4,18 @@ import ./clocks { Clocks, Offset }
 import ./night { date_of, parse_time, reading_on_date }
 import ./source { Line, Mistake, Source }
 
+// A clock file with these lines says what the clocks do on this night. It covers whole years, from
+// the earliest that's written in its changes to the latest, or every night if it has none.
+pub spec fn covers(lines: [Line], night: Date) -> Bool {
+  lines.size <= 1
+    or (any line in lines[1..] { date_on(line) is some(date) and date.year <= night.year })
+      and any line in lines[1..] { date_on(line) is some(date) and date.year >= night.year }
+}
+
+spec fn date_on(line: Line) -> Date? {
+  if line.words() is [day, ..] { Date.parse(day) } else { none }
+}
+
 pub fn parse(source: Source) -> Clocks {
   // Each line after the first is added as a change, once and in order.
   claim if succeeds {

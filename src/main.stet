@@ -81,6 +81,15 @@ fn compile(options: Options) -> (Schedule, Clocks) {
     }
   }
 
+  // The clock file covers every one of its nights.
+  claim if succeeds {
+    any clock_file.parse(source) returned _ {
+      is_read_from(source, options.clocks)
+        and source.lines() returns lines
+        and every night in result.0.nights { clock_file.covers(lines, night) }
+    }
+  }
+
   check_out(options)
   town = calendar_file.parse(read_sources(options.calendars))
   if town.groups.is_empty() { fail NoGroups {} }

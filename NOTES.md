@@ -1,9 +1,6 @@
 # Notes
 
 ## Open questions
-- **Should a clock file say how far it goes?** Nights after its last change keep the last offset,
-  with no warning. So examples/uk.clocks, which stops in 2027, puts July 2028 an hour out. A line such
-  as `until 2027-12-31` would let later nights be refused, but every clock file would need one.
 - **Should `#` begin a comment in the middle of a word?** It does, so `groups road#1, road#2` silently
   declares one group, `road`, and `for road#2` means all of it. Refusing a `#` that touches a word
   would catch that, but would also refuse `at 5%# note`.
@@ -20,6 +17,7 @@
 5. A clock change never makes the lamps go through part of their calendar twice.
 6. A calendar touches only the groups and the nights that it names.
 7. If anything is wrong with my calendars, no program is written.
+8. No program is ever written for a night that my clock file doesn't cover.
 
 ## Other rules
 - Equal layers conflict even where a higher layer hides both.
@@ -31,6 +29,8 @@
   written, so one that lies in a skipped hour is still an error.
 - Each pair of rules that disagree is reported once, with the first night and group where they meet.
   Each gap is reported once for each group. Errors come night by night, conflicts before gaps.
+- Mistakes in the files are looked for first, then a night that the clock file doesn't cover, and
+  only then conflicts and gaps.
 - Reading stops at the first mistake in a file.
 - Rules of one calendar share its layer, so they can conflict with each other. Overlapping rules with
   the same level don't conflict.

@@ -94,8 +94,17 @@ This is examples/uk.clocks:
 
 The first line is the offset from UTC before any change, and is all that's needed where the clocks
 never change. Each change, in order, has the ordinary date and the time on the clock as it's about to
-move, and an amount such as `1h` or `30m`. No two may have the same date and time. List every change
-up to the end of the last night that you compile, since nothing can tell that one is missing.
+move, and an amount such as `1h` or `30m`. No two may have the same date and time.
+
+**Only the nights that the clock file covers can be compiled.** A file with changes covers the nights
+from 1 January of the earliest year written in them to 31 December of the latest, and a file with only
+`offset` covers every night. Any other night is refused, with exit code 1:
+
+    error: examples/uk.clocks covers the nights 2027-01-01 to 2027-12-31, not Sat 2028-01-01
+      list every clock change up to the nights you want, and give the nights in a `covers` line
+
+A change that's missing within the covered nights can't be noticed. So list every change up to the end
+of the last one, which is noon on the day after its date.
 
 **A time in a calendar takes effect when the clock first shows that time, or a later one.**
 - **Skipped times** take effect at the jump. If 01:00 becomes 02:00, `01:30 to 03:00` starts at

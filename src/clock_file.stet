@@ -1,8 +1,11 @@
 // Reads the file of clock changes, and stops at the first mistake.
 import time { Date }
 import ./clocks { Clocks, Offset }
+import ./coverage { Coverage }
 import ./night { date_of, parse_time, reading_on_date }
 import ./source { Line, Mistake, Source }
+
+pub data ClockFile { clocks: Clocks, coverage: Coverage }
 
 // A clock file with these lines says what the clocks do on this night. It covers whole years, from
 // the earliest that's written in its changes to the latest, or every night if it has none.
@@ -16,7 +19,7 @@ spec fn date_on(line: Line) -> Date? {
   if line.words() is [day, ..] { Date.parse(day) } else { none }
 }
 
-pub fn parse(source: Source) -> Clocks {
+pub fn parse(source: Source) -> ClockFile {
   // Each line after the first is added as a change, once and in order.
   claim if succeeds {
     source.lines() returns all and add_change.calls.size == all.size - 1
@@ -26,21 +29,33 @@ pub fn parse(source: Source) -> Clocks {
     source.lines() returns all and all.get(add_change.calls.size + 1) is some(next) and line == next
   }
 
+  claim if succeeds {
+    source.lines() returns all
+      and every night: Date { result.coverage.has(night) == covers(all, night) }
+  }
+
   lines = source.lines()
   first = lines.first() else fail Mistake { place: source.name, message: offset_expected }
   ["offset", word] = first.words() else fail first.mistake(offset_expected)
   offset =
     parse_offset(word) else fail first.mistake("`{word}` isn't an offset from -23:59 to +23:59")
 
-  var clocks = Clocks.new(offset)
-  for line in lines[1..] { add_change(edit clocks, line) }
+  var clocks = Clocks.new(offset), dates = List<Date>()
+  for done, line in lines[1..] {
+    invariant dates.size == done and every at, date in dates { date_on(lines[1..][at]) == date }
 
-  clocks
+    dates.push(add_change(edit clocks, line))
+  }
+
+  ClockFile { clocks, coverage: Coverage.of_years(dates) }
 }
 
 const offset_expected = "a clock file begins with a line such as `offset +00:00`"
 
-fn add_change(edit clocks: Clocks, line: Line) {
+// Returns the date that's written on the line.
+fn add_change(edit clocks: Clocks, line: Line) -> Date {
+  claim if succeeds { date_on(line) == result }
+
   // The clocks move at the date and time on the line, by its amount and in its direction.
   claim if succeeds {
     line.words() is [day, at, direction, amount]
@@ -80,6 +95,8 @@ fn add_change(edit clocks: Clocks, line: Line) {
   if not clocks.add_change(reading, offset) {
     fail line.mistake("this change has to come later than the one above it")
   }
+
+  date
 }
 
 const change_expected = "expected a change such as `2027-03-28 01:00 forward 1h`, or `back 1h`"

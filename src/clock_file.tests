@@ -1,4 +1,9 @@
-fn read(text: Str) -> Clocks { parse(Source { name: "c", text }) }
+fn read(text: Str) -> Clocks { parse(Source { name: "c", text }).clocks }
+
+fn covered(text: Str) -> Text {
+  coverage = parse(Source { name: "c", text }).coverage
+  "{coverage.first} to {coverage.last}"
+}
 
 fn mistake(text: Str) -> Text {
   _ = read(text) catch e { return e.text() }
@@ -38,6 +43,18 @@ test "all of a century's changes take effect, each at its minute" {
     expect [spring - 1, spring, autumn - 1, autumn].map(at => Int(clocks.offset_at(at)))
       == [0, 60, 60, 0]
   }
+}
+
+test "a file covers the years from its earliest change to its latest, or all if it has none" {
+  expect covered("offset +05:30") == "0000-01-01 to 9999-12-31"
+  expect covered("offset +00:00\n2027-03-28 01:00 forward 1h\n2030-10-27 02:00 back 1h")
+    == "2027-01-01 to 2030-12-31"
+}
+
+test "a change's year is the one that's written, even if the clocks go back over New Year" {
+  back = "offset +01:00\n2028-01-01 00:30 back 1h"
+  expect covered(back) == "2028-01-01 to 2028-12-31"
+  expect covered("{back}\n2027-12-31 23:45 forward 1h") == "2027-01-01 to 2028-12-31"
 }
 
 test "mistakes in the offset" {

@@ -5,6 +5,7 @@ import time { Date }
 import ./calendar_file
 import ./clock_file
 import ./clocks { Clocks }
+import ./coverage { Uncovered }
 import ./listing { add_programs }
 import ./schedule { Problems, Schedule }
 import ./source { Mistake, Source }
@@ -76,8 +77,8 @@ fn compile(options: Options) -> (Schedule, Clocks) {
   }
 
   claim if succeeds {
-    any clock_file.parse(source) returned clocks {
-      clocks == result.1 and is_read_from(source, options.clocks)
+    any clock_file.parse(source) returned file {
+      file.clocks == result.1 and is_read_from(source, options.clocks)
     }
   }
 
@@ -90,11 +91,21 @@ fn compile(options: Options) -> (Schedule, Clocks) {
     }
   }
 
+  // A night is only refused if it's the first of those asked for that the file doesn't cover.
+  claim if fails Uncovered(uncovered) {
+    any clock_file.parse(_) returned file {
+      options.first.through(options.last).first_where(night => not file.coverage.has(night))
+        == uncovered.night
+    }
+  }
+
   check_out(options)
   town = calendar_file.parse(read_sources(options.calendars))
   if town.groups.is_empty() { fail NoGroups {} }
-  clocks = clock_file.parse(read_source(options.clocks))
-  (Schedule.of(town, options.first.through(options.last)), clocks)
+  file = clock_file.parse(read_source(options.clocks))
+  nights = options.first.through(options.last)
+  file.coverage.check(options.clocks.text(), nights)
+  (Schedule.of(town, nights), file.clocks)
 }
 
 fn write_programs(schedule: Schedule, clocks: Clocks, out: Path?) {
@@ -133,6 +144,11 @@ fn main() -> u8 {
     result != 0 or add_programs returned _ and io.save_or_print returned _
   }
 
+  // A night that isn't covered is reported.
+  claim after compile(_) failed Uncovered(uncovered) {
+    result == 1 and io.print_error(uncovered.text()) called
+  }
+
   // Every conflict and gap is reported.
   claim after Schedule.of(_, _) failed problems {
     result == 1 and every sighting in problems.sightings { io.print_error(sighting.text()) called }
@@ -143,6 +159,7 @@ fn main() -> u8 {
     return match e {
       Mistake(mistake) => report_errors([mistake.text()])
       NoGroups(_) => report_errors(["error: no calendar file has a `groups` line"])
+      Uncovered(uncovered) => report_errors([uncovered.text()])
       Problems(problems) => report_errors(problems.sightings.map(sighting => sighting.text()))
       OutIsInput(_) => cli.report(cli.invalid("lampcal", "--out is one of the inputs"))
       io.Error(reason) => io.report(2, "lampcal: {reason}")

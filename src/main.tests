@@ -4,6 +4,14 @@ import server/scenarios { CommandResult, check_all_or_nothing, run_command }
 const town: [u8] = embed "../examples/town.lamps"
 const uk: [u8] = embed "../examples/uk.clocks"
 
+const park = """
+  groups park
+  calendar base layer 1
+    12:00 to 18:00 at 0%
+    18:00 to 07:00 at 80%
+    07:00 to 12:00 at 0%
+  """
+
 fn with_tool(scene: fn()) {
   scenarios.run(main, autostart: false, files: [], () => {
     scenarios.write_file("town", town)
@@ -20,6 +28,13 @@ fn printed(text: Str) -> CommandResult { CommandResult { stdout: "{text}\n" } }
 
 fn refused(exit_code: u8, text: Str) -> CommandResult {
   CommandResult { exit_code, stderr: "{text}\n" }
+}
+
+fn uncovered(covered: Str, night: Str) -> CommandResult {
+  refused(1, """
+    error: uk covers the nights {covered}, not {night}
+      list every clock change up to the nights you want, and give the nights in a `covers` line
+    """)
 }
 
 test "Friday's rule governs the small hours of Saturday" with scenarios {
@@ -131,6 +146,7 @@ test "the range has to be in order, and end by the year 9999" with scenarios {
     expect backward.exit_code == 2 and backward.stderr.contains("--to is before --from")
     too_late = run_night("town", "9999-12-31")
     expect too_late.exit_code == 2 and too_late.stderr.contains("would end in the year 10000")
+    scenarios.write_file("uk", "offset +00:00")
     expect run_night("town", "9999-12-30").stdout.ends_with("9999-12-31T12:00+00:00 end\n")
     expect run_night("town", "0000-01-01").stdout.ends_with("0000-01-02T12:00+00:00 end\n")
   })
@@ -139,10 +155,39 @@ test "the range has to be in order, and end by the year 9999" with scenarios {
 test "a night in a year that the clock file doesn't have is refused" with scenarios {
   (weekday, night) = each(("Sat", "2028-07-01"), ("Wed", "2026-07-01"))
   with_tool(() => {
-    expect run_night("town", night) == refused(1, """
-      error: uk covers the nights 2027-01-01 to 2027-12-31, not {weekday} {night}
-        list every clock change up to the nights you want, and give the nights in a `covers` line
+    expect run_night("town", night) == uncovered("2027-01-01 to 2027-12-31", "{weekday} {night}")
+  })
+}
+
+test "the year's last night is covered, and the error names the one after it" with scenarios {
+  with_tool(() => {
+    scenarios.write_file("park", park)
+    expect run_night("park", "2027-12-31") == printed("""
+      program park Fri 2027-12-31
+        2027-12-31T12:00+00:00 0%
+        2027-12-31T18:00+00:00 80%
+        2028-01-01T07:00+00:00 0%
+        2028-01-01T12:00+00:00 end
       """)
+    expect run_command("park --clocks uk --from 2027-12-30 --to 2028-07-01")
+      == uncovered("2027-01-01 to 2027-12-31", "Sat 2028-01-01")
+  })
+}
+
+test "a night that isn't covered comes after mistakes, and in place of conflicts and gaps"
+    with scenarios {
+  with_tool(() => {
+    scenarios.write_file("bad", "groups park\ncalendar base layer top")
+    expect run_night("bad", "2028-07-01")
+      == refused(1, "bad:2: error: `top` isn't a layer's number")
+    scenarios.write_file("bad", "")
+    expect run_night("bad", "2028-07-01")
+      == refused(1, "error: no calendar file has a `groups` line")
+    scenarios.write_file(
+      "bad",
+      "groups park\ncalendar c layer 1\n22:00 to 02:00 at 5%\n23:00 to 03:00 at 9%",
+    )
+    expect run_night("bad", "2028-07-01") == uncovered("2027-01-01 to 2027-12-31", "Sat 2028-07-01")
   })
 }
 

@@ -173,6 +173,21 @@ fn write_clocks(job: Job, jumps: [Jump]) {
   scenarios.write_file("clocks", "offset {offset_text(job.zone.minutes)}\n{changes.join("\n")}")
 }
 
+// Returns the error for the first night that the clock file doesn't cover, if there is one.
+fn model_uncovered(job: Job, jumps: [Jump]) -> Text? {
+  years = jumps.map(jump => job.season.date(jump.reading().floor_div(day)).year).sorted()
+  (first, last) = ("{try years.first()}-01-01", "{try years.last()}-12-31")
+  for night in 0..job.nights {
+    if first <= "{job.season.date(night)}" <= last { continue }
+    return """
+      error: clocks covers the nights {first} to {last}, not {job.season.night_name(night)}
+        list every clock change up to the nights you want, and give the nights in a `covers` line\n
+      """
+  }
+
+  none
+}
+
 const first_minute = -2 * day
 
 // Returns the offset in each real minute of nine days, or none if the jumps can't happen.
@@ -272,6 +287,11 @@ fn check_against_model(calendars: [Calendar], job: Job, jumps: [Jump]) {
   offsets = watch_offsets(job.zone, jumps) else {
     expect run.exit_code == 1 and run.stdout == "" and saved == "old"
     expect run.stderr.starts_with("clocks:")
+    return
+  }
+
+  if model_uncovered(job, jumps) is some(error) {
+    expect run == CommandResult { exit_code: 1, stderr: error } and saved == "old"
     return
   }
 

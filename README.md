@@ -96,9 +96,12 @@ The first line is the offset from UTC before any change, and is all that's neede
 never change. Each change, in order, has the ordinary date and the time on the clock as it's about to
 move, and an amount such as `1h` or `30m`. No two may have the same date and time.
 
-**Only the nights that the clock file covers can be compiled.** A file with changes covers the nights
-from 1 January of the earliest year written in them to 31 December of the latest, and a file with only
-`offset` covers every night. Any other night is refused, with exit code 1:
+**Only the nights that the clock file covers can be compiled.** To say which those are, put one line
+such as `covers 2027-01-01 to 2028-03-24` next after `offset`. It goes by the evenings' dates and
+includes both ends, and changes dated outside it still count. Without that line, a file with changes
+covers the nights from 1 January of the earliest year written in them to 31 December of the latest,
+and a file with only `offset` covers every night. If you ask for any other night, the exit code is 1,
+and the error names the first:
 
     error: examples/uk.clocks covers the nights 2027-01-01 to 2027-12-31, not Sat 2028-01-01
       list every clock change up to the nights you want, and give the nights in a `covers` line

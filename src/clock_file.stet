@@ -7,26 +7,42 @@ import ./source { Line, Mistake, Source }
 
 pub data ClockFile { clocks: Clocks, coverage: Coverage }
 
-// A clock file with these lines says what the clocks do on this night. It covers whole years, from
-// the earliest that's written in its changes to the latest, or every night if it has none.
+// A clock file with these lines says what the clocks do on this night. Without a `covers` line, it
+// covers whole years, from the earliest that's written in its changes to the latest, or every night
+// if it has none.
 pub spec fn covers(lines: [Line], night: Date) -> Bool {
-  lines.size <= 1
-    or (any line in lines[1..] { date_on(line) is some(date) and date.year <= night.year })
-      and any line in lines[1..] { date_on(line) is some(date) and date.year >= night.year }
+  if lines.size <= 1 { return true }
+  if is_covers_line(lines[1]) { return names_night(lines[1], night) }
+  (any line in lines[1..] { date_on(line) is some(date) and date.year <= night.year })
+    and any line in lines[1..] { date_on(line) is some(date) and date.year >= night.year }
+}
+
+spec fn names_night(line: Line, night: Date) -> Bool {
+  line.words() is ["covers", from, "to", to]
+    and Date.parse(from) is some(first)
+    and Date.parse(to) is some(last)
+    and first.day_number() <= night.day_number() <= last.day_number()
 }
 
 spec fn date_on(line: Line) -> Date? {
   if line.words() is [day, ..] { Date.parse(day) } else { none }
 }
 
+// How many lines come before the changes.
+spec fn heading_size(lines: [Line]) -> Int {
+  if lines.size > 1 and is_covers_line(lines[1]) { 2 } else { 1 }
+}
+
 pub fn parse(source: Source) -> ClockFile {
-  // Each line after the first is added as a change, once and in order.
+  // Each line after `offset` and any `covers` is added as a change, once and in order.
   claim if succeeds {
-    source.lines() returns all and add_change.calls.size == all.size - 1
+    source.lines() returns all and add_change.calls.size == all.size - heading_size(all)
   }
 
   claim before add_change(_, line) {
-    source.lines() returns all and all.get(add_change.calls.size + 1) is some(next) and line == next
+    source.lines() returns all
+      and all.get(add_change.calls.size + heading_size(all)) is some(next)
+      and line == next
   }
 
   claim if succeeds {
@@ -40,17 +56,41 @@ pub fn parse(source: Source) -> ClockFile {
   offset =
     parse_offset(word) else fail first.mistake("`{word}` isn't an offset from -23:59 to +23:59")
 
+  stated: Coverage? = if lines.get(1) is some(second) and is_covers_line(second) {
+    parse_covers(second)
+  } else {
+    none
+  }
+
+  changes = lines[if stated is none { 1 } else { 2 }..]
+
   var clocks = Clocks.new(offset), dates = List<Date>()
-  for done, line in lines[1..] {
-    invariant dates.size == done and every at, date in dates { date_on(lines[1..][at]) == date }
+  for done, line in changes {
+    invariant dates.size == done and every at, date in dates { date_on(changes[at]) == date }
 
     dates.push(add_change(edit clocks, line))
   }
 
-  ClockFile { clocks, coverage: Coverage.of_years(dates) }
+  ClockFile { clocks, coverage: stated else Coverage.of_years(dates) }
 }
 
 const offset_expected = "a clock file begins with a line such as `offset +00:00`"
+
+fn is_covers_line(line: Line) -> Bool { line.words() is ["covers", ..] }
+
+fn parse_covers(line: Line) -> Coverage {
+  claim if succeeds {
+    every night: Date { result.has(night) == names_night(line, night) }
+  }
+
+  ["covers", from, "to", to] =
+    line.words() else fail line.mistake("expected a line such as `covers 2027-01-01 to 2028-03-24`")
+
+  first = parse_date(line, from)
+  last = parse_date(line, to)
+  if last.is_before(first) { fail line.mistake("the range ends before it starts") }
+  Coverage { first, last }
+}
 
 // Returns the date that's written on the line.
 fn add_change(edit clocks: Clocks, line: Line) -> Date {
@@ -69,8 +109,12 @@ fn add_change(edit clocks: Clocks, line: Line) -> Date {
       )
   }
 
+  if is_covers_line(line) {
+    fail line.mistake("a clock file can have one `covers` line, as the next line after `offset`")
+  }
+
   [day, at, direction, amount] = line.words() else fail line.mistake(change_expected)
-  date = Date.parse(day) else fail line.mistake("`{day}` isn't a date such as 2027-03-28")
+  date = parse_date(line, day)
   reading = reading_on_date(date, line.time(at))
   minutes = parse_minutes(amount)
     else fail line.mistake("`{amount}` isn't a number of whole minutes above 0, such as 1h or 30m")
@@ -100,6 +144,10 @@ fn add_change(edit clocks: Clocks, line: Line) -> Date {
 }
 
 const change_expected = "expected a change such as `2027-03-28 01:00 forward 1h`, or `back 1h`"
+
+fn parse_date(line: Line, word: Str) -> Date {
+  Date.parse(word) else fail line.mistake("`{word}` isn't a date such as 2027-03-28")
+}
 
 fn parse_offset(word: Str) -> Offset? {
   if word.strip_prefix("-") is some(behind) { return -(try parse_time(behind)) }

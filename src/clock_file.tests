@@ -57,6 +57,32 @@ test "a change's year is the one that's written, even if the clocks go back over
   expect covered("{back}\n2027-12-31 23:45 forward 1h") == "2027-01-01 to 2028-12-31"
 }
 
+test "a `covers` line gives just its nights, and changes outside them still count" {
+  changes =
+    each("", "2026-03-29 01:00 forward 1h", "2027-10-31 02:00 back 1h\n2030-03-31 01:00 forward 1h")
+  range = each("2027-06-01 to 2028-03-24", "2027-06-01 to 2027-06-01")
+  text = "offset +00:00\n\n# checked\ncovers {range}\n{changes}"
+  expect covered(text) == range
+  expect read(text) == read("offset +00:00\n{changes}")
+}
+
+test "a `covers` line that's misplaced or repeated" {
+  line = "covers 2027-01-01 to 2027-12-31"
+  expect mistake("{line}\noffset +00:00") == "c:1: error: {offset_expected}"
+  expect mistake_in("{each(line, "2027-03-28 01:00 forward 1h")}\n{line}")
+    == "c:3: error: a clock file can have one `covers` line, as the next line after `offset`"
+}
+
+test "mistakes in a `covers` line" {
+  rest = each("", "2027-01-01", "2027-01-01 - 2027-12-31", "2027-01-01 to 2027-12-31 inclusive")
+  expect mistake_in("covers {rest}")
+    == "c:2: error: expected a line such as `covers 2027-01-01 to 2028-03-24`"
+  expect mistake_in(each("covers 2027-02-29 to 2027-12-31", "covers 2027-01-01 to 2027-02-29"))
+    == "c:2: error: `2027-02-29` isn't a date such as 2027-03-28"
+  expect mistake_in("covers 2027-01-02 to 2027-01-01")
+    == "c:2: error: the range ends before it starts"
+}
+
 test "mistakes in the offset" {
   expect mistake("# nothing") == "c: error: {offset_expected}"
   expect mistake("2027-03-28 01:00 forward 1h") == "c:1: error: {offset_expected}"

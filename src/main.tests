@@ -174,6 +174,44 @@ test "the year's last night is covered, and the error names the one after it" wi
   })
 }
 
+test "a `covers` line gives the nights that can be compiled" with scenarios {
+  with_tool(() => {
+    scenarios.write_file(
+      "uk",
+      """
+        # checked against the official list
+        offset +00:00
+
+        covers 2027-06-01 to 2028-03-24\t# see notice#4
+        2027-03-28 01:00 forward 1h
+        2027-10-31 02:00 back 1h
+        """,
+    )
+    scenarios.write_file("park", park)
+    expect run_night("park", "2028-03-24") == printed("""
+      program park Fri 2028-03-24
+        2028-03-24T12:00+00:00 0%
+        2028-03-24T18:00+00:00 80%
+        2028-03-25T07:00+00:00 0%
+        2028-03-25T12:00+00:00 end
+      """)
+    scenarios.write_file("park", "groups park\ncalendar base layer 1\n18:00 to 07:00 at 80%")
+    expect run_command("park --clocks uk --from 2027-05-31 --to 2027-06-02")
+      == uncovered("2027-06-01 to 2028-03-24", "Mon 2027-05-31")
+  })
+}
+
+test "a `covers` line below the changes is a mistake, on any night" with scenarios {
+  night = each("2027-07-01", "2028-07-01")
+  with_tool(() => {
+    scenarios.write_file("uk", concat([uk, "covers 2027-01-01 to 2027-12-31\n"]))
+    expect run_night("town", night) == refused(
+      1,
+      "uk:4: error: a clock file can have one `covers` line, as the next line after `offset`",
+    )
+  })
+}
+
 test "a night that isn't covered comes after mistakes, and in place of conflicts and gaps"
     with scenarios {
   with_tool(() => {

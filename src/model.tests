@@ -116,6 +116,10 @@ type Jumps = List<Jump> where it.size <= 3
 
 fn Jump.reading(self) -> Int { @night * day + times[@at] }
 
+// The nights in a clock file's `covers` line.
+data Covers { first: NearDay, last: NearDay } where first <= last
+const every_night = Covers { first: -1, last: 4 }
+
 // What the command is asked to do with the calendars.
 type NightCount = Int where 1 <= it <= 3
 data Job { season: Season, nights: NightCount, zone: Zone, is_saved: Bool }
@@ -165,18 +169,27 @@ fn write_calendars(calendars: [Calendar], season: Season) -> List<Rule> {
   rules
 }
 
-fn write_clocks(job: Job, jumps: [Jump]) {
+fn write_clocks(job: Job, covers: Covers?, jumps: [Jump]) {
   changes = jumps.map(jump => {
     "{job.season.date(jump.reading().floor_div(day))} {hh_mm(jump.reading())} {jump.shift.words}"
   })
 
-  scenarios.write_file("clocks", "offset {offset_text(job.zone.minutes)}\n{changes.join("\n")}")
+  var text = "offset {offset_text(job.zone.minutes)}\n"
+  if covers is some(nights) {
+    text.add("covers {job.season.date(nights.first)} to {job.season.date(nights.last)}\n")
+  }
+
+  scenarios.write_file("clocks", text + changes.join("\n"))
 }
 
 // Returns the error for the first night that the clock file doesn't cover, if there is one.
-fn model_uncovered(job: Job, jumps: [Jump]) -> Text? {
+fn model_uncovered(job: Job, covers: Covers?, jumps: [Jump]) -> Text? {
   years = jumps.map(jump => job.season.date(jump.reading().floor_div(day)).year).sorted()
-  (first, last) = ("{try years.first()}-01-01", "{try years.last()}-12-31")
+  (first, last) = match covers {
+    some(nights) => ("{job.season.date(nights.first)}", "{job.season.date(nights.last)}")
+    none => ("{try years.first()}-01-01", "{try years.last()}-12-31")
+  }
+
   for night in 0..job.nights {
     if first <= "{job.season.date(night)}" <= last { continue }
     return """
@@ -276,9 +289,9 @@ fn model_errors(all_rules: [Rule], job: Job) -> List<Text> {
   errors
 }
 
-fn check_against_model(calendars: [Calendar], job: Job, jumps: [Jump]) {
+fn check_against_model(calendars: [Calendar], job: Job, covers: Covers?, jumps: [Jump]) {
   all_rules = write_calendars(calendars, job.season)
-  write_clocks(job, jumps)
+  write_clocks(job, covers, jumps)
   scenarios.write_file("saved", "old")
   range = "--from {job.season.date(0)} --to {job.season.date(job.nights - 1)}"
   run = run_command("a b c --clocks clocks {range}{if job.is_saved { " --out saved" } else { "" }}")
@@ -290,7 +303,7 @@ fn check_against_model(calendars: [Calendar], job: Job, jumps: [Jump]) {
     return
   }
 
-  if model_uncovered(job, jumps) is some(error) {
+  if model_uncovered(job, covers, jumps) is some(error) {
     expect run == CommandResult { exit_code: 1, stderr: error } and saved == "old"
     return
   }
@@ -321,7 +334,7 @@ fn check_against_model(calendars: [Calendar], job: Job, jumps: [Jump]) {
 
 test "any calendars are compiled or refused as the model says" (calendars: Calendars, job: Job)
     with scenarios {
-  scenarios.run(main.main, autostart: false, () => check_against_model(calendars, job, []))
+  scenarios.run(main.main, autostart: false, () => check_against_model(calendars, job, none, []))
 }
 
 // A base on the lowest layer leaves no gaps, so that more cases get as far as real time.
@@ -335,7 +348,22 @@ const base = Calendar {
 test "programs match the model across clock changes" (calendars: Calendars, job: Job, jumps: Jumps)
     with scenarios {
   scenarios.run(main.main, autostart: false, () => {
-    check_against_model([base] + calendars, job, jumps.sorted_by(jump => jump.reading()))
+    check_against_model(
+      [base] + calendars,
+      job,
+      every_night,
+      jumps.sorted_by(jump => jump.reading()),
+    )
+  })
+}
+
+test "just the nights that the clock file covers are compiled" (
+  job: Job,
+  covers: Covers?,
+  jumps: Jumps,
+) with scenarios {
+  scenarios.run(main.main, autostart: false, () => {
+    check_against_model([base], job, covers, jumps.sorted_by(jump => jump.reading()))
   })
 }
 
@@ -369,6 +397,7 @@ test "many rules that agree match the model" (calendars: Calendars, job: Job, ju
     check_against_model(
       without_conflicts([base] + calendars),
       job,
+      every_night,
       jumps.sorted_by(jump => jump.reading()),
     )
   })

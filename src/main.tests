@@ -140,6 +140,26 @@ test "a comment can't hide the rest of a file whose lines end with CR" with scen
   })
 }
 
+test "a # in a name is refused, and doesn't make two groups into one" with scenarios {
+  with_tool(() => {
+    scenarios.write_file(
+      "road",
+      """
+        groups road#1, road#2
+        calendar base layer 1
+          12:00 to 12:00 at 50%
+        calendar works layer 2
+          for road#2
+          22:00 to 05:00 at 0%
+        """,
+    )
+    expect run_night("road", "2027-07-01") == refused(
+      1,
+      "road:1: error: `#` needs a space before it to begin a comment, and can't be part of a name",
+    )
+  })
+}
+
 test "the range has to be in order, and end by the year 9999" with scenarios {
   with_tool(() => {
     backward = run_command("town --clocks uk --from 2027-01-08 --to 2027-01-07")

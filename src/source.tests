@@ -1,3 +1,7 @@
+import ./calendar { Town }
+import ./calendar_file
+import ./clock_file { ClockFile }
+
 // All that Unicode says ends a line, and so all that an editor may show as doing so.
 table Ending | chars: Str {
   lf         | "\n"
@@ -44,5 +48,48 @@ test "a comment may hold any character that doesn't end a line" {
     character = "{Char.of(u32(code)) else continue}"
     if Ending.all.any(ending => ending.chars == character) { continue }
     expect kept("word # no{character}te\nword") == "word\nword"
+  }
+}
+
+// Files with every kind of line. The first uses groups that the second declares.
+table Sample | text: Str {
+  uses       | "calendar late layer 2\n\tfor park, quay\n  on fri to sun, 24 dec\n\n  during 2027-01-01 to 2027-02-01\n  except 1 feb\n  22:00 to 02:00 at 5% # dim\n  02:00 to 04:00 at 9%"
+  declares   | "# the town\n\ngroups square, park\ngroups quay\t# new\ncalendar base layer 1\n12:00 to 12:00 at 0%\ncalendar fair layer 3\n20:00 to 21:00 at 90%"
+  clocks     | "offset +00:00\n\ncovers 2027-01-01 to 2028-03-24\n2027-03-28 01:00 forward 1h # spring\n2027-10-31 02:00 back 1h"
+}
+
+type Outcome = accepted(Town, ClockFile) | refused(Text)
+
+// Reads all the samples, with one line of one of them replaced.
+fn read_with(changed: Sample, index: Int, line: Str) -> Outcome {
+  sources = Sample.all.map(sample => {
+    var lines = sample.text.lines().map(each_line => copy each_line)
+    if sample == changed { lines[index] = line }
+    Source { name: sample.name, text: lines.join("\n") }
+  })
+
+  Outcome.accepted(calendar_file.parse(sources[..2]), clock_file.parse(sources[2])) catch e {
+    :refused(e.text())
+  }
+}
+
+fn has_comment(text: Str) -> Bool {
+  text.starts_with("#") or text.contains(" #") or text.contains("\t#")
+}
+
+const stray_hash = "`#` needs a space before it to begin a comment, and can't be part of a name"
+
+test "wherever a # stands, it begins a comment that's set apart, or its line is refused" {
+  sample = each(Sample.all)
+  for index, line in sample.text.lines() {
+    expect read_with(sample, index, line) is :accepted(_, _)
+    for at in 0..=line.size {
+      expect read_with(sample, index, "{line[..at]}#{line[at..]}")
+        == if has_comment("{line[..at]}#") {
+          read_with(sample, index, line[..at])
+        } else {
+          :refused("{sample.name}:{index + 1}: error: {stray_hash}")
+        }
+    }
   }
 }

@@ -1,9 +1,6 @@
 # Notes
 
 ## Open questions
-- **Should `#` begin a comment in the middle of a word?** It does, so `groups road#1, road#2` silently
-  declares one group, `road`, and `for road#2` means all of it. Refusing a `#` that touches a word
-  would catch that, but would also refuse `at 5%# note`.
 - **Should a no-break space count as a space?** It's refused, which is safe, but the error doesn't say
   why, and text pasted from a document may have them.
 

@@ -67,7 +67,10 @@ Saturday morning.
 - `for`, `on`, `during` and `except` go above a calendar's rules. Repeat one to add to its list.
 - Times go from `00:00` to `23:59`. A rule can't cross noon, so the daylight hours take two rules.
   `12:00 to 12:00` is the whole night.
-- `#` begins a comment. Indentation and blank lines don't matter.
+- `#` begins a comment at the start of a line, or after a space or a tab, here and in a clock file.
+  Any other `#` outside a comment is a mistake, as in `road#2` or `at 5%# note`. **Take care:**
+  `road #2` is `road` and a comment.
+- Indentation and blank lines don't matter.
 
 At each minute, the highest layer that has a rule for it wins. It's an error if no rule covers a
 minute, or if two rules on one layer give it different levels. If bats.lamps holds

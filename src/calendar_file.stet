@@ -31,7 +31,10 @@ fn declared_groups(sources: [Source]) -> Map<Text, Text> {
   var groups = Map<Text, Text>()
   for source in sources {
     lines = source.lines()
-    for line in lines[..count_group_lines(lines)] {
+    for line in lines {
+      // This comes first, since such a character may be all that hides a `groups` line.
+      line.check_characters()
+      if keyword(line) != "groups" { break }
       for name in items(line) { declare(edit groups, "group", name, line) }
     }
   }
@@ -59,6 +62,7 @@ fn declare(edit places: Map<Text, Text>, kind: Str, name: Str, line: Line) {
 data Header { name: Str, layer: Int }
 
 fn parse_header(line: Line) -> Header {
+  line.check_characters()
   ["calendar", name, "layer", digits] =
     line.words() else fail line.mistake("expected a line such as `calendar weekend layer 2`")
 
@@ -112,6 +116,7 @@ fn parse_body(header: Header, lines: [Line], groups: Map<Text, Text>) -> Calenda
     invariant has_limits_of(calendar, lines[..done])
     invariant has_rules_of(calendar, header, lines[..done])
 
+    line.check_characters()
     word = keyword(line)
 
     // Below a rule, such a line would look as if it only applied to the rules after it.

@@ -52,6 +52,7 @@ pub fn parse(source: Source) -> ClockFile {
 
   lines = source.lines()
   first = lines.first() else fail Mistake { place: source.name, message: offset_expected }
+  first.check_characters()
   ["offset", word] = first.words() else fail first.mistake(offset_expected)
   offset =
     parse_offset(word) else fail first.mistake("`{word}` isn't an offset from -23:59 to +23:59")
@@ -83,6 +84,7 @@ fn parse_covers(line: Line) -> Coverage {
     every night: Date { result.has(night) == names_night(line, night) }
   }
 
+  line.check_characters()
   ["covers", from, "to", to] =
     line.words() else fail line.mistake("expected a line such as `covers 2027-01-01 to 2028-03-24`")
 
@@ -109,6 +111,7 @@ fn add_change(edit clocks: Clocks, line: Line) -> Date {
       )
   }
 
+  line.check_characters()
   if is_covers_line(line) {
     fail line.mistake("a clock file can have one `covers` line, as the next line after `offset`")
   }

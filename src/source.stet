@@ -20,19 +20,36 @@ pub fn Source.lines(self) -> List<Line> {
   var lines = List<Line>()
   for index, line in @text.lines() {
     place = "{@name}:{index + 1}"
-    (before, comment) = line.trim().cut('#')
-    if comment is some(words) and words.chars.any(c => other_line_ends.chars.has(c)) {
+    start = comment_start(line)
+    if line[start..].trim_end().chars.any(c => other_line_ends.chars.has(c)) {
       fail Mistake {
         place,
         message: "this comment hides more lines, so save the file with LF or CR LF line endings",
       }
     }
 
-    text = before.trim()
+    text = line[..start].trim()
     if not text.is_empty() { lines.push(Line { place, text }) }
   }
 
   lines
+}
+
+// Returns where the line's comment begins, or its size if it has none.
+fn comment_start(line: Str) -> Size {
+  for at, byte in line.bytes {
+    if byte == '#' and (at == 0 or line[at - 1] is ' ' | '\t') { return at }
+  }
+
+  line.size
+}
+
+// Refuses a character that would mislead whoever reads the line. A parser calls this as it comes to
+// each line, so that a mistake higher up the file is still the one that's reported.
+pub fn Line.check_characters(self) {
+  if @text.has('#') {
+    fail @mistake("`#` needs a space before it to begin a comment, and can't be part of a name")
+  }
 }
 
 pub fn Line.words(self) -> List<Str> { @text.words().list() }

@@ -93,3 +93,16 @@ test "wherever a # stands, it begins a comment that's set apart, or its line is 
     }
   }
 }
+
+test "only a space or a tab sets a comment apart" {
+  rule = "22:00 to 02:00 at 5%"
+  line = each("{rule}# note", "{rule}#", "{rule}# a # b", "{rule}\u{c}# note", "\u{c}# note")
+  expect read_with(:uses, 6, line) == :refused("uses:7: error: {stray_hash}")
+}
+
+test "a mistake above a stray # is still the one that's reported" {
+  expect read_with(:uses, 1, "for pond\nfor road#2")
+    == :refused("uses:2: error: no `groups` line declares `pond`")
+  expect read_with(:clocks, 1, "2027-01-01 24:00 back 1h\n2027-01-02 01:00 back 1h#")
+    == :refused("clocks:2: error: `24:00` isn't a time from 00:00 to 23:59")
+}

@@ -160,6 +160,19 @@ test "a # in a name is refused, and doesn't make two groups into one" with scena
   })
 }
 
+test "a no-break space is refused by name" with scenarios {
+  with_tool(() => {
+    scenarios.write_file(
+      "park",
+      "groups park\ncalendar base layer 1\n  12:00 to 12:00 at\u{a0}50%\n",
+    )
+    expect run_night("park", "2027-07-01") == refused(
+      1,
+      "park:3: error: this line has a no-break space, so replace it with an ordinary one",
+    )
+  })
+}
+
 test "the range has to be in order, and end by the year 9999" with scenarios {
   with_tool(() => {
     backward = run_command("town --clocks uk --from 2027-01-08 --to 2027-01-07")

@@ -106,3 +106,23 @@ test "a mistake above a stray # is still the one that's reported" {
   expect read_with(:clocks, 1, "2027-01-01 24:00 back 1h\n2027-01-02 01:00 back 1h#")
     == :refused("clocks:2: error: `24:00` isn't a time from 00:00 to 23:59")
 }
+
+const no_break = "this line has a no-break space, so replace it with an ordinary one"
+
+test "wherever a no-break space stands outside a comment, its line is refused for it" {
+  sample = each(Sample.all)
+  for index, line in sample.text.lines() {
+    for at in 0..=line.size {
+      // It's put in before this character, and then in place of it.
+      for rest in [line[at..], line[min(at + 1, line.size)..]] {
+        outcome = read_with(sample, index, "{line[..at]}\u{a0}{rest}")
+        if has_comment(line[..at]) {
+          expect outcome == read_with(sample, index, line)
+        } else {
+          expect outcome is :refused(error)
+            and error.starts_with("{sample.name}:{index + 1}: error: {no_break}")
+        }
+      }
+    }
+  }
+}

@@ -1,8 +1,9 @@
 # Notes
 
 ## Open questions
-- **Should a no-break space count as a space?** It's refused, which is safe, but the error doesn't say
-  why, and text pasted from a document may have them.
+- **Should other spaces that look ordinary be named too?** Only the no-break space U+00A0 is, since
+  other runs have to keep their errors. A narrow one (U+202F), which some documents put before `%`, is
+  refused with an error that doesn't say why.
 
 ## Rules that must always hold
 1. Every real moment has exactly one brightness for each group, even when the clocks skip or repeat
@@ -34,7 +35,8 @@
 - Programs come night by night, and within a night in the order that the groups were declared. A
   program has a line for its start, and then only where the brightness changes.
 - Only ASCII spaces, tabs and the like separate words or make a line blank. Outside a comment, a
-  no-break space is a mistake.
+  no-break space is a mistake, even alone on a line, and the error says to replace it. If the line
+  has a stray `#` too, the error says both.
 - Lines end with LF or CR LF. A comment with any other line break inside it, such as a bare CR, is a
   mistake, since it would hide what looks like the next line.
 - A name is one word, and capitals matter. No two groups, or two calendars, may share one.

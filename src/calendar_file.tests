@@ -130,9 +130,10 @@ test "mistakes in declarations" {
 }
 
 test "a name can't be empty, or hide a space or a control character" {
-  name = each("", "a\u{a0}b", "a\u{1b}b", "a\u{202e}b")
+  name = each("", "a\u{2003}b", "a\u{1b}b", "a\u{202e}b")
   expect mistake("groups park,{name}")
     == "t:1: error: a group's name has to be one word, which `{name}` isn't"
+  expect mistake("groups park,a\u{a0}b").starts_with("t:1: error: this line has a no-break space")
 }
 
 test "a name can't be declared again in another file" {
@@ -148,7 +149,8 @@ test "a line of any one character is skipped or refused" {
   for code in 0..256 {
     line = "{Char(u8(code))}"
     is_skipped = " \t\n\r\u{c}#".contains(line)
+    message = if code == 0xa0 { "this line has a no-break space" } else { "expected a rule" }
     expect mistake_in(line)
-      .starts_with(if is_skipped { "accepted" } else { "t:3: error: expected a rule" })
+      .starts_with(if is_skipped { "accepted" } else { "t:3: error: {message}" })
   }
 }

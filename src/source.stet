@@ -18,18 +18,17 @@ const other_line_ends = "\r\u{b}\u{c}\u{85}\u{2028}\u{2029}"
 // Returns the lines that say something.
 pub fn Source.lines(self) -> List<Line> {
   var lines = List<Line>()
-  for index, line in @text.lines() {
-    place = "{@name}:{index + 1}"
-    start = comment_start(line)
-    if line[start..].trim_end().chars.any(c => other_line_ends.chars.has(c)) {
-      fail Mistake {
-        place,
-        message: "this comment hides more lines, so save the file with LF or CR LF line endings",
-      }
+  for index, written in @text.lines() {
+    start = comment_start(written)
+    line = Line { place: "{@name}:{index + 1}", text: written[..start].trim() }
+    if written[start..].trim_end().chars.any(c => other_line_ends.chars.has(c)) {
+      line.check_characters()
+      fail line.mistake(
+        "this comment hides more lines, so save the file with LF or CR LF line endings"
+      )
     }
 
-    text = line[..start].trim()
-    if not text.is_empty() { lines.push(Line { place, text }) }
+    if not line.text.is_empty() { lines.push(line) }
   }
 
   lines
@@ -44,12 +43,17 @@ fn comment_start(line: Str) -> Size {
   line.size
 }
 
-// Refuses a character that would mislead whoever reads the line. A parser calls this as it comes to
-// each line, so that a mistake higher up the file is still the one that's reported.
+// Outside a comment, these would mislead whoever reads the line.
+table Stray      | character: Str | message: Str {
+  no_break_space | "\u{a0}"       | "this line has a no-break space, so replace it with an ordinary one"
+  hash           | "#"            | "`#` needs a space before it to begin a comment, and can't be part of a name"
+}
+
+// Refuses a line with a stray character. A parser calls this as it comes to each line, so that a
+// mistake higher up the file is still the one that's reported.
 pub fn Line.check_characters(self) {
-  if @text.has('#') {
-    fail @mistake("`#` needs a space before it to begin a comment, and can't be part of a name")
-  }
+  strays = Stray.all.filter(stray => @text.contains(stray.character))
+  if not strays.is_empty() { fail @mistake(strays.map(stray => stray.message).join("; ")) }
 }
 
 pub fn Line.words(self) -> List<Str> { @text.words().list() }

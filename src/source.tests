@@ -126,3 +126,10 @@ test "wherever a no-break space stands outside a comment, its line is refused fo
     }
   }
 }
+
+test "a no-break space is named whatever else is wrong with its line" {
+  expect read_with(:uses, 6, "22:00 to 02:00 at 5%\u{a0}# dim")
+    == :refused("uses:7: error: {no_break}; {stray_hash}")
+  expect read_with(:uses, 6, each("25:00 to 02:00 at\u{a0}5%", "\u{a0} # hides\rmore"))
+    == :refused("uses:7: error: {no_break}")
+}

@@ -13,7 +13,7 @@ pub data Calendar {
   rules: List<Rule> = [],
 }
 
-// All that the calendar files say.
+// All that the calendar files say, in the order that it was read.
 pub data Town { groups: List<Text>, calendars: List<Calendar> }
 
 pub spec fn Calendar.names_group(self, group: Str) -> Bool {
@@ -31,6 +31,17 @@ pub spec fn Town.rules_for(self, group: Str, night: Date) -> [Rule] {
   @calendars
     .filter(calendar => calendar.names_group(group) and calendar.names_night(night))
     .flat_map(calendar => calendar.rules)
+}
+
+// The first rule is in an earlier calendar than the second, or above it in the same one.
+pub spec fn Town.has_in_order(self, first: Rule, second: Rule) -> Bool {
+  any later, calendar in @calendars {
+    any at, rule in calendar.rules {
+      rule == second
+        and (calendar.rules[..at].has(first)
+          or any earlier in 0..later { @calendars[earlier].rules.has(first) })
+    }
+  }
 }
 
 pub fn Calendar.has_group(self, group: Str) -> Bool {

@@ -19,6 +19,7 @@ pub spec fn Conflict.is_real(self, town: Town, nights: [Date]) -> Bool {
     and town.rules_for(@group, @night).has(@first)
     and town.rules_for(@group, @night).has(@second)
     and disagree_over(@first, @second, @span)
+    and town.has_in_order(@first, @second)
 }
 
 // Each pair of these rules that disagree is among the conflicts, one way round or the other.
@@ -138,7 +139,7 @@ fn search(
         else continue
       proof calendar_gives_rules(town, earlier, group, night)
       proof calendar_gives_rules(town, later, group, night)
-      compare(edit found, town.calendars, earlier, later, night, group)
+      compare(edit found, town, earlier, later, night, group)
       prove every a in stack[..at] {
         is_compared(found, calendars[a], calendars[later], nights)
       } by {
@@ -171,15 +172,9 @@ fn first_shared_night(
 }
 
 // Adds the conflicts between two calendars, or within one if they're the same.
-fn compare(
-  edit found: Found,
-  calendars: [Calendar],
-  earlier: Size,
-  later: Size,
-  night: Date,
-  group: Str,
-) {
-  proved require earlier < calendars.size and later < calendars.size
+fn compare(edit found: Found, town: Town, earlier: Size, later: Size, night: Date, group: Str) {
+  spec calendars = town.calendars
+  proved require earlier <= later < calendars.size
   claim has_pairs(found, calendars[earlier].rules, calendars[later].rules)
   claim every key, _ in old found { found.has(key) }
   claim every key, conflict in found {
@@ -190,10 +185,11 @@ fn compare(
         and calendars[earlier].rules.has(conflict.first)
         and calendars[later].rules.has(conflict.second)
         and disagree_over(conflict.first, conflict.second, conflict.span)
+        and town.has_in_order(conflict.first, conflict.second)
   }
 
-  rules = calendars[earlier].rules
-  for done, second in calendars[later].rules {
+  rules = town.calendars[earlier].rules
+  for done, second in town.calendars[later].rules {
     invariant has_pairs(
       found,
       if earlier == later { rules[..done] } else { rules },

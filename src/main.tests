@@ -103,6 +103,18 @@ test "a conflict on the last night names both rules, and nothing is written" wit
   })
 }
 
+test "a conflict names its rules in the order of their files on the command line" with scenarios {
+  base = "  park:3: calendar base: 12:00 to 18:00 at 0%"
+  bats = "  bats:2: calendar bats: 17:00 to 18:00 at 5%"
+  error = "error: two rules on layer 1 disagree from 17:00 to 18:00 for park on the night of Thu 2027-07-01"
+  with_tool(() => {
+    scenarios.write_file("park", park)
+    scenarios.write_file("bats", "calendar bats layer 1\n  17:00 to 18:00 at 5%\n")
+    expect run_night("park bats", "2027-07-01") == refused(1, "{error}\n{base}\n{bats}")
+    expect run_night("bats park", "2027-07-01") == refused(1, "{error}\n{bats}\n{base}")
+  })
+}
+
 test "a conflict or a gap in the skipped hour is still an error" with scenarios {
   (rules, error) = each(
     ("12:00 to 12:00 at 5%\n01:10 to 01:50 at 9%", "two rules on layer 1 disagree from"),

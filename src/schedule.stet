@@ -60,6 +60,13 @@ pub spec fn Problems.cover(self, group: Str, rules: [Rule]) -> Bool {
     }
 }
 
+// Each conflict names its two rules in the order that they were read.
+pub spec fn Problems.keep_order_of(self, town: Town) -> Bool {
+  every sighting in @sightings {
+    if sighting.problem is :conflict(first, second, _) { town.has_in_order(first, second) }
+  }
+}
+
 pub spec fn Problems.name(self, first: Rule, second: Rule) -> Bool {
   any sighting in @sightings {
     sighting.problem is :conflict(a, b, _) and a == first and b == second
@@ -87,6 +94,8 @@ pub fn Schedule.of(take town: Town, take nights: List<Date>) -> Schedule {
         every group in town.groups { problems.cover(group, town.rules_for(group, night)) }
       }
   }
+
+  claim if fails Problems(problems) { problems.keep_order_of(town) }
 
   claim if succeeds { identical(result.town, town) and result.nights == nights }
 
@@ -230,6 +239,7 @@ fn Problems.of(town: Town, nights: [Date], gaps: Gaps) -> Problems {
   }
 
   claim every sighting in result.sightings { sighting.is_real(town, nights) }
+  claim result.keep_order_of(town)
   claim every night in nights {
     every group in town.groups { result.cover(group, town.rules_for(group, night)) }
   }

@@ -21,6 +21,9 @@ spec fn is_stack_of(
   group: Str,
 ) -> Bool {
   nights_of.size == calendars.size
+    and (every j in 0..stack.size {
+      every i in 0..j { stack[i] < stack[j] }
+    })
     and (every index in stack {
       index < calendars.size and calendars[index].names_group(group)
     })

@@ -124,9 +124,11 @@ Proved, for any calendars and clock changes once they've been read:
 - Every group gets one program for each night from `--from` to `--to`, in order. It's made from just
   the calendars that name that group and that night, by `for`, `on`, `during` and `except`.
 - Of those calendars' rules, each minute takes the highest layer that covers it.
-- The calendars are refused if, and only if, two rules on one layer disagree or some minute has none,
-  for some group on one of those nights. The command then reports every such pair and every gap, and
-  exits with 1. Each one that it reports is real, for the group, night and times that it's given with.
+- Once the nights are known to be covered, the calendars are refused if, and only if, two rules on one
+  layer disagree or some minute has none, for some group on one of those nights. The command then
+  reports every such pair and every gap, and exits with 1. Each one that it reports is real, for the
+  group, night and times that it's given with.
+- A conflict's two rules are in the order that the calendars and their rules were handed on in.
 - Every real moment of a night has exactly one brightness. A program's moments are in order, and each
   night ends just as the next begins.
 - A night's times before noon fall on the date after its evening's.
@@ -139,25 +141,31 @@ Proved of reading and writing:
 - Each change in the clock file is read, in order. Reading one moves the clocks just as they would have
   shown its date and time, by its amount and in its direction, and affects no earlier moment. They
   never move twice for one date and time.
+- No program is written for a night that the clock file doesn't cover, by its `covers` line or else by
+  the years written in its changes. A night is only refused as not covered if it's the first such night
+  from `--from` to `--to`, and the command then reports it and exits with 1.
 - The command only starts writing programs after all its files have compiled, and changes no file but
   `--out`. It doesn't write that unless the system has said that it's none of the inputs.
 
 The proofs stop at text, and say nothing of a run that crashes or runs out of memory. These are only
 tested:
-- Splitting a file into calendars, lines and words, and what a name, date, time, amount, offset, layer
-  or level is read as. So is which mistakes in a file are refused, and that a right file isn't.
+- Splitting a file into calendars, lines, comments and words, and what a name, date, time, amount,
+  offset, layer or level is read as. So is which mistakes in a file are refused, and that a right file
+  isn't. Two tests put a `#` and a no-break space at each position of every kind of line.
 - That the calendars and clocks which were read from those lines are all handed on to be compiled,
-  unchanged.
+  unchanged, and in order: by file on the command line, then by line.
+- That mistakes in the files are reported before a night that isn't covered, and that before conflicts
+  and gaps.
 - That an option given twice is refused.
 - The text of programs and errors, and that each program's text reaches the output.
 - That a pair or a gap is reported only once, with the first night and group that have it.
 - That `--out` is never left half written.
 
-Three tests compare the whole command, its errors included, with a model that watches the clock a
+Four tests compare the whole command, its errors included, with a model that watches the clock a
 minute at a time. They generate calendars with several rules and limits in three files, up to three
-clock changes from one of six offsets, and up to three nights at one of seven times of year. Another
-compiles a year for 1,000 groups, which takes about a second, and one checks that a year with the same
-mistake made hundreds of times is refused in seconds.
+clock changes from one of six offsets, a `covers` line or none, and up to three nights at one of seven
+times of year. Another compiles a year for 1,000 groups, which takes about a second, and one checks that
+a year with the same mistake made hundreds of times is refused in seconds.
 
 Checked at run time: that a moment which is printed lies in the years 0000 to 9999, and that no sum or
 index is out of range. The command crashes if one isn't, which no known input causes.

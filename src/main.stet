@@ -93,9 +93,10 @@ fn compile(options: Options) -> (Schedule, Clocks) {
 
   // A night is only refused if it's the first of those asked for that the file doesn't cover.
   claim if fails Uncovered(uncovered) {
-    any clock_file.parse(_) returned file {
-      options.first.through(options.last).first_where(night => not file.coverage.has(night))
-        == uncovered.night
+    any clock_file.parse(source) returned file {
+      is_read_from(source, options.clocks)
+        and options.first.through(options.last).first_where(night => not file.coverage.has(night))
+          == uncovered.night
     }
   }
 

@@ -1,9 +1,11 @@
 # Notes
 
 ## Open questions
-- **Should other spaces that look ordinary be named too?** Only the no-break space U+00A0 is, since
-  other runs have to keep their errors. A narrow one (U+202F), which some documents put before `%`, is
-  refused with an error that doesn't say why.
+- **Should a night be refused if the sun sets in it, but only rises after the noon that ends it?**
+  It is, as a night "in which the sun doesn't set and then rise". The other reading would take that
+  sunrise as the night's end. It matters for a few nights on each side of a polar winter.
+- **Are `sunset+1h` and `sunset+60m` the same written time?** They're taken to be, so a gap that has
+  one as its edge on some nights, and the other on the rest, is reported once.
 
 ## Rules that must always hold
 1. Every real moment has exactly one brightness for each group, even when the clocks skip or repeat
@@ -16,6 +18,11 @@
 6. A calendar touches only the groups and the nights that it names.
 7. If anything is wrong with my calendars, no program is written.
 8. No program is ever written for a night that my clock file doesn't cover.
+9. A rule that follows the sun governs only from its start to its end on that night. It never wraps
+   round, or reaches into another night.
+10. A clock change never moves a sun time's real moment, except to wait out a repeat.
+11. Calendars with only fixed times have the same programs, conflicts and gaps wherever the town is,
+    and whatever the sun does.
 
 ## Other rules
 - Equal layers conflict even where a higher layer hides both.
@@ -23,20 +30,29 @@
 - The list of errors has no limit.
 - A conflict names its two rules in the order they were read: by file on the command line, then by
   line.
-- Conflicts and gaps are only looked for in the nights being compiled. They're judged by the times as
-  written, so one that lies in a skipped hour is still an error.
-- Each pair of rules that disagree is reported once, with the first night and group where they meet.
+- Conflicts and gaps are only looked for in the nights being compiled. They're judged by each night's
+  times on the clock's face, so one that lies in a skipped hour is still an error.
+- Each pair of rules that disagree is reported once, with the first night and group where they do.
   Each gap is reported once for each group. Errors come night by night, conflicts before gaps.
-- Mistakes in the files are looked for first, then a night that the clock file doesn't cover, and
-  only then conflicts and gaps.
-- Reading stops at the first mistake in a file.
+- Two gaps are the same if they lie between the same written times. Where several rules end or start
+  at a gap's edge, the first one read gives that time, and one that does nothing that night doesn't
+  count. The night's own start and end are `12:00`.
+- Mistakes in the files are looked for first, then a night that the clock file doesn't cover, then a
+  night without a sunset and a sunrise, and only then conflicts and gaps.
+- A night needs a sunset and a sunrise even if a higher layer hides the rule that follows the sun, or
+  the rule only names one of them. They're rounded to the minute before they're judged to be in the
+  night, and a sunrise may be at the noon that ends it. A night that the clocks skip has neither.
+- Reading stops at the first mistake in a file. If the only `location` is misplaced, that's the
+  mistake, and a rule above it that follows the sun isn't one.
+- Degrees are digits, with or without a point and more digits, and then a capital letter. `sunset`
+  and `sunrise` are in small letters, and an amount of nothing, as in `sunset+0m`, is a mistake.
 - Rules of one calendar share its layer, so they can conflict with each other. Overlapping rules with
   the same level don't conflict.
 - Programs come night by night, and within a night in the order that the groups were declared. A
   program has a line for its start, and then only where the brightness changes.
 - Only ASCII spaces, tabs and the like separate words or make a line blank. Outside a comment, a
-  no-break space is a mistake, even alone on a line, and the error says to replace it. If the line
-  has a stray `#` too, the error says both.
+  no-break space (U+00A0, or the narrow U+202F) is a mistake, even alone on a line, and the error says
+  to replace it. If the line has a stray `#` too, the error says both.
 - Lines end with LF or CR LF. A comment with any other line break inside it, such as a bare CR, is a
   mistake, since it would hide what looks like the next line.
 - A name is one word, and capitals matter. No two groups, or two calendars, may share one.

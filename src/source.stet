@@ -44,15 +44,15 @@ fn comment_start(line: Str) -> Size {
 }
 
 // Outside a comment, these would mislead whoever reads the line.
-table Stray      | character: Str | message: Str {
-  no_break_space | "\u{a0}"       | "this line has a no-break space, so replace it with an ordinary one"
-  hash           | "#"            | "`#` needs a space before it to begin a comment, and can't be part of a name"
+table Stray      | characters: Str  | message: Str {
+  no_break_space | "\u{a0}\u{202f}" | "this line has a no-break space, so replace it with an ordinary one"
+  hash           | "#"              | "`#` needs a space before it to begin a comment, and can't be part of a name"
 }
 
 // Refuses a line with a stray character. A parser calls this as it comes to each line, so that a
 // mistake higher up the file is still the one that's reported.
 pub fn Line.check_characters(self) {
-  strays = Stray.all.filter(stray => @text.contains(stray.character))
+  strays = Stray.all.filter(stray => @text.chars.any(c => stray.characters.chars.has(c)))
   if not strays.is_empty() { fail @mistake(strays.map(stray => stray.message).join("; ")) }
 }
 

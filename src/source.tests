@@ -111,11 +111,12 @@ const no_break = "this line has a no-break space, so replace it with an ordinary
 
 test "wherever a no-break space stands outside a comment, its line is refused for it" {
   sample = each(Sample.all)
+  space = each("\u{a0}", "\u{202f}")
   for index, line in sample.text.lines() {
     for at in 0..=line.size {
       // It's put in before this character, and then in place of it.
       for rest in [line[at..], line[min(at + 1, line.size)..]] {
-        outcome = read_with(sample, index, "{line[..at]}\u{a0}{rest}")
+        outcome = read_with(sample, index, "{line[..at]}{space}{rest}")
         if has_comment(line[..at]) {
           expect outcome == read_with(sample, index, line)
         } else {
@@ -132,4 +133,12 @@ test "a no-break space is named whatever else is wrong with its line" {
     == :refused("uses:7: error: {no_break}; {stray_hash}")
   expect read_with(:uses, 6, each("25:00 to 02:00 at\u{a0}5%", "\u{a0} # hides\rmore"))
     == :refused("uses:7: error: {no_break}")
+}
+
+test "both kinds of no-break space get one message, and other spaces don't get it" {
+  expect read_with(:uses, 6, "22:00 to 02:00 at\u{a0}5\u{202f}%")
+    == :refused("uses:7: error: {no_break}")
+  space = each("\u{2007}", "\u{2009}")
+  expect read_with(:uses, 6, "22:00 to 02:00 at 5{space}%")
+    == :refused("uses:7: error: `5{space}%` isn't a level from 0% to 100%")
 }

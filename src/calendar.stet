@@ -2,6 +2,7 @@
 import time { Date }
 import ./dates { Nights }
 import ./layers { Rule }
+import ./sun { Location }
 
 // An empty `groups`, `on` or `during` means that the calendar has no such line, and so no such
 // limit.
@@ -14,7 +15,7 @@ pub data Calendar {
 }
 
 // All that the calendar files say, in the order that it was read.
-pub data Town { groups: List<Text>, calendars: List<Calendar> }
+pub data Town { groups: List<Text>, location: Location?, calendars: List<Calendar> }
 
 pub spec fn Calendar.names_group(self, group: Str) -> Bool {
   @groups.size == 0 or @groups.has(group)

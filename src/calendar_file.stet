@@ -4,14 +4,15 @@ import ./dates { Nights, parse_nights }
 import ./layers { Level, Rule }
 import ./night { Span }
 import ./source { Line, Mistake, Source }
+import ./sun { Location }
 
-// Each file may use the groups of any other, so their order doesn't matter.
+// Each file may use the groups and the location of any other, so their order doesn't matter.
 pub fn parse(sources: [Source]) -> Town {
-  groups = declared_groups(sources)
+  (groups, location) = parse_headings(sources)
   var calendars = List<Calendar>(), names = Map<Text, Text>()
   for source in sources {
     lines = source.lines()
-    var start = count_group_lines(lines)
+    var start = heading_size(lines)
     for end in start + 1..=lines.size {
       if end < lines.size and keyword(lines[end]) != "calendar" { continue }
       header = parse_header(lines[start])
@@ -23,28 +24,66 @@ pub fn parse(sources: [Source]) -> Town {
     }
   }
 
-  Town { groups: groups.keys(), calendars }
+  Town { groups: groups.keys(), location, calendars }
 }
 
-// Returns where each group is declared.
-fn declared_groups(sources: [Source]) -> Map<Text, Text> {
-  var groups = Map<Text, Text>()
+// Reads the top of every file. Returns where each group is declared, and the location.
+fn parse_headings(sources: [Source]) -> (Map<Text, Text>, Location?) {
+  var groups = Map<Text, Text>(), location: Location? = none, given_at: Text? = none
   for source in sources {
     lines = source.lines()
     for line in lines {
       // This comes first, since such a character may be all that hides a `groups` line.
       line.check_characters()
-      if keyword(line) != "groups" { break }
-      for name in items(line) { declare(edit groups, "group", name, line) }
+      match keyword(line) {
+        "groups" => for name in items(line) { declare(edit groups, "group", name, line) }
+        "location" => {
+          if given_at is some(place) {
+            fail line.mistake("the location is already given at {place}")
+          }
+
+          location = parse_location(line)
+          given_at = line.place
+        }
+        else => break
+      }
     }
   }
 
-  groups
+  (groups, location)
 }
 
 // `groups` lines are only read at the top of a file, where they can't be mistaken for `for`.
-fn count_group_lines(lines: [Line]) -> Size {
-  lines.find_where(line => keyword(line) != "groups") else lines.size
+fn heading_size(lines: [Line]) -> Size {
+  lines.find_where(line => keyword(line) is not "groups" | "location") else lines.size
+}
+
+fn parse_location(line: Line) -> Location {
+  [_, north, east] =
+    line.words() else fail line.mistake("expected a line such as `location 51.53N 0.21W`")
+
+  latitude = parse_degrees(north, 90, "N", "S")
+    else fail line.mistake("`{north}` isn't a latitude from 0 to 90 with N or S, such as 51.53N")
+
+  longitude = parse_degrees(east, 180, "E", "W")
+    else fail line.mistake("`{east}` isn't a longitude from 0 to 180 with E or W, such as 0.21W")
+
+  Location { latitude, longitude }
+}
+
+fn parse_degrees(word: Str, limit: Int, positive: Str, negative: Str) -> F64? {
+  if word.strip_suffix(negative) is some(number) { return -(try parse_decimal(number, limit)) }
+  parse_decimal(try word.strip_suffix(positive), limit)
+}
+
+// Reads a number such as 51 or 51.53. The limit is tested on the digits, before they're rounded.
+fn parse_decimal(number: Str, limit: Int) -> F64? {
+  (whole_digits, after_point) = number.cut('.')
+  whole = try whole_digits.parse_digits(10)
+  fraction = after_point else "0"
+  if fraction.is_empty() or not fraction.bytes.all(byte => byte.is_digit()) { return none }
+  if whole > limit or whole == limit and fraction.bytes.any(byte => byte != '0') { return none }
+  number.to_float()
 }
 
 fn declare(edit places: Map<Text, Text>, kind: Str, name: Str, line: Line) {
@@ -126,6 +165,7 @@ fn parse_body(header: Header, lines: [Line], groups: Map<Text, Text>) -> Calenda
 
     match word {
       "groups" => fail line.mistake("`groups` goes at the top of a file, and a calendar uses `for`")
+      "location" => fail line.mistake("`location` goes at the top of a file, above its calendars")
       "for" => for at, name in items(line) {
         invariant every group: Text {
           calendar.groups.has(group)

@@ -154,3 +154,50 @@ test "a line of any one character is skipped or refused" {
       .starts_with(if is_skipped { "accepted" } else { "t:3: error: {message}" })
   }
 }
+
+test "a location goes before, among or after the `groups` lines of any one file" {
+  (a, b) = each(
+    ("location 51.53N 0.21W\ngroups x\ngroups y", ""),
+    ("groups x\nlocation 51.53N 0.21W\ngroups y", ""),
+    ("groups x, y\nlocation 51.53N 0.21W", ""),
+    ("groups x, y", "location 51.53N 0.21W"),
+  )
+
+  parsed = parse([
+    Source { name: "a", text: "{a}\ncalendar c layer 1\n12:00 to 12:00 at 0%" },
+    Source { name: "b", text: b },
+  ])
+
+  expect parsed.location == Location { latitude: 51.53, longitude: -0.21 }
+  expect parsed.groups == ["x", "y"] and parsed.calendars.size == 1
+}
+
+test "degrees go up to the poles and the date line" {
+  expect town("location 90S 180.000E").location == Location { latitude: -90.0, longitude: 180.0 }
+  expect town("location 0N 007.5W").location == Location { latitude: 0.0, longitude: -7.5 }
+  expect town("groups park").location is none
+}
+
+test "mistakes in a location's degrees" {
+  number = each("", "-5", "+5", ".5", "5.", "5.5.5", "5,5", "1e1", "1.0e1", "nan", "5°", "181")
+  latitude = each("{number}N", "90.00000000000000000001S", "91N", "51.53", "51n", "51E", "51NS")
+  expect mistake("location {latitude} 0W")
+    == "t:1: error: `{latitude}` isn't a latitude from 0 to 90 with N or S, such as 51.53N"
+  longitude = each("{number}W", "180.01E", "0.21", "0.21N")
+  expect mistake("location 0N {longitude}")
+    == "t:1: error: `{longitude}` isn't a longitude from 0 to 180 with E or W, such as 0.21W"
+}
+
+test "a location that's incomplete, misplaced or repeated" {
+  expect mistake(each("location", "location 51N", "location 51 N 0 W"))
+    == "t:1: error: expected a line such as `location 51.53N 0.21W`"
+  expect mistake_in("location 51N 0W")
+    == "t:3: error: `location` goes at the top of a file, above its calendars"
+  text = "location 51N 0W"
+  expect mistake("{text}\ngroups park\n{text}")
+    == "t:3: error: the location is already given at t:1"
+  expect parse([Source { name: "a", text }, Source { name: "b", text }]) fails Mistake {
+    place: "b:1",
+    message: "the location is already given at a:1",
+  }
+}

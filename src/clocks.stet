@@ -107,6 +107,23 @@ pub fn Clocks.reaches(self, reading: Reading) -> Instant {
   max(earliest, reading - @last_offset())
 }
 
+// Returns what the clock reads at `at`, unless it's repeating itself then. In that case, it returns
+// the first reading that the clock has yet to show.
+pub fn Clocks.next_new_reading(self, at: Instant) -> Reading {
+  claim result >= @reading(at)
+  claim every past: Int {
+    if past < at { @reading(past) < result }
+  }
+
+  claim result == @reading(at) or any past: Int { past < at and @reading(past) + 1 == result }
+
+  // Offsets differ by less than two days, so no repeat lasts longer.
+  recent = @changes[@count_changes(at - 2 * minutes_per_day)..@count_changes(at)]
+  var reading = at + @offset_at(at)
+  for change in recent { reading = max(reading, change.due) }
+  reading
+}
+
 // Returns how many changes have happened by `at`.
 fn Clocks.count_changes(self, at: Instant) -> Size {
   claim result <= @changes.size

@@ -27,6 +27,16 @@ test "the clocks may change again during a repeated hour" {
   expect [119, 120, 150, 151].map(reading => clocks.reaches(reading)) == [119, 150, 150, 151]
 }
 
+test "the next new reading is the clock's own, except in a repeat" {
+  clocks = clocks_with([(120, -60), (90, 0)])  // 02:00 becomes 01:00, then 01:30 becomes 02:30.
+  expect [119, 120, 149, 150].map(at => clocks.next_new_reading(at)) == [119, 120, 120, 150]
+}
+
+test "a repeat may last nearly two days, and have changes within it" {
+  clocks = clocks_with([(0, 1439), (2000, -1439), (100, -1438)])
+  expect [560, 561, 3438, 3439].map(at => clocks.next_new_reading(at)) == [1999, 2000, 2000, 2001]
+}
+
 test "a change has to come after the one before it" {
   var clocks = clocks_with([(60, 60)])
   expect not clocks.add_change(each(0, 90, 120), 0)

@@ -2,7 +2,7 @@
 import time { Date }
 
 pub const minutes_per_day = 1440
-const noon = 720
+pub const noon = 720
 
 // Minutes after midnight on a clock's face.
 pub type ClockTime = Int where 0 <= it < minutes_per_day
@@ -49,7 +49,7 @@ pub Span is Shown {
   }
 }
 
-fn night_time(at: ClockTime) -> NightTime { (at + noon) % minutes_per_day }
+pub fn night_time(at: ClockTime) -> NightTime { (at + noon) % minutes_per_day }
 fn clock_time(at: NightTime) -> ClockTime { (at + noon) % minutes_per_day }
 
 pub fn reading_on_date(date: Date, at: ClockTime) -> Reading {

@@ -1,8 +1,18 @@
 // Calendars, and which of them apply to a group on a night.
 import time { Date }
+import ./clocks { Clocks }
 import ./dates { Nights }
-import ./layers { Rule }
+import ./hours { Hours, Sky }
+import ./layers { Level, Rule }
 import ./sun { Location }
+
+// `citation` says where the rule was written and quotes it, for messages.
+pub data WrittenRule { layer: Int, hours: Hours, level: Level, citation: Text }
+
+// Returns the rule as it falls on a night with this sky, or none if it does nothing then.
+pub fn WrittenRule.under(self, sky: Sky?, clocks: Clocks) -> Rule? {
+  Rule { layer: @layer, span: try @hours.span(sky, clocks), level: @level }
+}
 
 // An empty `groups`, `on` or `during` means that the calendar has no such line, and so no such
 // limit.
@@ -11,7 +21,7 @@ pub data Calendar {
   on: List<Nights> = [],
   during: List<Nights> = [],
   except: List<Nights> = [],
-  rules: List<Rule> = [],
+  rules: List<WrittenRule> = [],
 }
 
 // All that the calendar files say, in the order that it was read.
@@ -28,14 +38,14 @@ pub spec fn Calendar.names_night(self, night: Date) -> Bool {
 }
 
 // The rules of just those calendars that name both the group and the night, as they were written.
-pub spec fn Town.rules_for(self, group: Str, night: Date) -> [Rule] {
+pub spec fn Town.rules_for(self, group: Str, night: Date) -> [WrittenRule] {
   @calendars
     .filter(calendar => calendar.names_group(group) and calendar.names_night(night))
     .flat_map(calendar => calendar.rules)
 }
 
 // The first rule is in an earlier calendar than the second, or above it in the same one.
-pub spec fn Town.has_in_order(self, first: Rule, second: Rule) -> Bool {
+pub spec fn Town.has_in_order(self, first: WrittenRule, second: WrittenRule) -> Bool {
   any later, calendar in @calendars {
     any at, rule in calendar.rules {
       rule == second
@@ -58,5 +68,7 @@ pub fn Calendar.has_night(self, night: Date) -> Bool {
     and (@during.is_empty() or any_has(@during, night))
     and not any_has(@except, night)
 }
+
+pub fn Calendar.follows_sun(self) -> Bool { @rules.any(rule => rule.hours.follows_sun()) }
 
 fn any_has(list: [Nights], night: Date) -> Bool { list.any(nights => nights.has(night)) }

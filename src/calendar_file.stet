@@ -1,7 +1,8 @@
 // Reads the calendar language, and stops at the first mistake.
-import ./calendar { Calendar, Town }
+import ./calendar { Calendar, Town, WrittenRule }
 import ./dates { Nights, parse_nights }
-import ./layers { Level, Rule }
+import ./hours { Hours }
+import ./layers { Level }
 import ./night { Span }
 import ./source { Line, Mistake, Source }
 import ./sun { Location }
@@ -192,17 +193,24 @@ fn parse_night_list(line: Line) -> List<Nights> {
   })
 }
 
-fn parse_rule(header: Header, line: Line) -> Rule {
+fn parse_rule(header: Header, line: Line) -> WrittenRule {
   [start, "to", end, "at", percent] = line.words() else fail line.mistake(
     "expected a rule such as `23:00 to 05:00 at 40%`, or `for`, `on`, `during` or `except`"
   )
 
-  span = Span.between(line.time(start), line.time(end)) else fail line.mistake(
-    "{start} to {end} isn't within one night, which runs from 12:00 to 12:00"
-  )
-
+  hours = parse_hours(line, start, end)
   level = parse_level(percent) else fail line.mistake("`{percent}` isn't a level from 0% to 100%")
-  Rule { layer: header.layer, span, level, origin: "{line.place}: calendar {header.name}" }
+  citation = "{line.place}: calendar {header.name}: {start} to {end} at {level}%"
+  WrittenRule { layer: header.layer, hours, level, citation }
+}
+
+fn parse_hours(line: Line, start: Str, end: Str) -> Hours {
+  (first, last) = (line.time(start), line.time(end))
+  if Span.between(first, last) is none {
+    fail line.mistake("{start} to {end} isn't within one night, which runs from 12:00 to 12:00")
+  }
+
+  Hours { start: :fixed(first), end: :fixed(last) }
 }
 
 fn parse_level(word: Str) -> Level? { Level.of(try (try word.strip_suffix("%")).parse_digits(10)) }

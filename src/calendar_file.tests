@@ -19,7 +19,12 @@ test "a calendar's rules take its layer, and remember their lines" {
 
   expect parsed.groups == ["park", "Söder"]
   expect parsed.calendars.flat_map(calendar => calendar.rules) == [
-    Rule { layer: 7, span: Span { start: 660, end: 840 }, level: 40, origin: "t:4: calendar late" },
+    WrittenRule {
+      layer: 7,
+      hours: Hours { start: :fixed(23 * 60), end: :fixed(2 * 60) },
+      level: 40,
+      citation: "t:4: calendar late: 23:00 to 02:00 at 40%",
+    },
   ]
 }
 

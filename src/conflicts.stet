@@ -3,30 +3,36 @@
 part proofs/conflicts
 
 import time { Date }
-import ./calendar { Calendar, Town }
-import ./layers { Rule, disagree, disagree_over }
+import ./almanac { Almanac }
+import ./calendar { Calendar, Town, WrittenRule }
 import ./night { Span }
 
 // Two rules that give one layer different levels throughout `span`, with the first night and group
 // that have them both.
-pub data Conflict { first: Rule, second: Rule, span: Span, night: Date, group: Text }
+pub data Conflict { first: WrittenRule, second: WrittenRule, span: Span, night: Date, group: Text }
 
-type Found = Map<(Rule, Rule), Conflict>
+type Found = Map<(WrittenRule, WrittenRule), Conflict>
 
-pub spec fn Conflict.is_real(self, town: Town, nights: [Date]) -> Bool {
+pub spec fn Conflict.is_real(self, town: Town, almanac: Almanac, nights: [Date]) -> Bool {
   town.groups.has(@group)
     and nights.has(@night)
     and town.rules_for(@group, @night).has(@first)
     and town.rules_for(@group, @night).has(@second)
-    and disagree_over(@first, @second, @span)
+    and almanac.disagree_during(@first, @second, @night, @span)
     and town.has_in_order(@first, @second)
 }
 
-// Each pair of these rules that disagree is among the conflicts, one way round or the other.
-pub spec fn name_all(conflicts: [Conflict], rules: [Rule]) -> Bool {
+// Each pair of these rules that disagree on this night is among the conflicts, one way round or the
+// other.
+pub spec fn name_all(
+  conflicts: [Conflict],
+  rules: [WrittenRule],
+  almanac: Almanac,
+  night: Date,
+) -> Bool {
   every a in rules {
     every b in rules {
-      if disagree(a, b) {
+      if almanac.disagree_on(a, b, night) {
         any conflict in conflicts {
           conflict.first == a and conflict.second == b
             or conflict.first == b and conflict.second == a
@@ -36,10 +42,12 @@ pub spec fn name_all(conflicts: [Conflict], rules: [Rule]) -> Bool {
   }
 }
 
-pub fn find_conflicts(town: Town, nights: [Date]) -> List<Conflict> {
-  claim every conflict in result { conflict.is_real(town, nights) }
+pub fn find_conflicts(town: Town, almanac: Almanac, nights: [Date]) -> List<Conflict> {
+  claim every conflict in result { conflict.is_real(town, almanac, nights) }
   claim every night in nights {
-    every group in town.groups { name_all(result, town.rules_for(group, night)) }
+    every group in town.groups {
+      name_all(result, town.rules_for(group, night), almanac, night)
+    }
   }
 
   calendars = town.calendars
@@ -49,7 +57,10 @@ pub fn find_conflicts(town: Town, nights: [Date]) -> List<Conflict> {
   // by then.
   var last_group = List<Int?>.filled(calendars.size, none), found: Found = Map()
   for at, group in town.groups {
-    invariant every past in town.groups[..at] { is_searched(found, calendars, nights, past) }
+    invariant every past in town.groups[..at] {
+      is_searched(found, calendars, almanac, nights, past)
+    }
+
     invariant every index, last in last_group {
       if last is some(past) {
         0 <= past < at and calendars[index].names_group(town.groups[past])
@@ -57,14 +68,16 @@ pub fn find_conflicts(town: Town, nights: [Date]) -> List<Conflict> {
     }
 
     stack = calendars_in_use(calendars, nights_of, group)
-    search(edit found, town, proof_only(nights), nights_of, stack, last_group, group)
+    search(edit found, town, almanac, proof_only(nights), nights_of, stack, last_group, group)
     for index in stack { last_group[index] = at }
   }
 
   prove every night in nights {
-    every group in town.groups { name_all(found.values(), town.rules_for(group, night)) }
+    every group in town.groups {
+      name_all(found.values(), town.rules_for(group, night), almanac, night)
+    }
   } by {
-    searched_is_named(found, town, nights, group, night)
+    searched_is_named(found, town, almanac, nights, group, night)
   }
 
   found.values()
@@ -93,6 +106,7 @@ fn calendars_in_use(calendars: [Calendar], nights_of: [List<Date>], group: Str) 
 fn search(
   edit found: Found,
   town: Town,
+  almanac: Almanac,
   nights: ProofOnly<List<Date>>,
   nights_of: [List<Date>],
   stack: [Size],
@@ -103,35 +117,38 @@ fn search(
   proved require nights_of.size == calendars.size and last_group.size == calendars.size
   proved require every index, own in nights_of { are_nights_of(own, calendars[index], nights) }
   proved require is_stack_of(stack, calendars, nights_of, group) and town.groups.has(group)
-  proved require are_real(found, town, nights)
+  proved require are_real(found, town, almanac, nights)
   proved require every a in stack {
     every b in stack {
       if last_group[a] is not none and last_group[a] == last_group[b] {
-        is_compared(found, calendars[a], calendars[b], nights)
+        is_compared(found, calendars[a], calendars[b], almanac, nights)
       }
     }
   }
 
-  claim are_real(found, town, nights) and is_searched(found, calendars, nights, group)
+  claim are_real(found, town, almanac, nights)
+    and is_searched(found, calendars, almanac, nights, group)
   claim every key, _ in old found { found.has(key) }
 
   for done, later in stack {
     invariant every key, _ in old found { found.has(key) }
     invariant every a in stack[..done] {
-      every b in stack[..done] { is_compared(found, calendars[a], calendars[b], nights) }
+      every b in stack[..done] {
+        is_compared(found, calendars[a], calendars[b], almanac, nights)
+      }
     }
 
     spec before = found
     for at, earlier in stack[..done + 1] {
-      invariant are_real(found, town, nights)
+      invariant are_real(found, town, almanac, nights)
       invariant every key, _ in before { found.has(key) }
       invariant every a in stack[..at] {
-        is_compared(found, calendars[a], calendars[later], nights)
+        is_compared(found, calendars[a], calendars[later], almanac, nights)
       }
 
       spec so_far = found
       prove if last_group[later] is not none and last_group[later] == last_group[earlier] {
-        is_compared(found, calendars[earlier], calendars[later], nights)
+        is_compared(found, calendars[earlier], calendars[later], almanac, nights)
       }
 
       if last_group[later] is not none and last_group[later] == last_group[earlier] { continue }
@@ -139,11 +156,11 @@ fn search(
         else continue
       proof calendar_gives_rules(town, earlier, group, night)
       proof calendar_gives_rules(town, later, group, night)
-      compare(edit found, town, earlier, later, night, group)
+      compare(edit found, town, almanac, earlier, later, night, group)
       prove every a in stack[..at] {
-        is_compared(found, calendars[a], calendars[later], nights)
+        is_compared(found, calendars[a], calendars[later], almanac, nights)
       } by {
-        stays_compared(so_far, found, calendars[a], calendars[later], nights)
+        stays_compared(so_far, found, calendars[a], calendars[later], almanac, nights)
       }
     }
   }
@@ -172,10 +189,18 @@ fn first_shared_night(
 }
 
 // Adds the conflicts between two calendars, or within one if they're the same.
-fn compare(edit found: Found, town: Town, earlier: Size, later: Size, night: Date, group: Str) {
+fn compare(
+  edit found: Found,
+  town: Town,
+  almanac: Almanac,
+  earlier: Size,
+  later: Size,
+  night: Date,
+  group: Str,
+) {
   spec calendars = town.calendars
   proved require earlier <= later < calendars.size
-  claim has_pairs(found, calendars[earlier].rules, calendars[later].rules)
+  claim has_pairs(found, calendars[earlier].rules, calendars[later].rules, almanac, night)
   claim every key, _ in old found { found.has(key) }
   claim every key, conflict in found {
     (old found).get(key) == conflict
@@ -184,7 +209,7 @@ fn compare(edit found: Found, town: Town, earlier: Size, later: Size, night: Dat
         and conflict.group == group
         and calendars[earlier].rules.has(conflict.first)
         and calendars[later].rules.has(conflict.second)
-        and disagree_over(conflict.first, conflict.second, conflict.span)
+        and almanac.disagree_during(conflict.first, conflict.second, night, conflict.span)
         and town.has_in_order(conflict.first, conflict.second)
   }
 
@@ -194,16 +219,19 @@ fn compare(edit found: Found, town: Town, earlier: Size, later: Size, night: Dat
       found,
       if earlier == later { rules[..done] } else { rules },
       calendars[later].rules[..done],
+      almanac,
+      night,
     )
 
     spec before = found
     for at, first in rules[..if earlier == later { done } else { rules.size }] {
       invariant every key, _ in before { found.has(key) }
       invariant every past in rules[..at] {
-        if disagree(past, second) { found.has((past, second)) }
+        if almanac.disagree_on(past, second, night) { found.has((past, second)) }
       }
 
-      span = first.clash(second) else continue
+      if first.layer != second.layer or first.level == second.level { continue }
+      span = almanac.clash(first, second, night) else continue
       _ = found.get_or_insert_by((first, second), () => {
         Conflict { first, second, span, night, group }
       })

@@ -5,8 +5,8 @@ import ./night { NightTime, Span, minutes_per_day }
 // A brightness in percent.
 pub type Level = Int where 0 <= it <= 100
 
-// `origin` says where the rule was written, for messages.
-pub data Rule { layer: Int, span: Span, level: Level, origin: Text }
+// A rule as it falls on one night.
+pub data Rule { layer: Int, span: Span, level: Level }
 
 pub data Stretch { span: Span, level: Level }
 

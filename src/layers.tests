@@ -2,7 +2,7 @@
 fn hours(start: Int, end: Int) -> Span { Span { start: start * 60, end: end * 60 } }
 
 fn rule(layer: Int, start: Int, end: Int, level: Level) -> Rule {
-  Rule { layer, span: hours(start, end), level, origin: "" }
+  Rule { layer, span: hours(start, end), level }
 }
 
 fn levels(rules: [Rule]) -> List<(Int, Int)> {

@@ -6,7 +6,7 @@ import ./night { date_of, format_time, minutes_per_day }
 import ./program { Program }
 import ./schedule { Schedule }
 
-pub fn add_programs<E>(schedule: Schedule, clocks: Clocks, add: fn([u8]) fails E) {
+pub fn add_programs<E>(schedule: Schedule, add: fn([u8]) fails E) {
   spec groups = schedule.town.groups
 
   // Every group and night gets one program, night by night and in the order of the groups.
@@ -21,15 +21,16 @@ pub fn add_programs<E>(schedule: Schedule, clocks: Clocks, add: fn([u8]) fails E
       and group == groups[done % groups.size]
   }
 
-  // It's made from just the calendars that name them both, and laid on that night by these clocks.
+  // It's made from just the calendars that name them both, and laid on that night by its clocks.
   claim before format_program(group, night, program, used) {
-    used == clocks
+    used == schedule.almanac.clocks
       and any Program.of(plan, _, _) returned _ {
-        plan.is_made_from(schedule.town.rules_for(group, night))
-          and program == Program.of(plan, night, clocks)
+        plan.is_made_from(schedule.almanac.lay(schedule.town.rules_for(group, night), night))
+          and program == Program.of(plan, night, used)
       }
   }
 
+  clocks = schedule.almanac.clocks
   for done, night in schedule.nights {
     invariant format_program.calls.size == done * groups.size
 

@@ -2,9 +2,9 @@
 import cli
 import io
 import time { Date }
+import ./almanac { Almanac }
 import ./calendar_file
 import ./clock_file
-import ./clocks { Clocks }
 import ./coverage { Uncovered }
 import ./listing { add_programs }
 import ./schedule { Problems, Schedule }
@@ -65,12 +65,12 @@ fn read_sources(files: [cli.File]) -> List<Source> {
   sources
 }
 
-fn compile(options: Options) -> (Schedule, Clocks) {
+fn compile(options: Options) -> Schedule {
   // The schedule is for the nights asked for, and for all the files named.
-  claim if succeeds { result.0.nights == options.first.through(options.last) }
+  claim if succeeds { result.nights == options.first.through(options.last) }
   claim if succeeds {
     any calendar_file.parse(sources) returned town {
-      identical(town, result.0.town)
+      identical(town, result.town)
         and sources.size == options.calendars.size
         and every at, file in options.calendars { is_read_from(sources[at], file) }
     }
@@ -78,7 +78,7 @@ fn compile(options: Options) -> (Schedule, Clocks) {
 
   claim if succeeds {
     any clock_file.parse(source) returned file {
-      file.clocks == result.1 and is_read_from(source, options.clocks)
+      file.clocks == result.almanac.clocks and is_read_from(source, options.clocks)
     }
   }
 
@@ -87,7 +87,7 @@ fn compile(options: Options) -> (Schedule, Clocks) {
     any clock_file.parse(source) returned _ {
       is_read_from(source, options.clocks)
         and source.lines() returns lines
-        and every night in result.0.nights { clock_file.covers(lines, night) }
+        and every night in result.nights { clock_file.covers(lines, night) }
     }
   }
 
@@ -106,11 +106,11 @@ fn compile(options: Options) -> (Schedule, Clocks) {
   file = clock_file.parse(read_source(options.clocks))
   nights = options.first.through(options.last)
   file.coverage.check(options.clocks.text(), nights)
-  (Schedule.of(town, nights), file.clocks)
+  Schedule.of(town, Almanac { clocks: file.clocks, skies: Map() }, nights)
 }
 
-fn write_programs(schedule: Schedule, clocks: Clocks, out: Path?) {
-  io.save_or_print(out, add => add_programs(schedule, clocks, add))
+fn write_programs(schedule: Schedule, out: Path?) {
+  io.save_or_print(out, add => add_programs(schedule, add))
 }
 
 fn report_errors(messages: [Text]) -> u8 {
@@ -127,8 +127,8 @@ fn main() -> u8 {
   claim never uses Stdout except [io.save_or_print, cli.read, cli.report]
 
   // What's written is what was compiled, and it never replaces an input.
-  claim before add_programs(schedule, clocks, _) {
-    any compile(_) returned compiled { identical(compiled.0, schedule) and compiled.1 == clocks }
+  claim before add_programs(schedule, _) {
+    any compile(_) returned compiled { identical(compiled, schedule) }
   }
 
   claim before io.save_or_print(out, _) {
@@ -151,12 +151,12 @@ fn main() -> u8 {
   }
 
   // Every conflict and gap is reported.
-  claim after Schedule.of(_, _) failed problems {
+  claim after Schedule.of(_, _, _) failed problems {
     result == 1 and every sighting in problems.sightings { io.print_error(sighting.text()) called }
   }
 
   options = cli.read<Options>("lampcal", reject_repeats: true) catch e { return cli.report(e) }
-  (schedule, clocks) = compile(options) catch e {
+  schedule = compile(options) catch e {
     return match e {
       Mistake(mistake) => report_errors([mistake.text()])
       NoGroups(_) => report_errors(["error: no calendar file has a `groups` line"])
@@ -167,7 +167,7 @@ fn main() -> u8 {
     }
   }
 
-  write_programs(schedule, clocks, options.out?.path()) catch e {
+  write_programs(schedule, options.out?.path()) catch e {
     return io.report(3, "lampcal: couldn't write all the programs: {e}")
   }
 

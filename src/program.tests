@@ -16,7 +16,6 @@ fn periods(levels: [(Int, Int)], clocks: Clocks) -> List<(Int, Int, Int)> {
     layer: hour,
     span: Span { start: hour * 60, end: minutes_per_day },
     level,
-    origin: "",
   })
 
   Program.of(Plan.of(rules), evening, clocks).periods

@@ -2,31 +2,35 @@
 part proofs/schedule
 
 import time { Date }
-import ./calendar { Calendar, Town }
+import ./almanac { Almanac }
+import ./calendar { Calendar, Town, WrittenRule }
 import ./conflicts { Conflict, find_conflicts, name_all }
 import ./dates { format_night }
-import ./layers {
-  Plan, Rule, are_gaps_of, can_be_planned, covers, disagree, disagree_over, is_covered, is_gap_of,
-}
+import ./hours { Sky }
+import ./layers { Plan, Rule, are_gaps_of, can_be_planned, covers, is_covered, is_gap_of }
 import ./night { Span, minutes_per_day }
 
-// The positions of the calendars that apply to a group on a night. Most groups and nights share a
-// few of these, so each is only planned once.
+// The positions of the calendars that apply to a group on a night.
 type Stack = List<Size>
+
+// All that a plan depends on. Most groups and nights share a few of these, so each is only planned
+// once. It has no sky unless one of the calendars follows the sun.
+data Recipe { stack: Stack, sky: Sky? }
 
 // Only exists if every group has a plan for every night.
 pub type Schedule {
   pub readonly town: Town,
+  pub readonly almanac: Almanac,
   pub readonly nights: List<Date>,
   by_group: List<Stack>,  // Each group's calendars, whatever their nights.
-  plans: Map<Stack, Plan>,
+  plans: Map<Recipe, Plan>,
 }
-  claim are_by_group(@by_group, @town) and are_right(@plans, @town)
+  claim are_by_group(@by_group, @town) and are_right(@plans, @town, @almanac)
   claim every night in @nights {
-    every group in @town.groups { @plans.has(stack_for(@town, group, night)) }
+    every group in @town.groups { @plans.has(recipe_for(@town, @almanac, group, night)) }
   }
 
-pub type Problem = conflict(first: Rule, second: Rule, span: Span) | gap(span: Span)
+pub type Problem = conflict(first: WrittenRule, second: WrittenRule, span: Span) | gap(span: Span)
 
 // A problem, with the first night and group that have it.
 pub data Sighting { problem: Problem, night: Date, group: Text }
@@ -34,27 +38,35 @@ pub data Sighting { problem: Problem, night: Date, group: Text }
 pub data Problems { sightings: List<Sighting> }
 
 // The sighting's group really has this problem on its night.
-pub spec fn Sighting.is_real(self, town: Town, nights: [Date]) -> Bool {
-  town.groups.has(@group) and nights.has(@night) and @problem.is_in(town.rules_for(@group, @night))
+pub spec fn Sighting.is_real(self, town: Town, almanac: Almanac, nights: [Date]) -> Bool {
+  town.groups.has(@group)
+    and nights.has(@night)
+    and @problem.is_in(town.rules_for(@group, @night), almanac, @night)
 }
 
-pub spec fn Problem.is_in(self, rules: [Rule]) -> Bool {
+pub spec fn Problem.is_in(self, rules: [WrittenRule], almanac: Almanac, night: Date) -> Bool {
   match self {
     :conflict(first, second, span) =>
-      rules.has(first) and rules.has(second) and disagree_over(first, second, span)
-    :gap(span) => is_gap_of(span, rules)
+      rules.has(first) and rules.has(second) and almanac.disagree_during(first, second, night, span)
+    :gap(span) => is_gap_of(span, almanac.lay(rules, night))
   }
 }
 
 // Each pair of a group's rules that disagree is named, and so is each minute that has none.
-pub spec fn Problems.cover(self, group: Str, rules: [Rule]) -> Bool {
+pub spec fn Problems.cover(
+  self,
+  group: Str,
+  rules: [WrittenRule],
+  almanac: Almanac,
+  night: Date,
+) -> Bool {
   (every a in rules {
     every b in rules {
-      if disagree(a, b) { @name(a, b) or @name(b, a) }
+      if almanac.disagree_on(a, b, night) { @name(a, b) or @name(b, a) }
     }
   })
     and every at in 0..minutes_per_day {
-      is_covered(rules, at) or any sighting in @sightings {
+      is_covered(almanac.lay(rules, night), at) or any sighting in @sightings {
         sighting.group == group and sighting.problem is :gap(span) and covers(span, at)
       }
     }
@@ -67,7 +79,7 @@ pub spec fn Problems.keep_order_of(self, town: Town) -> Bool {
   }
 }
 
-pub spec fn Problems.name(self, first: Rule, second: Rule) -> Bool {
+pub spec fn Problems.name(self, first: WrittenRule, second: WrittenRule) -> Bool {
   any sighting in @sightings {
     sighting.problem is :conflict(a, b, _) and a == first and b == second
   }
@@ -75,87 +87,106 @@ pub spec fn Problems.name(self, first: Rule, second: Rule) -> Bool {
 
 // What's been found so far about one town.
 type Findings {
-  plans: Map<Stack, Plan> = Map(),
-  refused: Map<Stack, List<Span>> = Map(),  // Each with its gaps, if it has any.
+  plans: Map<Recipe, Plan> = Map(),
+  refused: Map<Recipe, List<Span>> = Map(),  // Each with its gaps, if it has any.
   gaps: Gaps = Map(),
 }
 
 // A gap is reported once for each group.
 type Gaps = Map<(Text, Span), Sighting>
 
-pub fn Schedule.of(take town: Town, take nights: List<Date>) -> Schedule {
+pub fn Schedule.of(take town: Town, take almanac: Almanac, take nights: List<Date>) -> Schedule {
   claim succeeds == every night in nights {
-    every group in town.groups { can_be_planned(town.rules_for(group, night)) }
+    every group in town.groups {
+      can_be_planned(almanac.lay(town.rules_for(group, night), night))
+    }
   }
 
   claim if fails Problems(problems) {
-    (every sighting in problems.sightings { sighting.is_real(town, nights) })
+    (every sighting in problems.sightings { sighting.is_real(town, almanac, nights) })
       and every night in nights {
-        every group in town.groups { problems.cover(group, town.rules_for(group, night)) }
+        every group in town.groups {
+          problems.cover(group, town.rules_for(group, night), almanac, night)
+        }
       }
   }
 
   claim if fails Problems(problems) { problems.keep_order_of(town) }
 
-  claim if succeeds { identical(result.town, town) and result.nights == nights }
+  claim if succeeds {
+    identical(result.town, town) and identical(result.almanac, almanac) and result.nights == nights
+  }
 
   var findings = Findings {}
   by_group = calendars_by_group(town)
   for done, night in nights {
-    invariant findings.are_true(town, nights)
+    invariant findings.are_true(town, almanac, nights)
     invariant every past in nights[..done] {
-      every group in town.groups { findings.has_seen(town, group, past) }
+      every group in town.groups { findings.has_seen(town, almanac, group, past) }
     }
 
-    for at, stack in stacks_on(town, by_group, night) {
-      invariant findings.are_true(town, nights)
+    for at, recipe in recipes_on(town, almanac, by_group, night) {
+      invariant findings.are_true(town, almanac, nights)
       invariant every past in nights[..done] {
-        every group in town.groups { findings.has_seen(town, group, past) }
+        every group in town.groups { findings.has_seen(town, almanac, group, past) }
       }
 
-      invariant every group in town.groups[..at] { findings.has_seen(town, group, night) }
+      invariant every group in town.groups[..at] { findings.has_seen(town, almanac, group, night) }
 
-      findings.add(town, proof_only(nights), night, town.groups[at], stack)
+      findings.add(town, almanac, proof_only(nights), night, town.groups[at], recipe)
     }
   }
 
-  proof findings_decide(findings, town, nights)
-  if not findings.refused.is_empty() { fail Problems.of(town, nights, findings.gaps) }
-  Schedule { town, nights, by_group, plans: take findings.plans }
+  proof findings_decide(findings, town, almanac, nights)
+  if not findings.refused.is_empty() { fail Problems.of(town, almanac, nights, findings.gaps) }
+  Schedule { town, almanac, nights, by_group, plans: take findings.plans }
 }
 
 fn Findings.add(
   edit self,
   town: Town,
+  almanac: Almanac,
   nights: ProofOnly<List<Date>>,
   night: Date,
   group: Text,
-  stack: Stack,
+  recipe: Recipe,
 ) {
-  proved require @are_true(town, nights) and stack == stack_for(town, group, night)
+  proved require @are_true(town, almanac, nights)
+    and recipe == recipe_for(town, almanac, group, night)
   proved require nights.has(night) and town.groups.has(group)
-  claim @are_true(town, nights) and @has_seen(town, group, night)
+  claim @are_true(town, almanac, nights) and @has_seen(town, almanac, group, night)
   claim every other, _ in old @plans { @plans.has(other) }
   claim every other, _ in old @refused { @refused.has(other) }
   claim every key, _ in old @gaps { @gaps.has(key) }
 
-  if @plans.has(stack) { return }
-  proof stack_holds_the_rules(town, group, night)
-  if not @refused.has(stack) { @plan(town, stack) }
-  if @refused.get(stack) is some(spans) { note_gaps(edit @gaps, spans, night, group) }
+  if @plans.has(recipe) { return }
+  proof recipe_gives_the_rules(town, almanac, group, night)
+  if not @refused.has(recipe) { @plan(town, almanac, recipe) }
+  if @refused.get(recipe) is some(spans) { note_gaps(edit @gaps, spans, night, group) }
 }
 
-fn Findings.plan(edit self, town: Town, stack: Stack) {
-  claim @plans.has(stack) or @refused.has(stack)
+fn Findings.plan(edit self, town: Town, almanac: Almanac, recipe: Recipe) {
+  claim @plans.has(recipe) or @refused.has(recipe)
 
-  rules = stack.flat_map(index => town.calendars[index].rules)
-  prove rules == rules_in(town, stack)
-  plan = Plan.of(rules) catch refusal {
-    @refused[stack] = refusal.gaps
+  plan = Plan.of(recipe.rules(town, almanac)) catch refusal {
+    @refused[recipe] = refusal.gaps
     return
   }
 
-  @plans[stack] = plan
+  @plans[recipe] = plan
+}
+
+fn Recipe.rules(self, town: Town, almanac: Almanac) -> List<Rule> {
+  claim result == rules_of(town, almanac, self)
+
+  var rules = List<Rule>()
+  for index in @stack {
+    for written in town.calendars[index].rules {
+      if written.under(@sky, almanac.clocks) is some(rule) { rules.push(rule) }
+    }
+  }
+
+  rules
 }
 
 // Returns each group's plan for one of the nights, in the order that the groups were declared.
@@ -163,20 +194,39 @@ pub fn Schedule.plans_on(self, night: Date) -> List<read Plan> {
   proved require @nights.has(night)
   claim never panics
   claim result.size == @town.groups.size
-  claim every at, group in @town.groups { result[at].is_made_from(@town.rules_for(group, night)) }
+  claim every at, group in @town.groups {
+    result[at].is_made_from(@almanac.lay(@town.rules_for(group, night), night))
+  }
 
   prove every group in @town.groups {
-    rules_in(@town, stack_for(@town, group, night)) == @town.rules_for(group, night)
+    rules_of(@town, @almanac, recipe_for(@town, @almanac, group, night))
+      == @almanac.lay(@town.rules_for(group, night), night)
   } by {
-    stack_holds_the_rules(@town, group, night)
+    recipe_gives_the_rules(@town, @almanac, group, night)
   }
 
   var plans = List<read Plan>()
-  for stack in stacks_on(@town, @by_group, night) {
-    plans.push(@plans.get(stack) else panic("Schedule.of planned every stack"))
+  for recipe in recipes_on(@town, @almanac, @by_group, night) {
+    plans.push(@plans.get(recipe) else panic("Schedule.of planned every recipe"))
   }
 
   plans
+}
+
+// Returns each group's recipe for one night.
+fn recipes_on(town: Town, almanac: Almanac, by_group: [Stack], night: Date) -> List<Recipe> {
+  proved require are_by_group(by_group, town)
+  claim result.size == town.groups.size
+  claim every at, group in town.groups { result[at] == recipe_for(town, almanac, group, night) }
+
+  sky = almanac.sky(night)
+  var recipes = List<Recipe>()
+  for stack in take stacks_on(town, by_group, night) {
+    has_sky = sky is not none and stack.any(index => town.calendars[index].follows_sun())
+    recipes.push(Recipe { stack, sky: if has_sky { sky } else { none } })
+  }
+
+  recipes
 }
 
 // Returns each group's stack for one night.
@@ -232,19 +282,23 @@ fn note_gaps(edit gaps: Gaps, spans: [Span], night: Date, group: Str) {
 }
 
 // Lists the problems night by night, with each night's conflicts before its gaps.
-fn Problems.of(town: Town, nights: [Date], gaps: Gaps) -> Problems {
-  proved require are_real(gaps, town, nights)
+fn Problems.of(town: Town, almanac: Almanac, nights: [Date], gaps: Gaps) -> Problems {
+  proved require are_real(gaps, town, almanac, nights)
   proved require every night in nights {
-    every group in town.groups { are_noted(gaps, group, town.rules_for(group, night)) }
+    every group in town.groups {
+      are_noted(gaps, group, almanac.lay(town.rules_for(group, night), night))
+    }
   }
 
-  claim every sighting in result.sightings { sighting.is_real(town, nights) }
+  claim every sighting in result.sightings { sighting.is_real(town, almanac, nights) }
   claim result.keep_order_of(town)
   claim every night in nights {
-    every group in town.groups { result.cover(group, town.rules_for(group, night)) }
+    every group in town.groups {
+      result.cover(group, town.rules_for(group, night), almanac, night)
+    }
   }
 
-  sightings = find_conflicts(town, nights).map(sighting_of) + gaps.values()
+  sightings = find_conflicts(town, almanac, nights).map(sighting_of) + gaps.values()
   Problems { sightings: sightings.sorted_by(sighting => sighting.night.day_number()) }
 }
 
@@ -262,8 +316,8 @@ pub Sighting is Shown {
     match @problem {
       :conflict(first, second, span) => """
         error: two rules on layer {first.layer} disagree from {span} {occasion}
-          {first.origin}: {first.span} at {first.level}%
-          {second.origin}: {second.span} at {second.level}%
+          {first.citation}
+          {second.citation}
         """
       :gap(span) => "error: no rule covers {span} {occasion}"
     }

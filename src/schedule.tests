@@ -1,11 +1,15 @@
 import ./calendar_file
+import ./clocks { Clocks }
 import ./source { Source }
 
 // Schedules two groups from Thursday 7 January 2027 to the Saturday after.
 fn schedule(calendars: Str) -> Schedule {
   thursday = Date { year: 2027, month: 1, day: 7 }
   town = calendar_file.parse([Source { name: "t", text: "groups park, square\n{calendars}" }])
-  Schedule.of(town, thursday.through(Date { ..thursday, day: 9 }))
+  Schedule.of(town, Almanac { clocks: Clocks.new(0), skies: Map() }, thursday.through(Date {
+    ..thursday,
+    day: 9,
+  }))
 }
 
 fn problems(calendars: Str) -> List<Text> {

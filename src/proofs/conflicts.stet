@@ -1,9 +1,9 @@
 // The terms and lemmas that only the proofs in conflicts.stet use.
 part of conflicts
 
-spec fn are_real(found: Found, town: Town, nights: [Date]) -> Bool {
+spec fn are_real(found: Found, town: Town, almanac: Almanac, nights: [Date]) -> Bool {
   every key, conflict in found {
-    key == (conflict.first, conflict.second) and conflict.is_real(town, nights)
+    key == (conflict.first, conflict.second) and conflict.is_real(town, almanac, nights)
   }
 }
 
@@ -32,25 +32,45 @@ spec fn is_stack_of(
     }
 }
 
-spec fn has_pairs(found: Found, these: [Rule], those: [Rule]) -> Bool {
+spec fn has_pairs(
+  found: Found,
+  these: [WrittenRule],
+  those: [WrittenRule],
+  almanac: Almanac,
+  night: Date,
+) -> Bool {
   every a in these {
     every b in those {
-      if disagree(a, b) { found.has((a, b)) or found.has((b, a)) }
+      if almanac.disagree_on(a, b, night) { found.has((a, b)) or found.has((b, a)) }
     }
   }
 }
 
 // If the calendars share a night, all their conflicts have been found.
-spec fn is_compared(found: Found, a: Calendar, b: Calendar, nights: [Date]) -> Bool {
+spec fn is_compared(
+  found: Found,
+  a: Calendar,
+  b: Calendar,
+  almanac: Almanac,
+  nights: [Date],
+) -> Bool {
   every night in nights {
-    if a.names_night(night) and b.names_night(night) { has_pairs(found, a.rules, b.rules) }
+    if a.names_night(night) and b.names_night(night) {
+      has_pairs(found, a.rules, b.rules, almanac, night)
+    }
   }
 }
 
-spec fn is_searched(found: Found, calendars: [Calendar], nights: [Date], group: Str) -> Bool {
+spec fn is_searched(
+  found: Found,
+  calendars: [Calendar],
+  almanac: Almanac,
+  nights: [Date],
+  group: Str,
+) -> Bool {
   every a in calendars {
     every b in calendars {
-      if a.names_group(group) and b.names_group(group) { is_compared(found, a, b, nights) }
+      if a.names_group(group) and b.names_group(group) { is_compared(found, a, b, almanac, nights) }
     }
   }
 }
@@ -61,10 +81,18 @@ proof fn calendar_gives_rules(town: Town, index: Size, group: Str, night: Date) 
   claim every rule in town.calendars[index].rules { town.rules_for(group, night).has(rule) }
 }
 
-proof fn searched_is_named(found: Found, town: Town, nights: [Date], group: Str, night: Date) {
-  require are_real(found, town, nights) and is_searched(found, town.calendars, nights, group)
+proof fn searched_is_named(
+  found: Found,
+  town: Town,
+  almanac: Almanac,
+  nights: [Date],
+  group: Str,
+  night: Date,
+) {
+  require are_real(found, town, almanac, nights)
+    and is_searched(found, town.calendars, almanac, nights, group)
   require nights.has(night)
-  claim name_all(found.values(), town.rules_for(group, night))
+  claim name_all(found.values(), town.rules_for(group, night), almanac, night)
 
   rules = town.rules_for(group, night)
   prove every rule in rules {
@@ -73,16 +101,30 @@ proof fn searched_is_named(found: Found, town: Town, nights: [Date], group: Str,
     }
   }
 
-  pairs_are_named(found, town, nights, rules)
+  pairs_are_named(found, town, almanac, nights, rules, night)
 }
 
-proof fn pairs_are_named(found: Found, town: Town, nights: [Date], rules: [Rule]) {
-  require are_real(found, town, nights) and has_pairs(found, rules, rules)
-  claim name_all(found.values(), rules)
+proof fn pairs_are_named(
+  found: Found,
+  town: Town,
+  almanac: Almanac,
+  nights: [Date],
+  rules: [WrittenRule],
+  night: Date,
+) {
+  require are_real(found, town, almanac, nights) and has_pairs(found, rules, rules, almanac, night)
+  claim name_all(found.values(), rules, almanac, night)
 }
 
-proof fn stays_compared(before: Found, after: Found, a: Calendar, b: Calendar, nights: [Date]) {
-  require is_compared(before, a, b, nights)
+proof fn stays_compared(
+  before: Found,
+  after: Found,
+  a: Calendar,
+  b: Calendar,
+  almanac: Almanac,
+  nights: [Date],
+) {
+  require is_compared(before, a, b, almanac, nights)
   require every key, _ in before { after.has(key) }
-  claim is_compared(after, a, b, nights)
+  claim is_compared(after, a, b, almanac, nights)
 }

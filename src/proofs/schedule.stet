@@ -12,7 +12,7 @@ spec fn stack_for(town: Town, group: Str, night: Date) -> [Int] {
   stack_of_group(town.calendars, group).filter(index => town.calendars[index].names_night(night))
 }
 
-spec fn rules_in(town: Town, stack: [Int]) -> [Rule] {
+spec fn rules_in(town: Town, stack: [Int]) -> [WrittenRule] {
   stack.flat_map(index => if 0 <= index < town.calendars.size {
     town.calendars[index].rules
   } else {
@@ -43,8 +43,25 @@ proof fn first_calendars_hold_the_rules(town: Town, group: Str, night: Date, cou
   }
 }
 
-spec fn are_right(plans: Map<Stack, Plan>, town: Town) -> Bool {
-  every stack, plan in plans { plan.is_made_from(rules_in(town, stack)) }
+spec fn recipe_for(town: Town, almanac: Almanac, group: Str, night: Date) -> Recipe {
+  stack = stack_for(town, group, night)
+  follows_sun = any index in stack { town.calendars[index].follows_sun() }
+  Recipe { stack, sky: if follows_sun { almanac.sky(night) } else { none } }
+}
+
+spec fn rules_of(town: Town, almanac: Almanac, recipe: Recipe) -> [Rule] {
+  almanac.lay_under(rules_in(town, recipe.stack), recipe.sky)
+}
+
+proof fn recipe_gives_the_rules(town: Town, almanac: Almanac, group: Str, night: Date) {
+  claim rules_of(town, almanac, recipe_for(town, almanac, group, night))
+    == almanac.lay(town.rules_for(group, night), night)
+
+  stack_holds_the_rules(town, group, night)
+}
+
+spec fn are_right(plans: Map<Recipe, Plan>, town: Town, almanac: Almanac) -> Bool {
+  every recipe, plan in plans { plan.is_made_from(rules_of(town, almanac, recipe)) }
 }
 
 spec fn are_by_group(by_group: [Stack], town: Town) -> Bool {
@@ -52,10 +69,10 @@ spec fn are_by_group(by_group: [Stack], town: Town) -> Bool {
     and every at, group in town.groups { by_group[at] == stack_of_group(town.calendars, group) }
 }
 
-spec fn Findings.has_seen(self, town: Town, group: Text, night: Date) -> Bool {
-  @plans.has(stack_for(town, group, night))
-    or @refused.has(stack_for(town, group, night))
-      and are_noted(@gaps, group, town.rules_for(group, night))
+spec fn Findings.has_seen(self, town: Town, almanac: Almanac, group: Text, night: Date) -> Bool {
+  @plans.has(recipe_for(town, almanac, group, night))
+    or @refused.has(recipe_for(town, almanac, group, night))
+      and are_noted(@gaps, group, almanac.lay(town.rules_for(group, night), night))
 }
 
 spec fn are_noted(gaps: Gaps, group: Text, rules: [Rule]) -> Bool {
@@ -64,43 +81,50 @@ spec fn are_noted(gaps: Gaps, group: Text, rules: [Rule]) -> Bool {
   }
 }
 
-spec fn are_real(gaps: Gaps, town: Town, nights: [Date]) -> Bool {
+spec fn are_real(gaps: Gaps, town: Town, almanac: Almanac, nights: [Date]) -> Bool {
   every key, sighting in gaps {
-    sighting.group == key.0 and sighting.problem == :gap(key.1) and sighting.is_real(town, nights)
+    sighting.group == key.0
+      and sighting.problem == :gap(key.1)
+      and sighting.is_real(town, almanac, nights)
   }
 }
 
-spec fn Findings.are_true(self, town: Town, nights: [Date]) -> Bool {
-  are_right(@plans, town) and are_real(@gaps, town, nights) and every stack, spans in @refused {
-    not can_be_planned(rules_in(town, stack))
-      and are_gaps_of(spans, rules_in(town, stack))
-      and any night in nights {
-        any group in town.groups { stack == stack_for(town, group, night) }
-      }
-  }
+spec fn Findings.are_true(self, town: Town, almanac: Almanac, nights: [Date]) -> Bool {
+  are_right(@plans, town, almanac)
+    and are_real(@gaps, town, almanac, nights)
+    and every recipe, spans in @refused {
+      not can_be_planned(rules_of(town, almanac, recipe))
+        and are_gaps_of(spans, rules_of(town, almanac, recipe))
+        and any night in nights {
+          any group in town.groups { recipe == recipe_for(town, almanac, group, night) }
+        }
+    }
 }
 
-proof fn findings_decide(findings: Findings, town: Town, nights: [Date]) {
-  require findings.are_true(town, nights)
+proof fn findings_decide(findings: Findings, town: Town, almanac: Almanac, nights: [Date]) {
+  require findings.are_true(town, almanac, nights)
   require every night in nights {
-    every group in town.groups { findings.has_seen(town, group, night) }
+    every group in town.groups { findings.has_seen(town, almanac, group, night) }
   }
 
   claim findings.refused.is_empty() == every night in nights {
-    every group in town.groups { can_be_planned(town.rules_for(group, night)) }
+    every group in town.groups {
+      can_be_planned(almanac.lay(town.rules_for(group, night), night))
+    }
   }
 
   claim every night in nights {
     every group in town.groups {
-      are_noted(findings.gaps, group, town.rules_for(group, night))
+      are_noted(findings.gaps, group, almanac.lay(town.rules_for(group, night), night))
     }
   }
 
   prove every night in nights {
     every group in town.groups {
-      rules_in(town, stack_for(town, group, night)) == town.rules_for(group, night)
+      rules_of(town, almanac, recipe_for(town, almanac, group, night))
+        == almanac.lay(town.rules_for(group, night), night)
     }
   } by {
-    stack_holds_the_rules(town, group, night)
+    recipe_gives_the_rules(town, almanac, group, night)
   }
 }

@@ -1,12 +1,41 @@
 // What the clocks and the sun do on each night, which is all that decides where a rule falls in it.
 import time { Date }
-import ./calendar { WrittenRule }
+import ./calendar { Town, WrittenRule }
 import ./clocks { Clocks }
+import ./dates { format_night }
 import ./hours { Sky }
 import ./layers { Rule, disagree, disagree_over }
-import ./night { Span }
+import ./night { Span, minutes_per_day, reading_in_night }
+import ./sun { Darkness, Location }
 
-pub data Almanac { clocks: Clocks, skies: Map<Date, Sky> }
+// Only has skies for the nights on which some rule follows the sun.
+pub type Almanac { pub readonly clocks: Clocks, skies: Map<Date, Sky> }
+
+// A rule follows the sun on a night in which it doesn't set and then rise.
+pub data Sunless { night: Date }
+
+pub fn Almanac.of(town: Town, take clocks: Clocks, nights: [Date]) -> Almanac {
+  followers = town.calendars.filter(calendar => {
+    calendar.follows_sun() and town.groups.any(group => calendar.has_group(group))
+  })
+
+  var skies = Map<Date, Sky>()
+  for night in nights {
+    if not followers.any(calendar => calendar.has_night(night)) { continue }
+    location = town.location else panic("a rule that follows the sun is refused without a location")
+    darkness = darkness_in(night, location, clocks) else fail Sunless { night }
+    skies[night] = Sky { night, darkness }
+  }
+
+  Almanac { clocks, skies }
+}
+
+fn darkness_in(night: Date, location: Location, clocks: Clocks) -> Darkness? {
+  location.darkness(
+    clocks.reaches(reading_in_night(night, 0)),
+    clocks.reaches(reading_in_night(night, minutes_per_day)),
+  )
+}
 
 pub fn Almanac.sky(self, night: Date) -> Sky? { @skies.get(night) }
 
@@ -44,4 +73,13 @@ pub fn Almanac.clash(self, a: WrittenRule, b: WrittenRule, night: Date) -> Span?
 
   sky = @sky(night)
   (try a.under(sky, @clocks)).clash(try b.under(sky, @clocks))
+}
+
+pub Sunless is Shown {
+  fn text(self) -> Text {
+    """
+      error: the sun doesn't set and then rise on the night of {format_night(@night)}
+        give such nights fixed times, and use `except` in the calendars that follow the sun
+      """
+  }
 }

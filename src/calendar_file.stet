@@ -1,15 +1,18 @@
 // Reads the calendar language, and stops at the first mistake.
 import ./calendar { Calendar, Town, WrittenRule }
 import ./dates { Nights, parse_nights }
-import ./hours { Hours }
+import ./hours { Amount, Event, Hours, HoursError, Time }
 import ./layers { Level }
-import ./night { Span }
+import ./night { parse_minutes }
 import ./source { Line, Mistake, Source }
 import ./sun { Location }
 
 // Each file may use the groups and the location of any other, so their order doesn't matter.
 pub fn parse(sources: [Source]) -> Town {
   (groups, location) = parse_headings(sources)
+
+  // A misplaced `location` counts too, so that it's the mistake, and not some rule above it.
+  has_location = sources.any(source => source.lines().any(line => keyword(line) == "location"))
   var calendars = List<Calendar>(), names = Map<Text, Text>()
   for source in sources {
     lines = source.lines()
@@ -18,7 +21,7 @@ pub fn parse(sources: [Source]) -> Town {
       if end < lines.size and keyword(lines[end]) != "calendar" { continue }
       header = parse_header(lines[start])
       declare(edit names, "calendar", header.name, lines[start])
-      calendar = parse_body(header, lines[start + 1..end], groups)
+      calendar = parse_body(header, lines[start + 1..end], groups, has_location)
       if calendar.rules.is_empty() { fail lines[start].mistake("this calendar has no rules") }
       calendars.push(calendar)
       start = end
@@ -146,7 +149,12 @@ spec fn has_rules_of(calendar: Calendar, header: Header, lines: [Line]) -> Bool 
     }
 }
 
-fn parse_body(header: Header, lines: [Line], groups: Map<Text, Text>) -> Calendar {
+fn parse_body(
+  header: Header,
+  lines: [Line],
+  groups: Map<Text, Text>,
+  has_location: Bool,
+) -> Calendar {
   claim if succeeds {
     has_limits_of(result, lines) and has_rules_of(result, header, lines)
   }
@@ -180,7 +188,16 @@ fn parse_body(header: Header, lines: [Line], groups: Map<Text, Text>) -> Calenda
       "on" => calendar.on.append(parse_night_list(line))
       "during" => calendar.during.append(parse_night_list(line))
       "except" => calendar.except.append(parse_night_list(line))
-      else => calendar.rules.push(parse_rule(header, line))
+      else => {
+        rule = parse_rule(header, line)
+        if rule.hours.follows_sun() and not has_location {
+          fail line.mistake(
+            "this rule follows the sun, so a file needs a line such as `location 51.53N 0.21W` at its top"
+          )
+        }
+
+        calendar.rules.push(rule)
+      }
     }
   }
 
@@ -198,19 +215,31 @@ fn parse_rule(header: Header, line: Line) -> WrittenRule {
     "expected a rule such as `23:00 to 05:00 at 40%`, or `for`, `on`, `during` or `except`"
   )
 
-  hours = parse_hours(line, start, end)
+  hours = Hours.of(parse_time(line, start), parse_time(line, end)) catch HoursError(error) {
+    fail line.mistake("{start} to {end} {error.message}")
+  }
+
   level = parse_level(percent) else fail line.mistake("`{percent}` isn't a level from 0% to 100%")
   citation = "{line.place}: calendar {header.name}: {start} to {end} at {level}%"
   WrittenRule { layer: header.layer, hours, level, citation }
 }
 
-fn parse_hours(line: Line, start: Str, end: Str) -> Hours {
-  (first, last) = (line.time(start), line.time(end))
-  if Span.between(first, last) is none {
-    fail line.mistake("{start} to {end} isn't within one night, which runs from 12:00 to 12:00")
-  }
+fn parse_time(line: Line, word: Str) -> Time {
+  event =
+    Event.all.first_where(event => word.starts_with(event.name)) else return :fixed(line.time(word))
 
-  Hours { start: :fixed(first), end: :fixed(last) }
+  amount = parse_amount(word[event.name.size..]) else fail line.mistake(
+    "`{word}` isn't a time such as {event.name}-1h30m, with whole minutes from 1m to 6h"
+  )
+
+  :sun(event, amount)
+}
+
+// Reads what follows `sunset` or `sunrise`.
+fn parse_amount(text: Str) -> Amount? {
+  if text.is_empty() { return 0 }
+  if text.strip_prefix("-") is some(before) { return Amount.of(-(try parse_minutes(before))) }
+  Amount.of(try parse_minutes(try text.strip_prefix("+")))
 }
 
 fn parse_level(word: Str) -> Level? { Level.of(try (try word.strip_suffix("%")).parse_digits(10)) }

@@ -206,3 +206,64 @@ test "a location that's incomplete, misplaced or repeated" {
     message: "the location is already given at a:1",
   }
 }
+
+const located = "location 51N 0W\ncalendar c layer 1"
+
+fn hours(text: Str) -> Hours { town("{located}\n{text} at 5%").calendars[0].rules[0].hours }
+fn mistake_in_hours(text: Str) -> Text { mistake("{located}\n{text} at 5%") }
+
+test "a sun time may have an amount of up to 6h" {
+  expect hours("sunset to sunrise") == Hours { start: :sun(:sunset, 0), end: :sun(:sunrise, 0) }
+  expect hours("sunset-6h to 23:00") == Hours { start: :sun(:sunset, -360), end: :fixed(1380) }
+  expect hours("sunrise-1m to sunrise+1h30m")
+    == Hours { start: :sun(:sunrise, -1), end: :sun(:sunrise, 90) }
+  amount = each("+", "+0m", "+20", "20m", "+90s", "+6h1m", "-361m", "+-1h", "--1h", "+1h+1h", "s")
+  expect mistake_in_hours("12:00 to sunset{amount}")
+    == "t:3: error: `sunset{amount}` isn't a time such as sunset-1h30m, with whole minutes from 1m to 6h"
+}
+
+test "a rule can't go from the morning to the evening, whatever its amounts" {
+  text = each(
+    "sunrise to sunset",
+    "sunrise-6h to sunset+6h",
+    "sunrise to 12:01",
+    "sunrise-6h to 00:00",
+    "00:00 to sunset+6h",
+    "11:59 to sunset",
+  )
+
+  expect mistake_in_hours(text)
+    == "t:3: error: {text} isn't within one night, which runs from 12:00 to 12:00"
+}
+
+test "any other mix of times is read, even if it may do nothing" {
+  text = each(
+    "sunrise to 12:00",
+    "sunrise to 00:01",
+    "12:00 to sunset",
+    "23:59 to sunset",
+    "sunset to 00:00",
+    "sunset to 12:01",
+    "00:00 to sunrise",
+    "11:59 to sunrise",
+    "sunset+6h to sunrise-6h",
+  )
+
+  expect mistake_in_hours(text) == "accepted"
+}
+
+test "a rule has to go forward between two sunsets, or two sunrises" {
+  text = each("sunset+1h to sunset", "sunset to sunset", "sunrise-1h to sunrise-60m")
+  expect mistake_in_hours(text) == "t:3: error: {text} doesn't go forward"
+}
+
+test "a rule that follows the sun needs a location, which may be in a later file" {
+  rule = each("sunset to 23:00 at 5%", "23:00 to sunrise at 5%")
+  expect mistake_in(rule)
+    == "t:3: error: this rule follows the sun, so a file needs a line such as `location 51.53N 0.21W` at its top"
+  expect mistake_in("{rule}\nlocation 51N 0W").starts_with("t:4: error: `location` goes at the top")
+  expect parse([
+    Source { name: "a", text: "calendar c layer 1\n{rule}" },
+    Source { name: "b", text: "location 51N 0W" },
+  ]) succeeds
+}

@@ -2,7 +2,7 @@
 import time { Date }
 import ./clocks { Clocks, Offset }
 import ./coverage { Coverage }
-import ./night { date_of, parse_time, reading_on_date }
+import ./night { date_of, parse_minutes, parse_time, reading_on_date }
 import ./source { Line, Mistake, Source }
 
 pub data ClockFile { clocks: Clocks, coverage: Coverage }
@@ -155,9 +155,4 @@ fn parse_date(line: Line, word: Str) -> Date {
 fn parse_offset(word: Str) -> Offset? {
   if word.strip_prefix("-") is some(behind) { return -(try parse_time(behind)) }
   parse_time(try word.strip_prefix("+"))
-}
-
-fn parse_minutes(word: Str) -> Int? {
-  duration = try time.parse_duration(word)
-  if duration > 0s and duration.micros() % 60_000_000 == 0 { duration.seconds() / 60 } else { none }
 }

@@ -17,6 +17,40 @@ pub data Hours { start: Time, end: Time }
 // A night in which the sun sets and then rises.
 pub data Sky { night: Date, darkness: Darkness }
 
+pub table HoursError | message: Str {
+  crosses_noon       | "isn't within one night, which runs from 12:00 to 12:00"
+  backward           | "doesn't go forward"
+}
+
+// Refuses hours that can't be meant as a part of one night, wherever the town is.
+pub fn Hours.of(start: Time, end: Time) -> Hours {
+  match (start, end) {
+    (:fixed(first), :fixed(last)) => if Span.between(first, last) is none {
+      fail HoursError.crosses_noon
+    }
+    (:sun(first, from), :sun(last, to)) if first == last => if to <= from {
+      fail HoursError.backward
+    }
+    else => if start.starts_in_morning() and end.ends_in_evening() { fail HoursError.crosses_noon }
+  }
+
+  Hours { start, end }
+}
+
+fn Time.starts_in_morning(self) -> Bool {
+  match self {
+    :fixed(at) => at < noon
+    :sun(event, _) => event == :sunrise
+  }
+}
+
+fn Time.ends_in_evening(self) -> Bool {
+  match self {
+    :fixed(at) => at > noon or at == 0
+    :sun(event, _) => event == :sunset
+  }
+}
+
 pub fn Hours.follows_sun(self) -> Bool { @start is :sun(_, _) or @end is :sun(_, _) }
 
 // Returns where the hours fall in a night, or none if their end isn't after their start. Only sun

@@ -2,7 +2,7 @@
 import cli
 import io
 import time { Date }
-import ./almanac { Almanac }
+import ./almanac { Almanac, Sunless }
 import ./calendar_file
 import ./clock_file
 import ./coverage { Uncovered }
@@ -106,7 +106,8 @@ fn compile(options: Options) -> Schedule {
   file = clock_file.parse(read_source(options.clocks))
   nights = options.first.through(options.last)
   file.coverage.check(options.clocks.text(), nights)
-  Schedule.of(town, Almanac { clocks: file.clocks, skies: Map() }, nights)
+  almanac = Almanac.of(town, file.clocks, nights)
+  Schedule.of(town, almanac, nights)
 }
 
 fn write_programs(schedule: Schedule, out: Path?) {
@@ -161,6 +162,7 @@ fn main() -> u8 {
       Mistake(mistake) => report_errors([mistake.text()])
       NoGroups(_) => report_errors(["error: no calendar file has a `groups` line"])
       Uncovered(uncovered) => report_errors([uncovered.text()])
+      Sunless(sunless) => report_errors([sunless.text()])
       Problems(problems) => report_errors(problems.sightings.map(sighting => sighting.text()))
       OutIsInput(_) => cli.report(cli.invalid("lampcal", "--out is one of the inputs"))
       io.Error(reason) => io.report(2, "lampcal: {reason}")

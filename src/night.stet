@@ -77,6 +77,12 @@ pub fn parse_time(text: Str) -> ClockTime? {
   if hour < 24 and minute < 60 { hour * 60 + minute } else { none }
 }
 
+// Reads an amount such as 1h or 30m, which is whole minutes above 0.
+pub fn parse_minutes(word: Str) -> Int? {
+  duration = try time.parse_duration(word)
+  if duration > 0s and duration.micros() % 60_000_000 == 0 { duration.seconds() / 60 } else { none }
+}
+
 pub fn format_time(at: ClockTime) -> Text { "{(at / 60).zero_pad(2)}:{(at % 60).zero_pad(2)}" }
 
 // Returns none outside the years 0000 to 9999.

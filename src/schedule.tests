@@ -6,10 +6,8 @@ import ./source { Source }
 fn schedule(calendars: Str) -> Schedule {
   thursday = Date { year: 2027, month: 1, day: 7 }
   town = calendar_file.parse([Source { name: "t", text: "groups park, square\n{calendars}" }])
-  Schedule.of(town, Almanac { clocks: Clocks.new(0), skies: Map() }, thursday.through(Date {
-    ..thursday,
-    day: 9,
-  }))
+  nights = thursday.through(Date { ..thursday, day: 9 })
+  Schedule.of(town, Almanac.of(town, Clocks.new(0), nights), nights)
 }
 
 fn problems(calendars: Str) -> List<Text> {

@@ -8,7 +8,7 @@ import ./calendar { Calendar, Town, WrittenRule }
 import ./night { Span }
 
 // Two rules that give one layer different levels throughout `span`, with the first night and group
-// that have them both.
+// for which they do.
 pub data Conflict { first: WrittenRule, second: WrittenRule, span: Span, night: Date, group: Text }
 
 type Found = Map<(WrittenRule, WrittenRule), Conflict>
@@ -152,11 +152,16 @@ fn search(
       }
 
       if last_group[later] is not none and last_group[later] == last_group[earlier] { continue }
-      night = first_shared_night(town.calendars, proof_only(nights), nights_of, earlier, later)
-        else continue
-      proof calendar_gives_rules(town, earlier, group, night)
-      proof calendar_gives_rules(town, later, group, night)
-      compare(edit found, town, almanac, earlier, later, night, group)
+      compare(edit found, town, almanac, proof_only(nights), nights_of, earlier, later, group)
+      prove are_real(found, town, almanac, nights) by {
+        prove every night in nights {
+          gives_rules(town, earlier, group, night) and gives_rules(town, later, group, night)
+        } by {
+          calendar_gives_rules(town, earlier, group, night)
+          calendar_gives_rules(town, later, group, night)
+        }
+      }
+
       prove every a in stack[..at] {
         is_compared(found, calendars[a], calendars[later], almanac, nights)
       } by {
@@ -166,26 +171,27 @@ fn search(
   }
 }
 
-// Looks through the shorter list, which for most pairs has just one night.
+// Returns the first wanted night that two calendars share. It looks through the shorter list, which
+// for most pairs has just one night.
 fn first_shared_night(
   calendars: [Calendar],
   nights: ProofOnly<List<Date>>,
   nights_of: [List<Date>],
   a: Size,
   b: Size,
+  is_wanted: fn(Date) -> Bool,
 ) -> Date? {
   proved require nights_of.size == calendars.size and a < calendars.size and b < calendars.size
   proved require every index, own in nights_of { are_nights_of(own, calendars[index], nights) }
   claim match result {
-    some(night) =>
-      nights.has(night) and calendars[a].names_night(night) and calendars[b].names_night(night)
+    some(night) => is_shared(night, calendars[a], calendars[b], nights) and is_wanted(night)
     none => every night in nights {
-      not (calendars[a].names_night(night) and calendars[b].names_night(night))
+      not (is_shared(night, calendars[a], calendars[b], nights) and is_wanted(night))
     }
   }
 
   (rarer, other) = if nights_of[a].size <= nights_of[b].size { (a, b) } else { (b, a) }
-  nights_of[rarer].first_where(night => calendars[other].has_night(night))
+  nights_of[rarer].first_where(night => calendars[other].has_night(night) and is_wanted(night))
 }
 
 // Adds the conflicts between two calendars, or within one if they're the same.
@@ -193,44 +199,78 @@ fn compare(
   edit found: Found,
   town: Town,
   almanac: Almanac,
+  nights: ProofOnly<List<Date>>,
+  nights_of: [List<Date>],
   earlier: Size,
   later: Size,
-  night: Date,
   group: Str,
 ) {
   spec calendars = town.calendars
-  proved require earlier <= later < calendars.size
-  claim has_pairs(found, calendars[earlier].rules, calendars[later].rules, almanac, night)
+  proved require earlier <= later < calendars.size and nights_of.size == calendars.size
+  proved require every index, own in nights_of { are_nights_of(own, calendars[index], nights) }
+  claim is_compared(found, calendars[earlier], calendars[later], almanac, nights)
   claim every key, _ in old found { found.has(key) }
   claim every key, conflict in found {
     (old found).get(key) == conflict
       or key == (conflict.first, conflict.second)
-        and conflict.night == night
+        and is_shared(conflict.night, calendars[earlier], calendars[later], nights)
         and conflict.group == group
         and calendars[earlier].rules.has(conflict.first)
         and calendars[later].rules.has(conflict.second)
-        and almanac.disagree_during(conflict.first, conflict.second, night, conflict.span)
+        and almanac.disagree_during(conflict.first, conflict.second, conflict.night, conflict.span)
         and town.has_in_order(conflict.first, conflict.second)
   }
 
+  first_night = first_shared_night(
+    town.calendars,
+    proof_only(nights),
+    nights_of,
+    earlier,
+    later,
+    _ => true,
+  ) else return
   rules = town.calendars[earlier].rules
   for done, second in town.calendars[later].rules {
-    invariant has_pairs(
-      found,
-      if earlier == later { rules[..done] } else { rules },
-      calendars[later].rules[..done],
-      almanac,
-      night,
-    )
+    invariant every night in nights {
+      if is_shared(night, calendars[earlier], calendars[later], nights) {
+        has_pairs(
+          found,
+          if earlier == later { rules[..done] } else { rules },
+          calendars[later].rules[..done],
+          almanac,
+          night,
+        )
+      }
+    }
 
     spec before = found
     for at, first in rules[..if earlier == later { done } else { rules.size }] {
       invariant every key, _ in before { found.has(key) }
-      invariant every past in rules[..at] {
-        if almanac.disagree_on(past, second, night) { found.has((past, second)) }
+      invariant every night in nights {
+        every past in rules[..at] {
+          if is_shared(night, calendars[earlier], calendars[later], nights)
+              and almanac.disagree_on(past, second, night) {
+            found.has((past, second))
+          }
+        }
       }
 
       if first.layer != second.layer or first.level == second.level { continue }
+
+      // Fixed times disagree on every night or on none, but sun times may only meet on some.
+      night = if first.hours.follows_sun() or second.hours.follows_sun() {
+        first_shared_night(
+          town.calendars,
+          proof_only(nights),
+          nights_of,
+          earlier,
+          later,
+          shared => { almanac.clash(first, second, shared) is not none },
+        ) else continue
+      } else {
+        first_night
+      }
+
       span = almanac.clash(first, second, night) else continue
       _ = found.get_or_insert_by((first, second), () => {
         Conflict { first, second, span, night, group }

@@ -505,3 +505,20 @@ test "a night without a sunset comes after one that isn't covered, and before co
     expect run_command("town --clocks uk --from 2027-04-01 --to {last}") == expected
   })
 }
+
+test "a conflict has its night's times, and quotes its rules as written" with scenarios {
+  calendars = """
+    groups park
+    location 51.55N 0.09W
+    calendar everyday layer 1
+      12:00 to sunset at 0%
+      sunset to 05:30 at 80%
+      sunrise to 12:00 at 0%
+    """
+
+  expect_run(calendars, uk, "2027-06-01", "2027-06-30", refused(1, """
+    error: two rules on layer 1 disagree from 04:48 to 05:30 for park on the night of Tue 2027-06-01
+      town.lamps:5: calendar everyday: sunset to 05:30 at 80%
+      town.lamps:6: calendar everyday: sunrise to 12:00 at 0%
+    """))
+}

@@ -154,3 +154,28 @@ test "problems come night by night, with each night's conflicts before its gaps"
     "error: two rules on layer 1 disagree from 22:00 to 23:00 for park on the night of Sat 2027-01-09",
   ]
 }
+
+// On the three nights, the sun sets here at 16:09, 16:11 and 16:12.
+const london = "location 51.53N 0.21W"
+
+test "rules that follow the sun are named once, on the first night that they disagree" {
+  calendars = """
+    {london}
+    calendar base layer 1
+      12:00 to 12:00 at 10%
+    calendar day layer 2
+      12:00 to sunset+90m at 0%
+    calendar market layer 2
+      for square
+      17:40 to 20:00 at 90%
+    """
+
+  expect problems(calendars) == [
+    """
+      error: two rules on layer 2 disagree from 17:40 to 17:41 for square on the night of Fri 2027-01-08
+        t:6: calendar day: 12:00 to sunset+90m at 0%
+        t:9: calendar market: 17:40 to 20:00 at 90%
+      """,
+  ]
+  expect problems(calendars.replace("for square", "on thu")).is_empty()
+}

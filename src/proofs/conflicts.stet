@@ -46,7 +46,11 @@ spec fn has_pairs(
   }
 }
 
-// If the calendars share a night, all their conflicts have been found.
+spec fn is_shared(night: Date, a: Calendar, b: Calendar, nights: [Date]) -> Bool {
+  nights.has(night) and a.names_night(night) and b.names_night(night)
+}
+
+// On each night that the calendars share, all their conflicts have been found.
 spec fn is_compared(
   found: Found,
   a: Calendar,
@@ -75,10 +79,15 @@ spec fn is_searched(
   }
 }
 
+spec fn gives_rules(town: Town, index: Size, group: Str, night: Date) -> Bool {
+  if index < town.calendars.size and town.calendars[index].names_night(night) {
+    every rule in town.calendars[index].rules { town.rules_for(group, night).has(rule) }
+  }
+}
+
 proof fn calendar_gives_rules(town: Town, index: Size, group: Str, night: Date) {
-  require index < town.calendars.size
-  require town.calendars[index].names_group(group) and town.calendars[index].names_night(night)
-  claim every rule in town.calendars[index].rules { town.rules_for(group, night).has(rule) }
+  require index < town.calendars.size and town.calendars[index].names_group(group)
+  claim gives_rules(town, index, group, night)
 }
 
 proof fn searched_is_named(

@@ -3,9 +3,9 @@ import time { Date }
 import ./calendar { Town, WrittenRule }
 import ./clocks { Clocks }
 import ./dates { format_night }
-import ./hours { Sky }
-import ./layers { Rule, disagree, disagree_over }
-import ./night { Span, minutes_per_day, reading_in_night }
+import ./hours { Hours, Sky }
+import ./layers { Rule, covers, disagree, disagree_over }
+import ./night { Span, minutes_per_day, noon, reading_in_night }
 import ./sun { Darkness, Location }
 
 // Only has skies for the nights on which some rule follows the sun.
@@ -48,6 +48,14 @@ pub spec fn Almanac.lay(self, rules: [WrittenRule], night: Date) -> [Rule] {
   @lay_under(rules, @sky(night))
 }
 
+pub spec fn Almanac.span_on(self, hours: Hours, night: Date) -> Span? {
+  hours.span(@sky(night), @clocks)
+}
+
+pub spec fn Almanac.covers_on(self, hours: Hours, night: Date, at: Int) -> Bool {
+  @span_on(hours, night) is some(span) and covers(span, at)
+}
+
 pub spec fn Almanac.disagree_on(self, a: WrittenRule, b: WrittenRule, night: Date) -> Bool {
   a.under(@sky(night), @clocks) is some(first)
     and b.under(@sky(night), @clocks) is some(second)
@@ -74,6 +82,25 @@ pub fn Almanac.clash(self, a: WrittenRule, b: WrittenRule, night: Date) -> Span?
   sky = @sky(night)
   (try a.under(sky, @clocks)).clash(try b.under(sky, @clocks))
 }
+
+// Returns the written times that a gap in these rules lies between. Where several rules end or
+// start at its edge, the first one gives the time.
+pub fn Almanac.edges_of(self, gap: Span, rules: [WrittenRule], sky: Sky?) -> Hours {
+  claim result.span(sky, @clocks) == gap
+
+  before = rules.first_where(rule => rule.hours.span(sky, @clocks)?.end == gap.start)
+  after = rules.first_where(rule => rule.hours.span(sky, @clocks)?.start == gap.end)
+  Hours {
+    start: if gap.start == 0 { :fixed(noon) } else { before?.hours.end else panic(no_edge) },
+    end: if gap.end == minutes_per_day {
+      :fixed(noon)
+    } else {
+      after?.hours.start else panic(no_edge)
+    },
+  }
+}
+
+const no_edge = "a gap reaches a rule or noon at each end"
 
 pub Sunless is Shown {
   fn text(self) -> Text {

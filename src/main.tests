@@ -522,3 +522,18 @@ test "a conflict has its night's times, and quotes its rules as written" with sc
       town.lamps:6: calendar everyday: sunrise to 12:00 at 0%
     """))
 }
+
+test "a gap that moves with the sun is reported once" with scenarios {
+  calendars = """
+    groups park
+    location 51.51N 0.07W
+    calendar everyday layer 1
+      12:00 to 18:00 at 0%
+      sunset to sunrise at 80%
+      sunrise to 12:00 at 0%
+    """
+
+  expect_run(calendars, uk, "2027-04-01", "2027-04-30", refused(1, """
+    error: no rule covers 18:00 to 19:33 for park on the night of Thu 2027-04-01
+    """))
+}

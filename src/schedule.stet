@@ -6,7 +6,7 @@ import ./almanac { Almanac }
 import ./calendar { Calendar, Town, WrittenRule }
 import ./conflicts { Conflict, find_conflicts, name_all }
 import ./dates { format_night }
-import ./hours { Sky }
+import ./hours { Hours, Sky }
 import ./layers { Plan, Rule, are_gaps_of, can_be_planned, covers, is_covered, is_gap_of }
 import ./night { Span, minutes_per_day }
 
@@ -30,7 +30,10 @@ pub type Schedule {
     every group in @town.groups { @plans.has(recipe_for(@town, @almanac, group, night)) }
   }
 
-pub type Problem = conflict(first: WrittenRule, second: WrittenRule, span: Span) | gap(span: Span)
+pub type Problem = conflict(first: WrittenRule, second: WrittenRule, span: Span) | gap(Gap)
+
+// A part of a night that no rule covers, and the written times that it lies between.
+pub data Gap { span: Span, edges: Hours }
 
 // A problem, with the first night and group that have it.
 pub data Sighting { problem: Problem, night: Date, group: Text }
@@ -48,11 +51,13 @@ pub spec fn Problem.is_in(self, rules: [WrittenRule], almanac: Almanac, night: D
   match self {
     :conflict(first, second, span) =>
       rules.has(first) and rules.has(second) and almanac.disagree_during(first, second, night, span)
-    :gap(span) => is_gap_of(span, almanac.lay(rules, night))
+    :gap(gap) => is_gap_of(gap.span, almanac.lay(rules, night))
+      and almanac.span_on(gap.edges, night) == gap.span
   }
 }
 
-// Each pair of a group's rules that disagree is named, and so is each minute that has none.
+// Each pair of a group's rules that disagree is named. Each minute that has none lies between the
+// written times of one of the group's gaps.
 pub spec fn Problems.cover(
   self,
   group: Str,
@@ -67,7 +72,9 @@ pub spec fn Problems.cover(
   })
     and every at in 0..minutes_per_day {
       is_covered(almanac.lay(rules, night), at) or any sighting in @sightings {
-        sighting.group == group and sighting.problem is :gap(span) and covers(span, at)
+        sighting.group == group
+          and sighting.problem is :gap(gap)
+          and almanac.covers_on(gap.edges, night, at)
       }
     }
 }
@@ -88,12 +95,12 @@ pub spec fn Problems.name(self, first: WrittenRule, second: WrittenRule) -> Bool
 // What's been found so far about one town.
 type Findings {
   plans: Map<Recipe, Plan> = Map(),
-  refused: Map<Recipe, List<Span>> = Map(),  // Each with its gaps, if it has any.
+  refused: Map<Recipe, List<Gap>> = Map(),  // Each with its gaps, if it has any.
   gaps: Gaps = Map(),
 }
 
-// A gap is reported once for each group.
-type Gaps = Map<(Text, Span), Sighting>
+// A gap is reported once for each group, although it may move.
+type Gaps = Map<(Text, Hours), Sighting>
 
 pub fn Schedule.of(take town: Town, take almanac: Almanac, take nights: List<Date>) -> Schedule {
   claim succeeds == every night in nights {
@@ -162,14 +169,14 @@ fn Findings.add(
   if @plans.has(recipe) { return }
   proof recipe_gives_the_rules(town, almanac, group, night)
   if not @refused.has(recipe) { @plan(town, almanac, recipe) }
-  if @refused.get(recipe) is some(spans) { note_gaps(edit @gaps, spans, night, group) }
+  if @refused.get(recipe) is some(found) { note_gaps(edit @gaps, found, night, group) }
 }
 
 fn Findings.plan(edit self, town: Town, almanac: Almanac, recipe: Recipe) {
   claim @plans.has(recipe) or @refused.has(recipe)
 
   plan = Plan.of(recipe.rules(town, almanac)) catch refusal {
-    @refused[recipe] = refusal.gaps
+    @refused[recipe] = recipe.gaps_at(refusal.gaps, town, almanac)
     return
   }
 
@@ -187,6 +194,15 @@ fn Recipe.rules(self, town: Town, almanac: Almanac) -> List<Rule> {
   }
 
   rules
+}
+
+fn Recipe.gaps_at(self, spans: [Span], town: Town, almanac: Almanac) -> List<Gap> {
+  claim result.map(gap => gap.span) == spans
+  claim every gap in result { gap.edges.span(@sky, almanac.clocks) == gap.span }
+
+  if spans.is_empty() { return [] }
+  rules = @stack.flat_map(index => town.calendars[index].rules)
+  spans.map(span => Gap { span, edges: almanac.edges_of(span, rules, @sky) })
 }
 
 // Returns each group's plan for one of the nights, in the order that the groups were declared.
@@ -266,18 +282,22 @@ fn calendars_for(town: Town, group: Str) -> Stack {
   stack
 }
 
-fn note_gaps(edit gaps: Gaps, spans: [Span], night: Date, group: Str) {
-  claim every span in spans { gaps.has((group, span)) }
+fn note_gaps(edit gaps: Gaps, found: [Gap], night: Date, group: Str) {
+  claim every gap in found { gaps.has((group, gap.edges)) }
   claim every key, _ in old gaps { gaps.has(key) }
   claim every key, sighting in gaps {
     (old gaps).get(key) == sighting
-      or key.0 == group
-        and spans.has(key.1)
-        and sighting == Sighting { problem: :gap(key.1), night, group }
+      or key.0 == group and any gap in found {
+        key.1 == gap.edges and sighting == Sighting { problem: :gap(gap), night, group }
+      }
   }
 
-  for span in spans {
-    _ = gaps.get_or_insert_by((group, span), () => Sighting { problem: :gap(span), night, group })
+  for gap in found {
+    _ = gaps.get_or_insert_by((group, gap.edges), () => Sighting {
+      problem: :gap(gap),
+      night,
+      group,
+    })
   }
 }
 
@@ -285,9 +305,7 @@ fn note_gaps(edit gaps: Gaps, spans: [Span], night: Date, group: Str) {
 fn Problems.of(town: Town, almanac: Almanac, nights: [Date], gaps: Gaps) -> Problems {
   proved require are_real(gaps, town, almanac, nights)
   proved require every night in nights {
-    every group in town.groups {
-      are_noted(gaps, group, almanac.lay(town.rules_for(group, night), night))
-    }
+    every group in town.groups { are_noted(gaps, town, almanac, group, night) }
   }
 
   claim every sighting in result.sightings { sighting.is_real(town, almanac, nights) }
@@ -319,7 +337,7 @@ pub Sighting is Shown {
           {first.citation}
           {second.citation}
         """
-      :gap(span) => "error: no rule covers {span} {occasion}"
+      :gap(gap) => "error: no rule covers {gap.span} {occasion}"
     }
   }
 }

@@ -156,7 +156,7 @@ test "problems come night by night, with each night's conflicts before its gaps"
 }
 
 // On the three nights, the sun sets here at 16:09, 16:11 and 16:12.
-const london = "location 51.53N 0.21W"
+const london = "location 51.53N 0.26W"
 
 test "rules that follow the sun are named once, on the first night that they disagree" {
   calendars = """
@@ -178,4 +178,57 @@ test "rules that follow the sun are named once, on the first night that they dis
       """,
   ]
   expect problems(calendars.replace("for square", "on thu")).is_empty()
+}
+
+// Returns the times and the night of each of park's gaps, when square has none.
+fn gaps_in_park(calendars: Str) -> List<Text> {
+  square = "calendar square layer 9\nfor square\n12:00 to 12:00 at 0%"
+  problems("{london}\n{square}\n{calendars}").map(problem => {
+    problem.replace("error: no rule covers ", "").replace(" for park on the night of", "")
+  })
+}
+
+test "a gap that moves is reported once, even from noon or to noon" {
+  expect gaps_in_park("calendar dark layer 1\nsunset to sunrise at 80%")
+    == ["12:00 to 16:09 Thu 2027-01-07", "08:05 to 12:00 Thu 2027-01-07"]
+}
+
+test "gaps at the same clock times differ if their written times do" {
+  expect gaps_in_park("""
+    calendar day layer 1
+      12:00 to 16:00 at 0%
+    calendar fixed layer 1
+      on thu
+      16:11 to 12:00 at 80%
+    calendar dark layer 1
+      except thu
+      sunset to 12:00 at 80%
+    """)
+    == ["16:00 to 16:11 Thu 2027-01-07", "16:00 to 16:11 Fri 2027-01-08"]
+}
+
+test "the first rule read gives a gap's edge, whatever its layer" {
+  (fixed, dark) = each(
+    ("16:11 to 12:00 at 5%", "sunset to 12:00 at 80%\n12:00 to 15:00 at 0%"),
+    ("12:00 to 16:11 at 5%", "12:00 to sunset at 80%\n17:00 to 12:00 at 0%"),
+  )
+
+  friday = "calendar friday layer {each(0, 2)}\non fri\n{fixed}"
+  expect gaps_in_park("calendar dark layer 1\n{dark}\n{friday}").size == 1
+  expect gaps_in_park("{friday}\ncalendar dark layer 1\n{dark}").size == 2
+}
+
+test "a rule that does nothing gives no edge, and an amount counts by its length" {
+  expect gaps_in_park("""
+    calendar day layer 1
+      17:11 to sunset at 0%
+      12:00 to 16:00 at 0%
+    calendar a layer 1
+      on thu
+      sunset+1h to 12:00 at 80%
+    calendar b layer 1
+      except thu
+      sunset+60m to 12:00 at 80%
+    """)
+    == ["16:00 to 17:09 Thu 2027-01-07"]
 }

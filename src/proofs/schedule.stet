@@ -72,19 +72,22 @@ spec fn are_by_group(by_group: [Stack], town: Town) -> Bool {
 spec fn Findings.has_seen(self, town: Town, almanac: Almanac, group: Text, night: Date) -> Bool {
   @plans.has(recipe_for(town, almanac, group, night))
     or @refused.has(recipe_for(town, almanac, group, night))
-      and are_noted(@gaps, group, almanac.lay(town.rules_for(group, night), night))
+      and are_noted(@gaps, town, almanac, group, night)
 }
 
-spec fn are_noted(gaps: Gaps, group: Text, rules: [Rule]) -> Bool {
+spec fn are_noted(gaps: Gaps, town: Town, almanac: Almanac, group: Text, night: Date) -> Bool {
   every at in 0..minutes_per_day {
-    is_covered(rules, at) or any span: Span { covers(span, at) and gaps.has((group, span)) }
+    is_covered(almanac.lay(town.rules_for(group, night), night), at) or any edges: Hours {
+      almanac.covers_on(edges, night, at) and gaps.has((group, edges))
+    }
   }
 }
 
 spec fn are_real(gaps: Gaps, town: Town, almanac: Almanac, nights: [Date]) -> Bool {
   every key, sighting in gaps {
     sighting.group == key.0
-      and sighting.problem == :gap(key.1)
+      and sighting.problem is :gap(gap)
+      and gap.edges == key.1
       and sighting.is_real(town, almanac, nights)
   }
 }
@@ -92,9 +95,10 @@ spec fn are_real(gaps: Gaps, town: Town, almanac: Almanac, nights: [Date]) -> Bo
 spec fn Findings.are_true(self, town: Town, almanac: Almanac, nights: [Date]) -> Bool {
   are_right(@plans, town, almanac)
     and are_real(@gaps, town, almanac, nights)
-    and every recipe, spans in @refused {
+    and every recipe, gaps in @refused {
       not can_be_planned(rules_of(town, almanac, recipe))
-        and are_gaps_of(spans, rules_of(town, almanac, recipe))
+        and are_gaps_of(gaps.map(gap => gap.span), rules_of(town, almanac, recipe))
+        and (every gap in gaps { gap.edges.span(recipe.sky, almanac.clocks) == gap.span })
         and any night in nights {
           any group in town.groups { recipe == recipe_for(town, almanac, group, night) }
         }
@@ -114,9 +118,7 @@ proof fn findings_decide(findings: Findings, town: Town, almanac: Almanac, night
   }
 
   claim every night in nights {
-    every group in town.groups {
-      are_noted(findings.gaps, group, almanac.lay(town.rules_for(group, night), night))
-    }
+    every group in town.groups { are_noted(findings.gaps, town, almanac, group, night) }
   }
 
   prove every night in nights {

@@ -32,6 +32,7 @@
   line.
 - Conflicts and gaps are only looked for in the nights being compiled. They're judged by each night's
   times on the clock's face, so one that lies in a skipped hour is still an error.
+- On the clock's face, a sun time that waits out a repeat is the first time that hasn't been shown yet.
 - Each pair of rules that disagree is reported once, with the first night and group where they do.
   Each gap is reported once for each group. Errors come night by night, conflicts before gaps.
 - Two gaps are the same if they lie between the same written times. Where several rules end or start

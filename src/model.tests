@@ -1,8 +1,10 @@
 // Compares the whole command with a slow model, which watches the clock a minute at a time. The
-// model is written from the README's words, and calls nothing of the compiler's.
+// model is written from the README's words, and calls nothing of the compiler's but its list of
+// sunsets and sunrises, which sun.tests checks.
 import time { Date }
 import server/scenarios { CommandResult, run_command }
 import ./main
+import ./sun { Darkness, Location }
 
 // Days here count from the first night's date, and times are minutes after that date's midnight.
 const day = 1440
@@ -73,7 +75,68 @@ const times = [720, 750, 1380, 1440, 1500, 1530, 1559, 1560, 1620, 2130, 2160]
 type TimeIndex = Int where 0 <= it <= 10
 type Brightness = Int where 0 <= it <= 2  // In steps of 50%.
 
-data Entry { from: TimeIndex, to: TimeIndex, brightness: Brightness } where from < to
+// How far north the town is, and how far east of where its zone's noon is the sun's.
+table Place | north: Int | east: Int {
+  temperate | 51         | 0
+  southern  | -34        | 15
+  subarctic | 64         | -22
+  arctic    | 68         | 0
+  late_sun  | 45         | -65
+}
+
+fn Place.longitude(self, zone: Zone) -> Int {
+  (zone.minutes / 4 + @east + 180).floor_mod(360) - 180
+}
+
+table Amount  | words: Str | minutes: Int {
+  exact       | ""         | 0
+  later       | "+20m"     | 20
+  earlier     | "-20m"     | -20
+  small_hours | "-5h30m"   | -330
+  earliest    | "-6h"      | -360
+  latest      | "+360m"    | 360
+}
+
+type Mark = clock(Int) | sunset(Amount) | sunrise(Amount)
+
+fn Mark.words(self) -> Text {
+  match self {
+    :clock(at) => hh_mm(at)
+    :sunset(amount) => "sunset{amount.words}"
+    :sunrise(amount) => "sunrise{amount.words}"
+  }
+}
+
+fn is_mistake(from: Mark, to: Mark) -> Bool {
+  match (from, to) {
+    (:sunset(a), :sunset(b)) | (:sunrise(a), :sunrise(b)) => b.minutes <= a.minutes
+    (:sunrise(_), :sunset(_)) => true
+    (:sunrise(_), :clock(at)) => at <= day
+    (:clock(at), :sunset(_)) => at >= day
+    else => false
+  }
+}
+
+data SunTime { is_sunrise: Bool, amount: Amount }
+
+fn SunTime.mark(self) -> Mark {
+  if @is_sunrise { :sunrise(@amount) } else { :sunset(@amount) }
+}
+
+data Entry {
+  from: TimeIndex,
+  to: TimeIndex,
+  brightness: Brightness,
+  sun_from: SunTime? = none,
+  sun_to: SunTime? = none,
+} where from < to
+
+// The sun times replace the fixed ones if the town has a place, unless that would be a mistake.
+fn Entry.marks(self, place: Place?) -> (Mark, Mark) {
+  (from, to) = (Mark.clock(times[@from]), Mark.clock(times[@to]))
+  marks = (@sun_from?.mark() else from, @sun_to?.mark() else to)
+  if place is none or is_mistake(marks.0, marks.1) { (from, to) } else { marks }
+}
 
 const file_names = ["a", "b", "c"]
 type FileIndex = Int where 0 <= it <= 2
@@ -131,16 +194,25 @@ fn hh_mm(minutes: Int) -> Text {
 fn offset_text(offset: Int) -> Text { "{if offset < 0 { "-" } else { "+" }}{hh_mm(offset.abs())}" }
 
 // A rule as it was written. `citation` is the line that an error names it by.
-data Rule { calendar: Calendar, start: Int, end: Int, level: Int, citation: Text }
+data Rule { calendar: Calendar, from: Mark, to: Mark, level: Int, citation: Text }
 
-fn Rule.covers(self, at: Int) -> Bool { @start <= at < @end }
+// A rule on one night.
+data Laid { rule: Rule, start: Int, end: Int }
+
+fn Laid.covers(self, at: Int) -> Bool { @start <= at < @end }
 
 // Writes the calendar files, and returns their rules in order. Some groups are used before the file
 // that declares them.
-fn write_calendars(calendars: [Calendar], season: Season) -> List<Rule> {
+fn write_calendars(calendars: [Calendar], job: Job, place: Place?) -> List<Rule> {
   var rules = List<Rule>()
   for file, name in file_names {
     var lines: List<Text> = [["groups square", "# no groups", "groups park, quay"][file]]
+    if name == "b" and place is some(town) {
+      east = town.longitude(job.zone)
+      latitude = "{town.north.abs()}{if town.north < 0 { "S" } else { "N" }}"
+      lines.push("location {latitude} {east.abs()}{if east < 0 { "W" } else { "E" }}")
+    }
+
     for index, calendar in calendars {
       if calendar.file != file { continue }
       lines.push("calendar c{index} layer {calendar.layer}")
@@ -148,15 +220,16 @@ fn write_calendars(calendars: [Calendar], season: Season) -> List<Rule> {
         lines.push(match limit {
           :groups(groups) => "for {groups.map(group => group.name).join(", ")}"
           :nights(keyword, ranges) =>
-            "{keyword.name} {ranges.map(range => range.words(season)).join(", ")}"
+            "{keyword.name} {ranges.map(range => range.words(job.season)).join(", ")}"
         })
       }
 
       for entry in calendar.entries {
-        (start, end, level) = (times[entry.from], times[entry.to], entry.brightness * 50)
-        line = "{hh_mm(start)} to {hh_mm(end)} at {level}%"
+        (from, to) = entry.marks(place)
+        level = entry.brightness * 50
+        line = "{from.words()} to {to.words()} at {level}%"
         citation = "  {name}:{lines.size + 1}: calendar c{index}: {line}\n"
-        rules.push(Rule { calendar, start, end, level, citation })
+        rules.push(Rule { calendar, from, to, level, citation })
         lines.push(line)
       }
 
@@ -220,8 +293,68 @@ fn watch_offsets(zone: Zone, jumps: [Jump]) -> List<Int>? {
   if done == jumps.size { offsets } else { none }
 }
 
+// Returns the first minute in which the clock shows this reading, or a later one.
+fn watch_for(reading: Int, offsets: [Int]) -> Int {
+  for index, offset in offsets {
+    if first_minute + index + offset >= reading { return first_minute + index }
+  }
+
+  panic("the clock never got there")
+}
+
+// Returns a night's sunset and sunrise, if it has both.
+fn model_darkness(job: Job, place: Place, offsets: [Int], night: Int) -> Darkness? {
+  location = Location { latitude: F64(place.north), longitude: F64(place.longitude(job.zone)) }
+  midnight = job.season.date(0).day_number() * day
+  var from = midnight + first_minute
+  loop {
+    next = try location.darkness(from, midnight + 7 * day)
+    (sunset, sunrise) = (next.sunset - midnight, next.sunrise - midnight)
+    if sunrise > watch_for(night * day + 720 + day, offsets) { return none }
+    if sunset >= watch_for(night * day + 720, offsets) { return Darkness { sunset, sunrise } }
+    from = next.sunrise
+  }
+}
+
+// Returns none for a sun time on a night that doesn't have them.
+fn Mark.on(self, night: Int, darkness: Darkness?, offsets: [Int]) -> Int? {
+  moment = match self {
+    :clock(at) => return at
+    :sunset(amount) => (try darkness).sunset + amount.minutes
+    :sunrise(amount) => (try darkness).sunrise + amount.minutes
+  }
+
+  if moment < watch_for(night * day + 720, offsets) { return 720 }
+  if moment >= watch_for(night * day + 720 + day, offsets) { return 720 + day }
+  var reading = moment + offsets[moment - first_minute]
+  while watch_for(reading, offsets) < moment { reading += 1 }  // It has been shown before.
+  reading - night * day
+}
+
+// Returns each group's rules on a night, or none if they need the sun and it doesn't set and rise.
+fn lay_rules(
+  rules: [Rule],
+  job: Job,
+  place: Place?,
+  offsets: [Int],
+  night: Int,
+) -> List<List<Laid>>? {
+  darkness = if place is some(town) { model_darkness(job, town, offsets, night) } else { none }
+  var by_group = List<List<Laid>>.filled(Group.all.size, [])
+  for rule in rules {
+    groups = Group.all.filter(group => rule.calendar.applies(group, night))
+    if groups.is_empty() { continue }
+    start = try rule.from.on(night, darkness, offsets)
+    end = try rule.to.on(night, darkness, offsets)
+    if end <= start { continue }
+    for group in groups { by_group[Int(group)].push(Laid { rule, start, end }) }
+  }
+
+  by_group
+}
+
 // Returns the lines of one group's program, given the rules that apply to it on this night.
-fn model_program(rules: [Rule], offsets: [Int], season: Season, night: Int) -> Text {
+fn model_program(rules: [Laid], offsets: [Int], season: Season, night: Int) -> Text {
   var text = "", latest = Int.min_value(), shown: Int? = none
   for index, offset in offsets {
     reading = first_minute + index + offset
@@ -229,10 +362,10 @@ fn model_program(rules: [Rule], offsets: [Int], season: Season, night: Int) -> T
     at = latest - night * day
     if at < 720 { continue }
     var level: Int? = none, top = -1
-    for rule in rules {
-      if rule.covers(at) and rule.calendar.layer > top {
-        level = rule.level
-        top = rule.calendar.layer
+    for laid in rules {
+      if laid.covers(at) and laid.rule.calendar.layer > top {
+        level = laid.rule.level
+        top = laid.rule.calendar.layer
       }
     }
 
@@ -246,15 +379,14 @@ fn model_program(rules: [Rule], offsets: [Int], season: Season, night: Int) -> T
   panic("the night never ended")
 }
 
-// Returns each unbroken run of a night's minutes for which the test holds, as a rule would write
-// it.
-fn runs_where(holds: fn(Int) -> Bool) -> List<Text> {
-  var runs = List<Text>(), since: Int? = none
+// Returns each unbroken run of a night's minutes for which the test holds.
+fn runs_where(holds: fn(Int) -> Bool) -> List<(Int, Int)> {
+  var runs = List<(Int, Int)>(), since: Int? = none
   for at in 720..=720 + day {
     if at < 720 + day and holds(at) {
       since = since else at
     } else if since.take() is some(start) {
-      runs.push("{hh_mm(start)} to {hh_mm(at)}")
+      runs.push((start, at))
     }
   }
 
@@ -262,26 +394,30 @@ fn runs_where(holds: fn(Int) -> Bool) -> List<Text> {
 }
 
 // Returns each error, without its first word: a pair of rules once, and a gap once for each group.
-fn model_errors(all_rules: [Rule], job: Job) -> List<Text> {
+fn model_errors(nights: [List<List<Laid>>], job: Job) -> List<Text> {
   var errors = List<Text>(), seen = Set<Text>()
   for night in 0..job.nights {
     for group in Group.all {
-      rules = all_rules.filter(rule => rule.calendar.applies(group, night))
+      rules = nights[night][Int(group)]
       occasion = "for {group.name} on the night of {job.season.night_name(night)}\n"
       for j, b in rules {
         for a in rules[..j] {
-          layer = a.calendar.layer
-          if b.calendar.layer != layer or a.level == b.level { continue }
-          pair = a.citation + b.citation
-          if not seen.add(pair) { continue }
-          for span in runs_where(at => a.covers(at) and b.covers(at)) {
+          layer = a.rule.calendar.layer
+          if b.rule.calendar.layer != layer or a.rule.level == b.rule.level { continue }
+          pair = a.rule.citation + b.rule.citation
+          for (start, end) in runs_where(at => a.covers(at) and b.covers(at)) {
+            if not seen.add(pair) { continue }
+            span = "{hh_mm(start)} to {hh_mm(end)}"
             errors.push("two rules on layer {layer} disagree from {span} {occasion}{pair}")
           }
         }
       }
 
-      for span in runs_where(at => not rules.any(rule => rule.covers(at))) {
-        if seen.add("{group.name} {span}") { errors.push("no rule covers {span} {occasion}") }
+      for (start, end) in runs_where(at => not rules.any(rule => rule.covers(at))) {
+        from = rules.first_where(laid => laid.end == start)?.rule.to.words() else "12:00"
+        to = rules.first_where(laid => laid.start == end)?.rule.from.words() else "12:00"
+        if not seen.add("{group.name} {from} {to}") { continue }
+        errors.push("no rule covers {hh_mm(start)} to {hh_mm(end)} {occasion}")
       }
     }
   }
@@ -289,8 +425,14 @@ fn model_errors(all_rules: [Rule], job: Job) -> List<Text> {
   errors
 }
 
-fn check_against_model(calendars: [Calendar], job: Job, covers: Covers?, jumps: [Jump]) {
-  all_rules = write_calendars(calendars, job.season)
+fn check_against_model(
+  calendars: [Calendar],
+  job: Job,
+  covers: Covers?,
+  jumps: [Jump],
+  place: Place? = none,
+) {
+  all_rules = write_calendars(calendars, job, place)
   write_clocks(job, covers, jumps)
   scenarios.write_file("saved", "old")
   range = "--from {job.season.date(0)} --to {job.season.date(job.nights - 1)}"
@@ -308,7 +450,20 @@ fn check_against_model(calendars: [Calendar], job: Job, covers: Covers?, jumps: 
     return
   }
 
-  errors = model_errors(all_rules, job)
+  var nights = List<List<List<Laid>>>()
+  for night in 0..job.nights {
+    nights.push(lay_rules(all_rules, job, place, offsets, night) else {
+      error = """
+        error: the sun doesn't set and then rise on the night of {job.season.night_name(night)}
+          give such nights fixed times, and use `except` in the calendars that follow the sun\n
+        """
+
+      expect run == CommandResult { exit_code: 1, stderr: error } and saved == "old"
+      return
+    })
+  }
+
+  errors = model_errors(nights, job)
   if not errors.is_empty() {
     expect run.exit_code == 1 and run.stdout == "" and saved == "old"
     reported = run.stderr.split_text("error: ").map(error => copy error)
@@ -319,7 +474,7 @@ fn check_against_model(calendars: [Calendar], job: Job, covers: Covers?, jumps: 
   var programs = ""
   for night in 0..job.nights {
     for group in Group.all {
-      rules = all_rules.filter(rule => rule.calendar.applies(group, night))
+      rules = nights[night][Int(group)]
       programs.add("program {group.name} {job.season.night_name(night)}\n")
       programs.add(model_program(rules, offsets, job.season, night))
     }
@@ -400,5 +555,56 @@ test "many rules that agree match the model" (calendars: Calendars, job: Job, ju
       every_night,
       jumps.sorted_by(jump => jump.reading()),
     )
+  })
+}
+
+test "calendars that follow the sun are compiled or refused as the model says" (
+  calendars: Calendars,
+  job: Job,
+  jumps: Jumps,
+  place: Place,
+) with scenarios {
+  scenarios.run(main.main, autostart: false, () => {
+    check_against_model(calendars, job, every_night, jumps.sorted_by(jump => jump.reading()), place)
+  })
+}
+
+// Puts each rule on a layer of its own above the base, so that there are no conflicts or gaps.
+fn stacked(entries: Entries) -> List<Calendar> {
+  [base]
+    + List.filled_by(entries.size, at => Calendar { ..base, layer: at + 1, entries: [entries[at]] })
+}
+
+test "programs that follow the sun match the model across clock changes" (
+  entries: Entries,
+  job: Job,
+  jumps: Jumps,
+  place: Place,
+) with scenarios {
+  scenarios.run(main.main, autostart: false, () => {
+    check_against_model(
+      stacked(entries),
+      job,
+      every_night,
+      jumps.sorted_by(jump => jump.reading()),
+      place,
+    )
+  })
+}
+
+// Generated cases seldom put a change just before a sun time.
+test "each change of the clocks meets each sun time as the model says" with scenarios {
+  jump = Jump { night: 0, at: each(0, 1, 4, 7, 9, 10), shift: each(Shift.all) }
+  amount = each(Amount.small_hours, :earliest, :latest)
+  sunset = SunTime { is_sunrise: false, amount }
+  sunrise = SunTime { is_sunrise: true, amount }
+  entries: Entries = [
+    Entry { from: 0, to: 10, brightness: 0, sun_from: sunset },
+    Entry { from: 0, to: 10, brightness: 2, sun_from: sunrise },
+  ]
+
+  job = Job { season: :autumn, nights: 2, zone: :paris, is_saved: false }
+  scenarios.run(main.main, autostart: false, () => {
+    check_against_model(stacked(entries), job, every_night, [jump], Place.temperate)
   })
 }

@@ -6,6 +6,7 @@ import time { Date }
 import ./almanac { Almanac }
 import ./calendar { Calendar, Town, WrittenRule }
 import ./night { Span }
+import ./timetable { Timetable, first_overlap, is_timetable_of, timetable_for }
 
 // Two rules that give one layer different levels throughout `span`, with the first night and group
 // for which they do.
@@ -52,6 +53,7 @@ pub fn find_conflicts(town: Town, almanac: Almanac, nights: [Date]) -> List<Conf
 
   calendars = town.calendars
   nights_of = calendars.map(calendar => nights_for(calendar, nights))
+  timetable = timetable_for(calendars, almanac, nights)
 
   // The latest group so far that has each calendar. Two calendars with the same one were compared
   // by then.
@@ -68,7 +70,7 @@ pub fn find_conflicts(town: Town, almanac: Almanac, nights: [Date]) -> List<Conf
     }
 
     stack = calendars_in_use(calendars, nights_of, group)
-    search(edit found, town, almanac, proof_only(nights), nights_of, stack, last_group, group)
+    search(edit found, town, almanac, timetable, nights, nights_of, stack, last_group, group)
     for index in stack { last_group[index] = at }
   }
 
@@ -107,7 +109,8 @@ fn search(
   edit found: Found,
   town: Town,
   almanac: Almanac,
-  nights: ProofOnly<List<Date>>,
+  timetable: Timetable,
+  nights: [Date],
   nights_of: [List<Date>],
   stack: [Size],
   last_group: [Int?],
@@ -116,6 +119,7 @@ fn search(
   spec calendars = town.calendars
   proved require nights_of.size == calendars.size and last_group.size == calendars.size
   proved require every index, own in nights_of { are_nights_of(own, calendars[index], nights) }
+  proved require is_timetable_of(timetable, almanac, nights)
   proved require is_stack_of(stack, calendars, nights_of, group) and town.groups.has(group)
   proved require are_real(found, town, almanac, nights)
   proved require every a in stack {
@@ -152,7 +156,7 @@ fn search(
       }
 
       if last_group[later] is not none and last_group[later] == last_group[earlier] { continue }
-      compare(edit found, town, almanac, proof_only(nights), nights_of, earlier, later, group)
+      compare(edit found, town, almanac, timetable, nights, nights_of, earlier, later, group)
       prove are_real(found, town, almanac, nights) by {
         prove every night in nights {
           gives_rules(town, earlier, group, night) and gives_rules(town, later, group, night)
@@ -171,27 +175,23 @@ fn search(
   }
 }
 
-// Returns the first wanted night that two calendars share. It looks through the shorter list, which
-// for most pairs has just one night.
+// Looks through the shorter list, which for most pairs has just one night.
 fn first_shared_night(
   calendars: [Calendar],
   nights: ProofOnly<List<Date>>,
   nights_of: [List<Date>],
   a: Size,
   b: Size,
-  is_wanted: fn(Date) -> Bool,
 ) -> Date? {
   proved require nights_of.size == calendars.size and a < calendars.size and b < calendars.size
   proved require every index, own in nights_of { are_nights_of(own, calendars[index], nights) }
   claim match result {
-    some(night) => is_shared(night, calendars[a], calendars[b], nights) and is_wanted(night)
-    none => every night in nights {
-      not (is_shared(night, calendars[a], calendars[b], nights) and is_wanted(night))
-    }
+    some(night) => is_shared(night, calendars[a], calendars[b], nights)
+    none => every night in nights { not is_shared(night, calendars[a], calendars[b], nights) }
   }
 
   (rarer, other) = if nights_of[a].size <= nights_of[b].size { (a, b) } else { (b, a) }
-  nights_of[rarer].first_where(night => calendars[other].has_night(night) and is_wanted(night))
+  nights_of[rarer].first_where(night => calendars[other].has_night(night))
 }
 
 // Adds the conflicts between two calendars, or within one if they're the same.
@@ -199,7 +199,8 @@ fn compare(
   edit found: Found,
   town: Town,
   almanac: Almanac,
-  nights: ProofOnly<List<Date>>,
+  timetable: Timetable,
+  nights: [Date],
   nights_of: [List<Date>],
   earlier: Size,
   later: Size,
@@ -208,6 +209,7 @@ fn compare(
   spec calendars = town.calendars
   proved require earlier <= later < calendars.size and nights_of.size == calendars.size
   proved require every index, own in nights_of { are_nights_of(own, calendars[index], nights) }
+  proved require is_timetable_of(timetable, almanac, nights)
   claim is_compared(found, calendars[earlier], calendars[later], almanac, nights)
   claim every key, _ in old found { found.has(key) }
   claim every key, conflict in found {
@@ -221,14 +223,8 @@ fn compare(
         and town.has_in_order(conflict.first, conflict.second)
   }
 
-  first_night = first_shared_night(
-    town.calendars,
-    proof_only(nights),
-    nights_of,
-    earlier,
-    later,
-    _ => true,
-  ) else return
+  first_night =
+    first_shared_night(town.calendars, proof_only(nights), nights_of, earlier, later) else return
   rules = town.calendars[earlier].rules
   for done, second in town.calendars[later].rules {
     invariant every night in nights {
@@ -259,14 +255,9 @@ fn compare(
 
       // Fixed times disagree on every night or on none, but sun times may only meet on some.
       night = if first.hours.follows_sun() or second.hours.follows_sun() {
-        first_shared_night(
-          town.calendars,
-          proof_only(nights),
-          nights_of,
-          earlier,
-          later,
-          shared => { almanac.clash(first, second, shared) is not none },
-        ) else continue
+        first_overlap(timetable, proof_only(almanac), nights, first.hours, second.hours, shared => {
+          town.calendars[earlier].has_night(shared) and town.calendars[later].has_night(shared)
+        }) else continue
       } else {
         first_night
       }

@@ -118,7 +118,9 @@ pub fn Plan.of(rules: [Rule]) -> Plan {
       every stretch in stretches { follows(rules, stretch) }
     }
 
-    span = Span { start, end: next_edge(rules, start) }
+    // With a conflict, only the gaps matter, so it can pass over all the edges within a rule.
+    passed = if is_conflicted { last_end(rules, start) } else { none }
+    span = Span { start, end: passed else next_edge(rules, start) }
     match top_rule(rules, start) {
       some(rule) => stretches.push(Stretch { span, level: rule.level })
       none => gaps.push(span)
@@ -153,6 +155,22 @@ fn top_rule(rules: [Rule], at: NightTime) -> read Rule? {
   }
 
   top
+}
+
+// Returns the latest end of the rules that cover this minute, if any do.
+fn last_end(rules: [Rule], at: NightTime) -> NightTime? {
+  claim if result is some(end) {
+    any rule in rules { covers(rule.span, at) and rule.span.end == end }
+  }
+
+  var latest: NightTime? = none
+  for rule in rules {
+    if rule.span.has(at) and (latest is not some(end) or rule.span.end > end) {
+      latest = rule.span.end
+    }
+  }
+
+  latest
 }
 
 // Returns the first time after `at` when a rule starts or ends, or else the end of the night.

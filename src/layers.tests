@@ -36,3 +36,8 @@ test "hours without a rule are refused" {
   expect Plan.of([rule(1, 5, 19, 80)]) fails Refusal { gaps: [hours(0, 5), hours(19, 24)] }
   expect Plan.of([]) fails Refusal { gaps: [hours(0, 24)] }
 }
+
+test "the gaps are found among rules that disagree" {
+  rules = [rule(1, 2, 8, 80), rule(1, 2, 4, 20), rule(2, 6, 10, 50), rule(1, 11, 20, 20)]
+  expect Plan.of(rules) fails Refusal { gaps: [hours(0, 2), hours(10, 11), hours(20, 24)] }
+}

@@ -14,13 +14,55 @@ pub type Almanac { pub readonly clocks: Clocks, skies: Map<Date, Sky> }
 // A rule follows the sun on a night in which it doesn't set and then rise.
 pub data Sunless { night: Date }
 
+// Some group has a rule with a sun time on this night.
+pub spec fn needs_sun(town: Town, night: Date) -> Bool {
+  any group in town.groups {
+    any rule in town.rules_for(group, night) { rule.hours.follows_sun() }
+  }
+}
+
+pub spec fn is_sunless(town: Town, clocks: Clocks, night: Date) -> Bool {
+  needs_sun(town, night)
+    and town.location is some(location)
+    and darkness_in(night, location, clocks) is none
+}
+
+// Each night that needs the sun has its own sunset and sunrise, at the town's location.
+pub spec fn Almanac.serves(self, town: Town, nights: [Date]) -> Bool {
+  every night in nights {
+    if needs_sun(town, night) {
+      @sky(night) is some(sky)
+        and sky.night == night
+        and town.location is some(location)
+        and darkness_in(night, location, @clocks) == sky.darkness
+    }
+  }
+}
+
 pub fn Almanac.of(town: Town, take clocks: Clocks, nights: [Date]) -> Almanac {
+  claim if succeeds { result.clocks == clocks and result.serves(town, nights) }
+  claim if fails Sunless(refusal) {
+    nights.first_where(night => is_sunless(town, clocks, night)) == refusal.night
+  }
+
   followers = town.calendars.filter(calendar => {
     calendar.follows_sun() and town.groups.any(group => calendar.has_group(group))
   })
 
   var skies = Map<Date, Sky>()
-  for night in nights {
+  for done, night in nights {
+    invariant every past in nights[..done] {
+      if needs_sun(town, past) { skies.has(past) }
+    }
+
+    invariant every date, sky in skies {
+      sky.night == date
+        and town.location is some(place)
+        and darkness_in(date, place, clocks) == sky.darkness
+    }
+
+    proof followers_need_sun(town, night)
+    prove needs_sun(town, night) == followers.any(calendar => calendar.has_night(night))
     if not followers.any(calendar => calendar.has_night(night)) { continue }
     location = town.location else panic("a rule that follows the sun is refused without a location")
     darkness = darkness_in(night, location, clocks) else fail Sunless { night }
@@ -28,6 +70,14 @@ pub fn Almanac.of(town: Town, take clocks: Clocks, nights: [Date]) -> Almanac {
   }
 
   Almanac { clocks, skies }
+}
+
+proof fn followers_need_sun(town: Town, night: Date) {
+  claim needs_sun(town, night) == any calendar in town.calendars {
+    calendar.follows_sun()
+      and calendar.names_night(night)
+      and any group in town.groups { calendar.names_group(group) }
+  }
 }
 
 fn darkness_in(night: Date, location: Location, clocks: Clocks) -> Darkness? {

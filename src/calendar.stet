@@ -11,6 +11,9 @@ pub data WrittenRule { layer: Int, hours: Hours, level: Level, citation: Text }
 
 // Returns the rule as it falls on a night with this sky, or none if it does nothing then.
 pub fn WrittenRule.under(self, sky: Sky?, clocks: Clocks) -> Rule? {
+  claim result?.span == @hours.span(sky, clocks)
+  claim if result is some(rule) { rule.layer == @layer and rule.level == @level }
+
   Rule { layer: @layer, span: try @hours.span(sky, clocks), level: @level }
 }
 

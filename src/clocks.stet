@@ -118,10 +118,52 @@ pub fn Clocks.next_new_reading(self, at: Instant) -> Reading {
   claim result == @reading(at) or any past: Int { past < at and @reading(past) + 1 == result }
 
   // Offsets differ by less than two days, so no repeat lasts longer.
-  recent = @changes[@count_changes(at - 2 * minutes_per_day)..@count_changes(at)]
-  var reading = at + @offset_at(at)
-  for change in recent { reading = max(reading, change.due) }
+  (first, count) = (@count_changes(at - 2 * minutes_per_day), @count_changes(at))
+  var reading = at + @offset_after(count)
+  for index in first..count {
+    invariant reading >= @reading(at)
+    invariant every i in 0..index { @changes[i].due <= reading }
+    invariant reading == @reading(at) or any i in 0..index { @changes[i].due == reading }
+
+    reading = max(reading, @changes[index].due)
+  }
+
+  prove every past: Int {
+    if past < at { @reading(past) < reading }
+  } by {
+    reads_below(self, past, at, reading)
+  }
+
+  prove every i in 0..count { @reading(@changes[i].at - 1) + 1 == @changes[i].due } by {
+    reads_up_to_change(self, i)
+  }
+
   reading
+}
+
+proof fn reads_up_to_change(clocks: Clocks, index: Int) {
+  require 0 <= index < clocks.changes.size
+  claim clocks.reading(clocks.changes[index].at - 1) + 1 == clocks.changes[index].due
+}
+
+// After any moment, the clock runs forward until it's next changed.
+proof fn reads_below(clocks: Clocks, past: Int, at: Int, limit: Int) {
+  require past < at and clocks.reading(at) <= limit
+  require every change in clocks.changes {
+    if change.at <= at { change.due <= limit }
+  }
+
+  claim clocks.reading(past) < limit
+
+  next = if clocks.changes.find_last_where(change => change.at <= past) is some(latest) {
+    latest + 1
+  } else {
+    0
+  }
+
+  if next < clocks.changes.size and clocks.changes[next].at <= at {
+    prove clocks.reading(past) < clocks.changes[next].due
+  }
 }
 
 // Returns how many changes have happened by `at`.

@@ -134,6 +134,7 @@ fn search(
     and is_searched(found, calendars, almanac, nights, group)
   claim every key, _ in old found { found.has(key) }
 
+  spec at_first = found
   for done, later in stack {
     invariant every key, _ in old found { found.has(key) }
     invariant every a in stack[..done] {
@@ -153,6 +154,8 @@ fn search(
       spec so_far = found
       prove if last_group[later] is not none and last_group[later] == last_group[earlier] {
         is_compared(found, calendars[earlier], calendars[later], almanac, nights)
+      } by {
+        stays_compared(at_first, found, calendars[earlier], calendars[later], almanac, nights)
       }
 
       if last_group[later] is not none and last_group[later] == last_group[earlier] { continue }

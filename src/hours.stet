@@ -51,7 +51,11 @@ fn Time.ends_in_evening(self) -> Bool {
   }
 }
 
-pub fn Hours.follows_sun(self) -> Bool { @start is :sun(_, _) or @end is :sun(_, _) }
+pub fn Hours.follows_sun(self) -> Bool {
+  claim result != (@start is :fixed(_) and @end is :fixed(_))
+
+  @start is :sun(_, _) or @end is :sun(_, _)
+}
 
 // Returns where the hours fall in a night, or none if their end isn't after their start. Only sun
 // times need a sky.
@@ -60,12 +64,29 @@ pub fn Hours.span(self, sky: Sky?, clocks: Clocks) -> Span? {
     result == Span.between(start, end)
   }
 
+  // They run from their start to their end and no further, so they never wrap round.
+  claim if @start.in_night(sky, clocks) is some(start) and @end.in_night(sky, clocks) is some(at) {
+    end = if @end == :fixed(noon) { minutes_per_day } else { at }
+    if start < end {
+      result is some(span) and span.start == start and span.end == end
+    } else {
+      result is none
+    }
+  }
+
   start = try @start.in_night(sky, clocks)
   end = if @end == :fixed(noon) { minutes_per_day } else { try @end.in_night(sky, clocks) }
   if start < end { Span { start, end } } else { none }
 }
 
 fn Time.in_night(self, sky: Sky?, clocks: Clocks) -> NightTime? {
+  claim match self {
+    :fixed(at) => result == (at - 12 * 60).floor_mod(24 * 60)
+    :sun(event, amount) => if sky is some(tonight) {
+      result == tonight.sun_time(event, amount, clocks)
+    }
+  }
+
   match self {
     :fixed(at) => night_time(at)
     :sun(event, amount) => (try sky).sun_time(event, amount, clocks)

@@ -2,7 +2,7 @@
 import cli
 import io
 import time { Date }
-import ./almanac { Almanac, Sunless }
+import ./almanac { Almanac, Sunless, is_sunless }
 import ./calendar_file
 import ./clock_file
 import ./coverage { Uncovered }
@@ -100,6 +100,19 @@ fn compile(options: Options) -> Schedule {
     }
   }
 
+  // Every night that needs a sunset and a sunrise has its own, and only the first without is
+  // refused.
+  claim if succeeds { result.almanac.serves(result.town, result.nights) }
+  claim if fails Sunless(sunless) {
+    any calendar_file.parse(_) returned town {
+      any clock_file.parse(_) returned file {
+        options.first.through(options.last)
+            .first_where(night => is_sunless(town, file.clocks, night))
+          == sunless.night
+      }
+    }
+  }
+
   check_out(options)
   town = calendar_file.parse(read_sources(options.calendars))
   if town.groups.is_empty() { fail NoGroups {} }
@@ -149,6 +162,11 @@ fn main() -> u8 {
   // A night that isn't covered is reported.
   claim after compile(_) failed Uncovered(uncovered) {
     result == 1 and io.print_error(uncovered.text()) called
+  }
+
+  // So is a night on which the sun doesn't set and then rise.
+  claim after compile(_) failed Sunless(sunless) {
+    result == 1 and io.print_error(sunless.text()) called
   }
 
   // Every conflict and gap is reported.

@@ -1,6 +1,7 @@
 // Lays a night's plan onto real time.
 import time { Date }
 import ./clocks { Clocks, Instant }
+import ./hours { Amount, Event, Sky }
 import ./layers { Level, Plan, covers }
 import ./night { NightTime, minutes_per_day, reading_in_night }
 
@@ -116,4 +117,29 @@ pub proof fn lamps_never_go_back(plan: Plan, night: Date, clocks: Clocks, at: In
         and holds_level(Program.of(plan, night, clocks).periods, at, at + 1, stretch.level)
     }
   }
+}
+
+// The clock is showing a time that's no later than one that it has shown before.
+spec fn is_repeating(clocks: Clocks, at: Int) -> Bool {
+  any past: Int { past < at and clocks.reading(past) >= clocks.reading(at) }
+}
+
+// A sun time takes effect at its real moment, whatever the clocks do, except to wait out a repeat
+// or to stay within its night.
+pub proof fn sun_times_keep_their_moments(sky: Sky, event: Event, amount: Amount, clocks: Clocks) {
+  spec due = amount + if event == :sunset { sky.darkness.sunset } else { sky.darkness.sunrise }
+  spec actual = moment(clocks, sky.night, sky.sun_time(event, amount, clocks))
+  spec start = moment(clocks, sky.night, 0)
+  spec end = moment(clocks, sky.night, minutes_per_day)
+
+  claim start <= actual <= end
+  claim if due <= start { actual == start } else if due >= end { actual == end }
+  claim if start <= due <= end { due <= actual }
+  claim if start <= due <= end {
+    every at: Int {
+      if due <= at < actual { is_repeating(clocks, at) }
+    }
+  }
+
+  claim actual == end or not is_repeating(clocks, actual)
 }

@@ -169,7 +169,10 @@ fn Findings.add(
   if @plans.has(recipe) { return }
   proof recipe_gives_the_rules(town, almanac, group, night)
   if not @refused.has(recipe) { @plan(town, almanac, recipe) }
-  if @refused.get(recipe) is some(found) { note_gaps(edit @gaps, found, night, group) }
+  if @refused.get(recipe) is some(found) {
+    note_gaps(edit @gaps, found, night, group)
+    proof gaps_are_noted(@gaps, found, town, almanac, group, night)
+  }
 }
 
 fn Findings.plan(edit self, town: Town, almanac: Almanac, recipe: Recipe) {
@@ -187,8 +190,14 @@ fn Recipe.rules(self, town: Town, almanac: Almanac) -> List<Rule> {
   claim result == rules_of(town, almanac, self)
 
   var rules = List<Rule>()
-  for index in @stack {
-    for written in town.calendars[index].rules {
+  for done, index in @stack {
+    invariant rules == almanac.lay_under(rules_in(town, @stack[..done]), @sky)
+
+    for at, written in town.calendars[index].rules {
+      invariant rules
+        == almanac.lay_under(rules_in(town, @stack[..done]), @sky)
+          + almanac.lay_under(town.calendars[index].rules[..at], @sky)
+
       if written.under(@sky, almanac.clocks) is some(rule) { rules.push(rule) }
     }
   }

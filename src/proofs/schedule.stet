@@ -58,6 +58,35 @@ proof fn recipe_gives_the_rules(town: Town, almanac: Almanac, group: Str, night:
     == almanac.lay(town.rules_for(group, night), night)
 
   stack_holds_the_rules(town, group, night)
+  stack = stack_for(town, group, night)
+  if not any index in stack { town.calendars[index].follows_sun() } {
+    fixed_rules_ignore_the_sky(almanac, rules_in(town, stack), almanac.sky(night))
+  }
+}
+
+proof fn fixed_rules_ignore_the_sky(almanac: Almanac, rules: [WrittenRule], sky: Sky?) {
+  require every rule in rules { not rule.hours.follows_sun() }
+  claim almanac.lay_under(rules, sky) == almanac.lay_under(rules, none)
+
+  if rules.size > 0 {
+    fixed_rules_ignore_the_sky(almanac, rules[..rules.size - 1], sky)
+  }
+}
+
+proof fn gaps_are_noted(
+  gaps: Gaps,
+  found: [Gap],
+  town: Town,
+  almanac: Almanac,
+  group: Text,
+  night: Date,
+) {
+  require are_gaps_of(found.map(gap => gap.span), almanac.lay(town.rules_for(group, night), night))
+  require every gap in found {
+    gaps.has((group, gap.edges)) and almanac.span_on(gap.edges, night) == gap.span
+  }
+
+  claim are_noted(gaps, town, almanac, group, night)
 }
 
 spec fn are_right(plans: Map<Recipe, Plan>, town: Town, almanac: Almanac) -> Bool {

@@ -121,7 +121,6 @@ pub fn Clocks.next_new_reading(self, at: Instant) -> Reading {
   (first, count) = (@count_changes(at - 2 * minutes_per_day), @count_changes(at))
   var reading = at + @offset_after(count)
   for index in first..count {
-    invariant reading >= @reading(at)
     invariant every i in 0..index { @changes[i].due <= reading }
     invariant reading == @reading(at) or any i in 0..index { @changes[i].due == reading }
 
@@ -134,16 +133,9 @@ pub fn Clocks.next_new_reading(self, at: Instant) -> Reading {
     reads_below(self, past, at, reading)
   }
 
-  prove every i in 0..count { @reading(@changes[i].at - 1) + 1 == @changes[i].due } by {
-    reads_up_to_change(self, i)
-  }
+  prove every i in 0..count { @reading(@changes[i].at - 1) + 1 == @changes[i].due }
 
   reading
-}
-
-proof fn reads_up_to_change(clocks: Clocks, index: Int) {
-  require 0 <= index < clocks.changes.size
-  claim clocks.reading(clocks.changes[index].at - 1) + 1 == clocks.changes[index].due
 }
 
 // After any moment, the clock runs forward until it's next changed.
@@ -154,16 +146,6 @@ proof fn reads_below(clocks: Clocks, past: Int, at: Int, limit: Int) {
   }
 
   claim clocks.reading(past) < limit
-
-  next = if clocks.changes.find_last_where(change => change.at <= past) is some(latest) {
-    latest + 1
-  } else {
-    0
-  }
-
-  if next < clocks.changes.size and clocks.changes[next].at <= at {
-    prove clocks.reading(past) < clocks.changes[next].due
-  }
 }
 
 // Returns how many changes have happened by `at`.

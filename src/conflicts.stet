@@ -165,6 +165,8 @@ fn search(
           gives_rules(town, earlier, group, night) and gives_rules(town, later, group, night)
         } by {
           calendar_gives_rules(town, earlier, group, night)
+
+          // A new conflict has a rule from each calendar.
           calendar_gives_rules(town, later, group, night)
         }
       }

@@ -109,6 +109,8 @@ pub fn Plan.of(rules: [Rule]) -> Plan {
       or start == minutes_per_day
       or is_covered(rules, start - 1)
       or is_covered(rules, start)
+
+    // No minute so far has been passed over without a rule or a gap.
     invariant every at in 0..start {
       is_covered(rules, at) or any gap in gaps { covers(gap, at) }
     }

@@ -170,6 +170,9 @@ fn Findings.add(
   proof recipe_gives_the_rules(town, almanac, group, night)
   if not @refused.has(recipe) { @plan(town, almanac, recipe) }
   if @refused.get(recipe) is some(found) {
+    // The recipe's gaps are this night's, which is slow to find without a step.
+    prove are_gaps_of(found.map(gap => gap.span), rules_of(town, almanac, recipe))
+    prove rules_of(town, almanac, recipe) == almanac.lay(town.rules_for(group, night), night)
     note_gaps(edit @gaps, found, night, group)
     proof gaps_are_noted(@gaps, found, town, almanac, group, night)
   }

@@ -1,7 +1,7 @@
 # lampcal
 
 Compiles layered dimming calendars into one program for each group of streetlights and each night,
-including the nights when the clocks change.
+including the nights when the clocks change. Rules may have fixed times, or follow the sun.
 
     stet release -o out/lampcal    # builds it
     out/lampcal examples/town.lamps --clocks examples/uk.clocks --from 2027-10-30 --to 2027-10-30
@@ -55,6 +55,7 @@ Saturday morning.
 | Line | What it says |
 |-|-|
 | `groups A, B` | These groups exist. It goes at the top of a file, and every file can use them. |
+| `location 51.53N 0.21W` | Where the town is, for rules that [follow the sun](#following-the-sun). |
 | `calendar NAME layer N` | A calendar begins. A larger N is a higher layer, and 0 is the lowest. |
 | `for A, B` | The calendar is only for these groups. Without it, it's for all of them. |
 | `on NIGHTS`, `during NIGHTS` | It's only for these nights. With both, a night has to match both. |
@@ -87,6 +88,60 @@ then adding it to the command above gives:
 After an error in the files, no program is written, and the exit code is 1. It's 2 for a wrong option
 or a file that can't be read, and 3 if the programs couldn't be written.
 
+## Following the sun
+
+This is examples/park.lamps. Its daylight layer turns the everyday one off while the sun is up:
+
+    groups park
+    location 51.53N 0.21W
+
+    calendar everyday layer 1
+      12:00 to 23:00 at 80%
+      23:00 to 05:30 at 30%
+      05:30 to 12:00 at 80%
+
+    calendar daylight layer 9
+      12:00 to sunset+20m at 0%
+      sunrise-20m to 12:00 at 0%
+
+On the same night as above, it gives:
+
+    program park Sat 2027-10-30
+      2027-10-30T12:00+01:00 0%
+      2027-10-30T17:58+01:00 80%
+      2027-10-30T23:00+01:00 30%
+      2027-10-31T05:30+00:00 80%
+      2027-10-31T06:32+00:00 0%
+      2027-10-31T12:00+00:00 end
+
+- `location` goes at the top of any one file, before or among its `groups` lines, and serves the whole
+  run. It has decimal degrees: 0 to 90 with `N` or `S`, and then 0 to 180 with `E` or `W`.
+- Either end of a rule may be `sunset` or `sunrise`, alone or with an amount of up to 6h, as in
+  `sunset+20m` or `sunrise-1h30m`. The sun's time is rounded to the nearest minute, and then the amount
+  is added in real minutes, across any clock change.
+- A night's sunset is the first one in it, even after midnight, and its sunrise is the next after that.
+- A sun time outside its night is taken as that night's start or end. One that falls while the clock
+  is repeating itself waits until the repeat is over.
+- **On a night when a rule's end isn't after its start, it does nothing,** as `05:30 to sunrise` in June.
+- A rule can't start in the morning (`sunrise`, or 00:00 to 11:59) and end in the evening (`sunset`, or
+  12:01 to 00:00), whatever its amounts. Between two sunsets or two sunrises it has to go forward, so
+  `sunset+1h to sunset` is a mistake too.
+- Layers, conflicts and gaps go by each night's own times. An error gives the clock times of the first
+  night that has it. A gap that moves is reported once for each group, so long as it lies between the
+  same written times, such as `18:00` and `sunset`.
+
+If a rule with a sun time applies on a night in which the sun doesn't set and then rise, the exit code
+is 1, and the error names the first such night:
+
+    error: the sun doesn't set and then rise on the night of Mon 2027-06-21
+      give such nights fixed times, and use `except` in the calendars that follow the sun
+
+**Accuracy.** The sun sets or rises when its centre crosses 0.833° below the horizon. Up to latitude
+65°, north or south, in the years 2000 to 2099, that's within 15 seconds of NOAA's solar calculator
+(Meeus's equations) before it's rounded. Other places and years use the same equations, with no such
+promise. They take no account of hills, height or weather, so the sunset that you see can differ by
+minutes.
+
 ## Clock changes
 
 This is examples/uk.clocks:
@@ -112,7 +167,7 @@ and the error names the first:
 A change that's missing within the covered nights can't be noticed. So list every change up to the end
 of the last one, which is noon on the day after its date.
 
-**A time in a calendar takes effect when the clock first shows that time, or a later one.**
+**A fixed time in a calendar takes effect when the clock first shows that time, or a later one.**
 - **Skipped times** take effect at the jump. If 01:00 becomes 02:00, `01:30 to 03:00` starts at
   02:00, and `01:10 to 01:50` doesn't run.
 - **Repeated times** take effect only the first time. If 02:00 becomes 01:00, the lamps keep the level
@@ -123,11 +178,18 @@ of the last one, which is noon on the day after its date.
 Proved, for any calendars and clock changes once they've been read:
 - Every group gets one program for each night from `--from` to `--to`, in order. It's made from just
   the calendars that name that group and that night, by `for`, `on`, `during` and `except`.
-- Of those calendars' rules, each minute takes the highest layer that covers it.
-- Once the nights are known to be covered, the calendars are refused if, and only if, two rules on one
-  layer disagree or some minute has none, for some group on one of those nights. The command then
-  reports every such pair and every gap, and exits with 1. Each one that it reports is real, for the
-  group, night and times that it's given with.
+- Of those calendars' rules, each minute takes the highest layer that covers it on that night.
+- A rule covers just the time from its start to its end, or none if its end isn't after its start. One
+  with only fixed times covers the same time whatever the sun does.
+- Given a night's sunset and sunrise, a sun time takes effect at its real moment, whatever the clocks
+  do, except to wait out a repeat or to stay within its night. Finding them is only tested.
+- No program is written if a rule follows the sun on a night for which no sunset and sunrise were
+  found. Only the first such night is refused for that, and the command reports it and exits with 1.
+- Once the nights have passed those checks and are known to be covered, the calendars are refused if,
+  and only if, two rules on one layer disagree or some minute has none, for some group on one of those
+  nights. The command then reports every such pair, and exits with 1. Each minute without a rule lies
+  between the written times of a gap that's reported for its group. Each pair and gap that it reports is
+  real, for the group, night and times that it's given with.
 - A conflict's two rules are in the order that the calendars and their rules were handed on in.
 - Every real moment of a night has exactly one brightness. A program's moments are in order, and each
   night ends just as the next begins.
@@ -150,22 +212,27 @@ Proved of reading and writing:
 The proofs stop at text, and say nothing of a run that crashes or runs out of memory. These are only
 tested:
 - Splitting a file into calendars, lines, comments and words, and what a name, date, time, amount,
-  offset, layer or level is read as. So is which mistakes in a file are refused, and that a right file
-  isn't. Two tests put a `#` and a no-break space at each position of every kind of line.
-- That the calendars and clocks which were read from those lines are all handed on to be compiled,
+  offset, location, layer or level is read as. So is which mistakes in a file are refused, and that a
+  right file isn't. Two tests put a `#` and each no-break space at each position of every kind of line.
+- When the sun sets and rises in a night. Ten sunsets and sunrises are compared with times worked out
+  by NOAA's steps, and the search is compared with one that looks at every minute.
+- That the calendars, location and clocks which were read from those lines are all handed on to be compiled,
   unchanged, and in order: by file on the command line, then by line.
-- That mistakes in the files are reported before a night that isn't covered, and that before conflicts
-  and gaps.
+- That mistakes in the files are reported before a night that isn't covered, that before one without a
+  sunset and a sunrise, and that before conflicts and gaps.
 - That an option given twice is refused.
 - The text of programs and errors, and that each program's text reaches the output.
-- That a pair or a gap is reported only once, with the first night and group that have it.
+- That a pair or a gap is reported only once, with the first night and group that have it, and which
+  rule gives a gap's edge.
 - That `--out` is never left half written.
 
-Four tests compare the whole command, its errors included, with a model that watches the clock a
+Seven tests compare the whole command, its errors included, with a model that watches the clock a
 minute at a time. They generate calendars with several rules and limits in three files, up to three
 clock changes from one of six offsets, a `covers` line or none, and up to three nights at one of seven
-times of year. Another compiles a year for 1,000 groups, which takes about a second, and one checks that
-a year with the same mistake made hundreds of times is refused in seconds.
+times of year. Three of them have rules that follow the sun, at up to five places. Two more compile a
+year for 1,000 groups, with fixed times and with sun times, which takes about a second. Others check
+that a year with the same mistake made hundreds of times is refused in seconds.
 
-Checked at run time: that a moment which is printed lies in the years 0000 to 9999, and that no sum or
-index is out of range. The command crashes if one isn't, which no known input causes.
+Checked at run time: that a moment which is printed lies in the years 0000 to 9999, that a rule which
+follows the sun has a location, and that no sum or index is out of range. The command crashes if one of
+those fails, which no known input causes.

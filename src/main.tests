@@ -2,6 +2,7 @@
 import server/scenarios { CommandResult, check_all_or_nothing, run_command }
 
 const town: [u8] = embed "../examples/town.lamps"
+const daylight: [u8] = embed "../examples/park.lamps"
 const uk: [u8] = embed "../examples/uk.clocks"
 
 const park = """
@@ -320,7 +321,7 @@ test "whatever fails, --out holds the old programs or all the new ones" with sce
   })
 }
 
-fn expect_run(calendars: Str, clocks: [u8], from: Str, to: Str, expected: CommandResult) {
+fn expect_run(calendars: [u8], clocks: [u8], from: Str, to: Str, expected: CommandResult) {
   with_tool(() => {
     scenarios.write_file("town.lamps", calendars)
     scenarios.write_file("town.clocks", clocks)
@@ -329,19 +330,7 @@ fn expect_run(calendars: Str, clocks: [u8], from: Str, to: Str, expected: Comman
 }
 
 test "a daylight layer follows the sun across a clock change" with scenarios {
-  calendars = """
-    groups park
-    location 51.53N 0.21W
-    calendar everyday layer 1
-      12:00 to 23:00 at 80%
-      23:00 to 05:30 at 30%
-      05:30 to 12:00 at 80%
-    calendar daylight layer 9
-      12:00 to sunset+20m at 0%
-      sunrise-20m to 12:00 at 0%
-    """
-
-  expect_run(calendars, uk, "2027-10-30", "2027-10-31", printed("""
+  expect_run(daylight, uk, "2027-10-30", "2027-10-31", printed("""
     program park Sat 2027-10-30
       2027-10-30T12:00+01:00 0%
       2027-10-30T17:58+01:00 80%

@@ -1,18 +1,18 @@
 # Notes
 
 ## Open questions
-- **Should a night be refused if the sun sets in it, but only rises after the noon that ends it?**
-  It is, as a night "in which the sun doesn't set and then rise". The other reading would take that
-  sunrise as the night's end. It matters for a few nights on each side of a polar winter.
-- **Are `sunset+1h` and `sunset+60m` the same written time?** They're taken to be, so a gap that has
-  one as its edge on some nights, and the other on the rest, is reported once.
+- **What if the level changes again while a group is waiting to come on?** The ticket says both that
+  the lamps stay off meanwhile, and that dimming and brightening aren't delayed. They stay off for the
+  whole amount, and then come on at the level that's due by then. The other reading would bring them on
+  early, at the change, and so in the same minute as the other groups.
 
 ## Rules that must always hold
 1. Every real moment has exactly one brightness for each group, even when the clocks skip or repeat
    an hour. A program's moments are in order, and it ends just as the next night's begins.
 2. The hours after midnight belong to the evening before, so my Friday rule governs two o'clock on
    Saturday morning.
-3. A higher layer wins for the hours that it covers, and for no others.
+3. A higher layer wins for the hours that it covers, and for no others. A delay applies afterward,
+   whichever layer won.
 4. If two rules on one layer disagree, I'm told which two. Neither is silently chosen.
 5. A clock change never makes the lamps go through part of their calendar twice.
 6. A calendar touches only the groups and the nights that it names.
@@ -23,6 +23,9 @@
 10. A clock change never moves a sun time's real moment, except to wait out a repeat.
 11. Calendars with only fixed times have the same programs, conflicts and gaps wherever the town is,
     and whatever the sun does.
+12. A delay only ever keeps lamps off, and for no longer than its amount after each time that they're
+    due to come on.
+13. A group with no delay has just the programs that it would have if no group had one.
 
 ## Other rules
 - Equal layers conflict even where a higher layer hides both.
@@ -37,14 +40,24 @@
   Each gap is reported once for each group. Errors come night by night, conflicts before gaps.
 - Two gaps are the same if they lie between the same written times. Where several rules end or start
   at a gap's edge, the first one read gives that time, and one that does nothing that night doesn't
-  count. The night's own start and end are `12:00`.
+  count. The night's own start and end are `12:00`. `sunset+1h` and `sunset+60m` are the same written
+  time.
 - Mistakes in the files are looked for first, then a night that the clock file doesn't cover, then a
   night without a sunset and a sunrise, and only then conflicts and gaps.
 - A night needs a sunset and a sunrise even if a higher layer hides the rule that follows the sun, or
   the rule only names one of them. They're rounded to the minute before they're judged to be in the
-  night, and a sunrise may be at the noon that ends it. A night that the clocks skip has neither.
+  night, and a sunrise may be at the noon that ends it. A night that the clocks skip has neither, and
+  one whose sunrise only comes after its closing noon is refused.
 - Reading stops at the first mistake in a file. If the only `location` is misplaced, that's the
   mistake, and a rule above it that follows the sun isn't one.
+- A mistake in a `groups` line may be all that hides a name, so it's reported in place of an undeclared
+  group in a `delay` line above it.
+- One `delay` line may name a group twice, as a `for` line may. "Earlier" goes by file on the command
+  line, then by line.
+- If the lamps are due to go off, or the night ends, by the time that a wait is over, they don't come
+  on for that spell. A wait never carries into the next night's program.
+- Each time that the lamps are due to come on starts a whole new wait, even during another. A 0% that
+  lies wholly in skipped time isn't in the program, so no wait follows it.
 - Degrees are digits, with or without a point and more digits, and then a capital letter. `sunset`
   and `sunrise` are in small letters, and an amount of nothing, as in `sunset+0m`, is a mistake.
 - Rules of one calendar share its layer, so they can conflict with each other. Overlapping rules with

@@ -11,6 +11,9 @@ pub data Period { start: Instant, end: Instant, level: Level } where start < end
 // What a group does in one night. It has no periods only if the clocks skip the whole night.
 pub data Program { periods: List<Period>, end: Instant }
 
+// How many real minutes a group waits before it comes on.
+pub type Delay = Int where 1 <= it <= 30
+
 // The real moment at which a time of this night takes effect.
 fn moment(clocks: Clocks, night: Date, at: NightTime) -> Instant {
   clocks.reaches(reading_in_night(night, at))
@@ -85,6 +88,26 @@ pub fn Program.of(plan: Plan, night: Date, clocks: Clocks) -> Program {
   }
 
   Program { periods, end: start }
+}
+
+// Keeps the lamps off for a while each time that they're due to come on. They then take the level
+// that's due by then, so a wait can swallow whole periods, and it stops at the end of the night.
+pub fn Program.delayed(self, delay: Delay) -> Program {
+  var periods = List<Period>(), wait_end = Instant.min_value()
+  for done, period in @periods {
+    if done > 0 and @periods[done - 1].level == 0 and period.level > 0 {
+      wait_end = period.start + delay
+    }
+
+    ready = wait_end.clamp(period.start, period.end)
+    if period.start < ready {
+      add_period(edit periods, Period { ..period, end: ready, level: 0 })
+    }
+
+    if ready < period.end { add_period(edit periods, Period { ..period, start: ready }) }
+  }
+
+  Program { periods, end: @end }
 }
 
 // Lengthens the last period instead, if the brightness doesn't change.

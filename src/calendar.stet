@@ -4,6 +4,7 @@ import ./clocks { Clocks }
 import ./dates { Nights }
 import ./hours { Hours, Sky }
 import ./layers { Level, Rule }
+import ./program { Delay }
 import ./sun { Location }
 
 // `citation` says where the rule was written and quotes it, for messages.
@@ -28,7 +29,12 @@ pub data Calendar {
 }
 
 // All that the calendar files say, in the order that it was read.
-pub data Town { groups: List<Text>, location: Location?, calendars: List<Calendar> }
+pub data Town {
+  groups: List<Text>,
+  location: Location?,
+  delays: Map<Text, Delay>,  // Only of the groups that have one.
+  calendars: List<Calendar>,
+}
 
 pub spec fn Calendar.names_group(self, group: Str) -> Bool {
   @groups.size == 0 or @groups.has(group)

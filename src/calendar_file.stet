@@ -4,12 +4,13 @@ import ./dates { Nights, parse_nights }
 import ./hours { Amount, Event, Hours, HoursError, Time }
 import ./layers { Level }
 import ./night { parse_minutes }
+import ./program { Delay }
 import ./source { Line, Mistake, Source }
 import ./sun { Location }
 
 // Each file may use the groups and the location of any other, so their order doesn't matter.
 pub fn parse(sources: [Source]) -> Town {
-  (groups, location) = parse_headings(sources)
+  (groups, location, delays) = parse_headings(sources)
 
   // A misplaced `location` counts too, so that it's the mistake, and not some rule above it.
   has_location = sources.any(source => source.lines().any(line => keyword(line) == "location"))
@@ -28,11 +29,14 @@ pub fn parse(sources: [Source]) -> Town {
     }
   }
 
-  Town { groups: groups.keys(), location, calendars }
+  Town { groups: groups.keys(), location, delays, calendars }
 }
 
-// Reads the top of every file. Returns where each group is declared, and the location.
-fn parse_headings(sources: [Source]) -> (Map<Text, Text>, Location?) {
+// Reads the top of every file. Returns where each group is declared, the location and the delays.
+fn parse_headings(sources: [Source]) -> (Map<Text, Text>, Location?, Map<Text, Delay>) {
+  // If this fails, so does the loop below, which finds whichever mistake comes first.
+  all_groups: Set<Text>? = look_ahead_for_groups(sources) catch Mistake(_) { none }
+  var delays = Map<Text, Delay>(), delayed_at = Map<Text, Text>()
   var groups = Map<Text, Text>(), location: Location? = none, given_at: Text? = none
   for source in sources {
     lines = source.lines()
@@ -49,17 +53,37 @@ fn parse_headings(sources: [Source]) -> (Map<Text, Text>, Location?) {
           location = parse_location(line)
           given_at = line.place
         }
+        "delay" => add_delay(edit delays, edit delayed_at, line, all_groups)
         else => break
       }
     }
   }
 
-  (groups, location)
+  (groups, location, delays)
+}
+
+// A `delay` line may name a group that's declared later. This fails if a mistake may be hiding one.
+fn look_ahead_for_groups(sources: [Source]) -> Set<Text> {
+  var groups = Set<Text>()
+  for source in sources {
+    for line in source.lines() {
+      if keyword(line) == "calendar" { break }
+      if keyword(line) is "location" | "delay" { continue }
+      line.check_characters()
+      if keyword(line) != "groups" { break }
+      for name in items(line) {
+        check_name("group", name, line)
+        groups.add(name)
+      }
+    }
+  }
+
+  groups
 }
 
 // `groups` lines are only read at the top of a file, where they can't be mistaken for `for`.
 fn heading_size(lines: [Line]) -> Size {
-  lines.find_where(line => keyword(line) is not "groups" | "location") else lines.size
+  lines.find_where(line => keyword(line) is not "groups" | "location" | "delay") else lines.size
 }
 
 fn parse_location(line: Line) -> Location {
@@ -90,11 +114,47 @@ fn parse_decimal(number: Str, limit: Int) -> F64? {
   number.to_float()
 }
 
-fn declare(edit places: Map<Text, Text>, kind: Str, name: Str, line: Line) {
+// `places` says where each group was given its delay. `groups` is none if they aren't all known.
+fn add_delay(
+  edit delays: Map<Text, Delay>,
+  edit places: Map<Text, Text>,
+  line: Line,
+  groups: Set<Text>?,
+) {
+  [_, amount, "for", ..] =
+    line.words() else fail line.mistake("expected a line such as `delay 3m for park`")
+
+  delay = parse_delay(amount)
+    else fail line.mistake("`{amount}` isn't a number of whole minutes from 1m to 30m")
+
+  names = items(without_first_word(without_first_word(line)))
+  for name in names {
+    if groups is some(declared) and not declared.has(name) { fail undeclared(name, line) }
+    if places.get(name) is some(place) {
+      fail line.mistake("the group `{name}` already has a delay at {place}")
+    }
+  }
+
+  for name in names {
+    delays[name] = delay
+    places[name] = line.place
+  }
+}
+
+fn parse_delay(word: Str) -> Delay? { Delay.of(try parse_minutes(word)) }
+
+fn undeclared(name: Str, line: Line) -> Mistake {
+  line.mistake("no `groups` line declares `{name}`")
+}
+
+fn check_name(kind: Str, name: Str, line: Line) {
   if name.is_empty() or name.chars.any(c => c.is_space() or c.is_unsafe_to_print()) {
     fail line.mistake("a {kind}'s name has to be one word, which `{name}` isn't")
   }
+}
 
+fn declare(edit places: Map<Text, Text>, kind: Str, name: Str, line: Line) {
+  check_name(kind, name, line)
   if places.get(name) is some(place) {
     fail line.mistake("the {kind} `{name}` is already declared at {place}")
   }
@@ -174,7 +234,8 @@ fn parse_body(
 
     match word {
       "groups" => fail line.mistake("`groups` goes at the top of a file, and a calendar uses `for`")
-      "location" => fail line.mistake("`location` goes at the top of a file, above its calendars")
+      "location" | "delay" =>
+        fail line.mistake("`{word}` goes at the top of a file, above its calendars")
       "for" => for at, name in items(line) {
         invariant every group: Text {
           calendar.groups.has(group)
@@ -182,7 +243,7 @@ fn parse_body(
               or any item in items(line)[..at] { item == group })
         }
 
-        if not groups.has(name) { fail line.mistake("no `groups` line declares `{name}`") }
+        if not groups.has(name) { fail undeclared(name, line) }
         calendar.groups.add(name)
       }
       "on" => calendar.on.append(parse_night_list(line))
@@ -246,6 +307,10 @@ fn parse_level(word: Str) -> Level? { Level.of(try (try word.strip_suffix("%")).
 
 fn keyword(line: Line) -> Str {
   line.text.words().first() else panic("a line is never blank")
+}
+
+fn without_first_word(line: Line) -> Line {
+  Line { ..line, text: line.text[keyword(line).size..].trim() }
 }
 
 // Returns what follows the keyword, split at commas. There's always an item, though it may be

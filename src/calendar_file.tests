@@ -267,3 +267,74 @@ test "a rule that follows the sun needs a location, which may be in a later file
     Source { name: "b", text: "location 51N 0W" },
   ]) succeeds
 }
+
+test "a delay goes before, among or after the `groups` lines of any file" {
+  (a, b) = each(
+    ("delay 3m for x, z\ngroups x, y, z\ndelay 30m for y", ""),
+    ("groups x\ndelay 3m for x,z\nlocation 51N 0W\ndelay 30m for y\ngroups y, z", ""),
+    ("delay\t3m \t for\tx , z # one feeder\ndelay 30m for y", "groups x, y, z"),
+    ("groups x, y, z\ndelay 30m for y", "delay 3m for z\ndelay 3m for x"),
+  )
+
+  parsed = parse([
+    Source { name: "a", text: "{a}\ncalendar c layer 1\n12:00 to 12:00 at 0%" },
+    Source { name: "b", text: "{b}\ngroups prompt" },
+  ])
+
+  expect parsed.groups.map(group => Int(parsed.delays.get(group) else 0)) == [3, 30, 3, 0]
+}
+
+test "a delay's amount is as in a clock file, from 1m to 30m" {
+  for minutes in 1..=30 {
+    for amount in ["{minutes}m", "{minutes * 60}s", "0h{minutes}m"] {
+      expect town("groups x\ndelay {amount} for x").delays.get("x") == minutes
+    }
+  }
+
+  amount = each("0m", "31m", "1h", "90s", "3", "-3m", "3M", "for", "99999999999999999999m")
+  expect mistake("groups x\ndelay {amount} for x")
+    == "t:2: error: `{amount}` isn't a number of whole minutes from 1m to 30m"
+}
+
+test "a delay's list is read as a calendar's `for` line is" {
+  groups = "groups x, y, for, delay, 3m"
+  list = each("x, x", "for", "delay,for , 3m", "", "x,", ", x", "x y", "X", "for x", "x, prak")
+  delay = "{groups}\n\ndelay 3m for {list}"
+  calendar = "{groups}\ncalendar c layer 1\nfor {list}\n12:00 to 12:00 at 0%"
+  expect mistake(delay) == mistake(calendar)
+  if mistake(delay) == "accepted" {
+    expect Set.of(town(delay).delays.keys()) == town(calendar).calendars[0].groups
+  }
+}
+
+test "a delay that's malformed, misplaced or repeated" {
+  line = each("delay", "delay 3m", "delay 3m x", "delay for x", "delay 3 m for x", "delay 3m for,x")
+  expect mistake("groups x\n{line}") == "t:2: error: expected a line such as `delay 3m for park`"
+  expect mistake_in("delay 3m for park")
+    == "t:3: error: `delay` goes at the top of a file, above its calendars"
+  expect mistake("groups x, y\ndelay 3m for y\ndelay 3m for x, y")
+    == "t:3: error: the group `y` already has a delay at t:2"
+  delays = Source { name: "a", text: "delay 3m for x" }
+  expect parse([delays, Source { name: "b", text: "groups x" }, delays]) fails Mistake {
+    place: "a:1",
+    message: "the group `x` already has a delay at a:1",
+  }
+}
+
+test "an undeclared group in a delay comes before the mistakes below it" {
+  below = each(
+    "delay 31m for park",
+    "delay 3m for park#",
+    "location 91N 0W",
+    "groups park",
+    "calendar c#",
+  )
+  expect mistake("delay 3m for prak\ngroups park\n{below}")
+    == "t:1: error: no `groups` line declares `prak`"
+}
+
+test "a `groups` line that can't be read isn't blamed on a delay above it" {
+  groups = each("groups park quay", "groups park#", "groups\u{a0}park", "groups x,, park")
+  expect mistake("delay 3m for park\n{groups}") == mistake("\n{groups}")
+  expect mistake("delay 31m for park\n{groups}").starts_with("t:1: error: `31m` isn't")
+}

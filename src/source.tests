@@ -54,7 +54,7 @@ test "a comment may hold any character that doesn't end a line" {
 // Files with every kind of line. The first uses groups that the second declares.
 table Sample | text: Str {
   uses       | "calendar late layer 2\n\tfor park, quay\n  on fri to sun, 24 dec\n\n  during 2027-01-01 to 2027-02-01\n  except 1 feb\n  22:00 to 02:00 at 5% # dim\n  02:00 to 04:00 at 9%"
-  declares   | "# the town\n\ngroups square, park\nlocation 51.53N 0.21W\ngroups quay\t# new\ncalendar base layer 1\n12:00 to 12:00 at 0%\ncalendar fair layer 3\n20:00 to 21:00 at 90%\nsunrise-1h to sunrise at 90%"
+  declares   | "# the town\n\ndelay 3m for park, quay\ngroups square, park\ndelay 6m for square\nlocation 51.53N 0.21W\ngroups quay\t# new\ncalendar base layer 1\n12:00 to 12:00 at 0%\ncalendar fair layer 3\n20:00 to 21:00 at 90%\nsunrise-1h to sunrise at 90%"
   clocks     | "offset +00:00\n\ncovers 2027-01-01 to 2028-03-24\n2027-03-28 01:00 forward 1h # spring\n2027-10-31 02:00 back 1h"
 }
 

@@ -22,11 +22,15 @@ pub fn add_programs<E>(schedule: Schedule, add: fn([u8]) fails E) {
   }
 
   // It's made from just the calendars that name them both, and laid on that night by its clocks.
+  // It's then delayed by the group's own amount, and left as it is if the group has none.
   claim before format_program(group, night, program, used) {
     used == schedule.almanac.clocks
       and any Program.of(plan, _, _) returned _ {
         plan.is_made_from(schedule.almanac.lay(schedule.town.rules_for(group, night), night))
-          and program == Program.of(plan, night, used)
+          and program == match schedule.town.delays.get(group) {
+            some(delay) => Program.of(plan, night, used).delayed(delay)
+            none => Program.of(plan, night, used)
+          }
       }
   }
 
@@ -37,7 +41,10 @@ pub fn add_programs<E>(schedule: Schedule, add: fn([u8]) fails E) {
     for at, plan in schedule.plans_on(night) {
       invariant format_program.calls.size == done * groups.size + at
 
-      add(format_program(schedule.town.groups[at], night, Program.of(plan, night, clocks), clocks))
+      group = schedule.town.groups[at]
+      var program = Program.of(plan, night, clocks)
+      if schedule.town.delays.get(group) is some(delay) { program = program.delayed(delay) }
+      add(format_program(group, night, program, clocks))
     }
   }
 }

@@ -183,9 +183,19 @@ fn Jump.reading(self) -> Int { @night * day + times[@at] }
 data Covers { first: NearDay, last: NearDay } where first <= last
 const every_night = Covers { first: -1, last: 4 }
 
+// A group's delay in minutes, or 0 if it has none.
+type Wait = Int where 0 <= it <= 30
+
 // What the command is asked to do with the calendars.
 type NightCount = Int where 1 <= it <= 3
-data Job { season: Season, nights: NightCount, zone: Zone, is_saved: Bool }
+
+data Job {
+  season: Season,
+  nights: NightCount,
+  zone: Zone,
+  is_saved: Bool,
+  waits: [Wait; 3] = [0; 3],
+}
 
 fn hh_mm(minutes: Int) -> Text {
   "{(minutes.floor_mod(day) / 60).zero_pad(2)}:{minutes.floor_mod(60).zero_pad(2)}"
@@ -211,6 +221,12 @@ fn write_calendars(calendars: [Calendar], job: Job, place: Place?) -> List<Rule>
       east = town.longitude(job.zone)
       latitude = "{town.north.abs()}{if town.north < 0 { "S" } else { "N" }}"
       lines.push("location {latitude} {east.abs()}{if east < 0 { "W" } else { "E" }}")
+    }
+
+    // Each file has one group's delay, before, after or apart from the line that declares it.
+    delay = "delay {job.waits[file]}m for {Group.all[file].name}"
+    if job.waits[file] > 0 {
+      lines.insert(if name == "a" { 0 } else { 1 }, delay)
     }
 
     for index, calendar in calendars {
@@ -354,8 +370,9 @@ fn lay_rules(
 }
 
 // Returns the lines of one group's program, given the rules that apply to it on this night.
-fn model_program(rules: [Laid], offsets: [Int], season: Season, night: Int) -> Text {
+fn model_program(rules: [Laid], offsets: [Int], season: Season, night: Int, wait: Wait) -> Text {
   var text = "", latest = Int.min_value(), shown: Int? = none
+  var was_due: Int? = none, minutes_to_wait = 0
   for index, offset in offsets {
     reading = first_minute + index + offset
     latest = max(latest, reading)
@@ -367,6 +384,13 @@ fn model_program(rules: [Laid], offsets: [Int], season: Season, night: Int) -> T
         level = laid.rule.level
         top = laid.rule.calendar.layer
       }
+    }
+
+    if was_due == 0 and level is some(due) and due > 0 { minutes_to_wait = wait }
+    was_due = level
+    if minutes_to_wait > 0 and level is not none {
+      level = 0
+      minutes_to_wait -= 1
     }
 
     if level is not none and level == shown { continue }
@@ -476,7 +500,7 @@ fn check_against_model(
     for group in Group.all {
       rules = nights[night][Int(group)]
       programs.add("program {group.name} {job.season.night_name(night)}\n")
-      programs.add(model_program(rules, offsets, job.season, night))
+      programs.add(model_program(rules, offsets, job.season, night, job.waits[Int(group)]))
     }
   }
 
@@ -606,5 +630,20 @@ test "each change of the clocks meets each sun time as the model says" with scen
   job = Job { season: :autumn, nights: 2, zone: :paris, is_saved: false }
   scenarios.run(main.main, autostart: false, () => {
     check_against_model(stacked(entries), job, every_night, [jump], Place.temperate)
+  })
+}
+
+// Generated cases seldom change the level or the clocks during a wait.
+test "each change of the level or the clocks meets a wait as the model says" with scenarios {
+  jump = Jump { night: 0, at: each(5, 7, 10), shift: each(Shift.forward, :back, :half) }
+  levels = [0, 0, 0, 0, 2, each(0, 1), each(0, 2), each(0, 1), 0, 2]
+  calendars = List.filled_by(levels.size, at => Calendar {
+    ..base,
+    entries: [Entry { from: at, to: at + 1, brightness: levels[at] }],
+  })
+
+  job = Job { season: :autumn, nights: 2, zone: :paris, is_saved: false, waits: [1, 29, 30] }
+  scenarios.run(main.main, autostart: false, () => {
+    check_against_model(calendars, job, every_night, [jump])
   })
 }

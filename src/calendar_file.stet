@@ -121,13 +121,26 @@ fn add_delay(
   line: Line,
   groups: Set<Text>?,
 ) {
+  // Each group that the line lists gets its amount, and no other group's delay changes.
+  claim if succeeds {
+    line.words() is [_, word, ..] and every name: Text {
+      delays.get(name)
+        == if any item in items(for_part(line)) { item == name } {
+          parse_delay(word)
+        } else {
+          (old delays).get(name)
+        }
+    }
+  }
+
   [_, amount, "for", ..] =
     line.words() else fail line.mistake("expected a line such as `delay 3m for park`")
 
   delay = parse_delay(amount)
     else fail line.mistake("`{amount}` isn't a number of whole minutes from 1m to 30m")
 
-  names = items(without_first_word(without_first_word(line)))
+  list = for_part(line)
+  names = items(list)
   for name in names {
     if groups is some(declared) and not declared.has(name) { fail undeclared(name, line) }
     if places.get(name) is some(place) {
@@ -135,10 +148,24 @@ fn add_delay(
     }
   }
 
-  for name in names {
+  for done, name in names {
+    invariant every group: Text {
+      delays.get(group)
+        == if any item in names[..done] { item == group } {
+          some(delay)
+        } else {
+          (old delays).get(group)
+        }
+    }
+
     delays[name] = delay
     places[name] = line.place
   }
+}
+
+// What follows a `delay` line's amount is written as a calendar's `for` line.
+fn for_part(line: Line) -> Line {
+  Line { ..line, text: after_first_word(after_first_word(line.text)) }
 }
 
 fn parse_delay(word: Str) -> Delay? { Delay.of(try parse_minutes(word)) }
@@ -309,8 +336,9 @@ fn keyword(line: Line) -> Str {
   line.text.words().first() else panic("a line is never blank")
 }
 
-fn without_first_word(line: Line) -> Line {
-  Line { ..line, text: line.text[keyword(line).size..].trim() }
+fn after_first_word(text: Str) -> Str {
+  word = text.words().first() else panic("the line's words have been counted")
+  text[word.size..].trim()
 }
 
 // Returns what follows the keyword, split at commas. There's always an item, though it may be

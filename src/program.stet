@@ -90,11 +90,68 @@ pub fn Program.of(plan: Plan, night: Date, clocks: Clocks) -> Program {
   Program { periods, end: start }
 }
 
+// The program goes from 0% to a higher level as this period starts. The first one never does.
+spec fn comes_on(periods: [Period], index: Int) -> Bool {
+  0 < index < periods.size and periods[index - 1].level == 0 and periods[index].level > 0
+}
+
+spec fn is_waiting(periods: [Period], delay: Int, at: Int) -> Bool {
+  any index, period in periods { comes_on(periods, index) and 0 <= at - period.start < delay }
+}
+
+spec fn Program.start(self) -> Int { @periods.first()?.start else @end }
+
 // Keeps the lamps off for a while each time that they're due to come on. They then take the level
 // that's due by then, so a wait can swallow whole periods, and it stops at the end of the night.
 pub fn Program.delayed(self, delay: Delay) -> Program {
+  proved require fills(@periods, @start(), @end)
+
+  // It lasts as long as before, in order, with exactly one brightness at every real moment.
+  claim fills(result.periods, @start(), @end) and result.end == @end
+  claim every at: Int {
+    count_levels(result.periods, at) == if @start() <= at < @end { 1 } else { 0 }
+  }
+
+  // The lamps are off throughout each wait, and at the level that's due at every other moment.
+  claim every period in result.periods {
+    every at in period.start..period.end {
+      if is_waiting(@periods, delay, at) {
+        period.level == 0
+      } else {
+        holds_level(@periods, at, at + 1, period.level)
+      }
+    }
+  }
+
+  proof periods_are_in_order(@periods, @start(), @end)
   var periods = List<Period>(), wait_end = Instant.min_value()
   for done, period in @periods {
+    spec reached = if done == 0 { @start() } else { @periods[done - 1].end }
+
+    invariant fills(periods, @start(), reached) and @start() <= reached
+    invariant every past in periods { past.end <= reached }
+    invariant every at: Int {
+      count_levels(periods, at) == if @start() <= at < reached { 1 } else { 0 }
+    }
+
+    invariant every index in 0..done {
+      if comes_on(@periods, index) { @periods[index].start + delay <= wait_end }
+    }
+
+    invariant wait_end == Instant.min_value() or any index in 0..done {
+      comes_on(@periods, index) and @periods[index].start + delay == wait_end
+    }
+
+    invariant every past in periods {
+      every at in past.start..past.end {
+        if is_waiting(@periods, delay, at) {
+          past.level == 0
+        } else {
+          holds_level(@periods, at, at + 1, past.level)
+        }
+      }
+    }
+
     if done > 0 and @periods[done - 1].level == 0 and period.level > 0 {
       wait_end = period.start + delay
     }
@@ -116,6 +173,53 @@ fn add_period(edit periods: List<Period>, period: Period) {
     periods[periods.size - 1] = Period { ..last, end: period.end }
   } else {
     periods.push(period)
+  }
+}
+
+proof fn periods_are_in_order(periods: [Period], start: Int, end: Int) {
+  require fills(periods, start, end)
+  claim every j in 0..periods.size {
+    every i in 0..j { periods[i].end <= periods[j].start }
+  }
+
+  if periods.size > 0 {
+    periods_are_in_order(periods[..periods.size - 1], start, periods[periods.size - 1].start)
+  }
+}
+
+proof fn periods_leave_no_gap(periods: [Period], start: Int, end: Int, at: Int) {
+  require fills(periods, start, end)
+  claim if start <= at < end {
+    any period in periods { period.start <= at < period.end }
+  }
+
+  if periods.size > 0 {
+    periods_leave_no_gap(periods[..periods.size - 1], start, periods[periods.size - 1].start, at)
+  }
+}
+
+spec fn has_level(program: Program, at: Int, level: Int) -> Bool {
+  any period in program.periods { period.start <= at < period.end and period.level == level }
+}
+
+// A delay only ever keeps lamps off, and for no longer than its amount after each time that they're
+// due to come on.
+pub proof fn delays_only_keep_lamps_off(due: Program, delay: Delay, at: Int, level: Int) {
+  require fills(due.periods, due.start(), due.end)
+
+  claim if has_level(due.delayed(delay), at, level) and not has_level(due, at, level) {
+    level == 0 and any since: Int {
+      at - delay < since <= at and has_level(due, since - 1, 0) and not has_level(due, since, 0)
+    }
+  }
+
+  periods_are_in_order(due.periods, due.start(), due.end)
+  prove if has_level(due.delayed(delay), at, level) { due.start() <= at < due.end }
+  periods_leave_no_gap(due.periods, due.start(), due.end, at)
+  prove every index, period in due.periods {
+    if comes_on(due.periods, index) {
+      has_level(due, period.start - 1, 0) and not has_level(due, period.start, 0)
+    }
   }
 }
 

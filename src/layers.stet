@@ -104,6 +104,8 @@ pub fn Plan.of(rules: [Rule]) -> Plan {
   var stretches = List<Stretch>(), gaps = List<Span>(), start: NightTime = 0
   while start < minutes_per_day {
     invariant if gaps.is_empty() { fills_up_to(stretches, start) }
+
+    // There's a gap just if some minute so far has no rule.
     invariant gaps.is_empty() == every at in 0..start { is_covered(rules, at) }
     invariant start == 0
       or start == minutes_per_day

@@ -56,6 +56,7 @@ Saturday morning.
 |-|-|
 | `groups A, B` | These groups exist. It goes at the top of a file, and every file can use them. |
 | `location 51.53N 0.21W` | Where the town is, for rules that [follow the sun](#following-the-sun). |
+| `delay 3m for A, B` | These groups [wait before they come on](#waiting-to-come-on). |
 | `calendar NAME layer N` | A calendar begins. A larger N is a higher layer, and 0 is the lowest. |
 | `for A, B` | The calendar is only for these groups. Without it, it's for all of them. |
 | `on NIGHTS`, `during NIGHTS` | It's only for these nights. With both, a night has to match both. |
@@ -142,6 +143,29 @@ is 1, and the error names the first such night:
 promise. They take no account of hills, height or weather, so the sunset that you see can differ by
 minutes.
 
+## Waiting to come on
+
+Lamps draw a surge as they come on. To spread the groups out without copying their calendars, give
+them delays:
+
+    groups high-street, park, ring-road
+    delay 3m for park
+    delay 6m for ring-road
+
+**Each time that a group's program goes from 0% to a higher level, that line comes later by the
+amount,** whichever layer asked for it. The lamps stay off meanwhile. So with the daylight layer above,
+high-street comes on at 17:58, park at 18:01 and ring-road at 18:04.
+
+- `delay` goes at the top of any file, before or among its `groups` lines. Its amount is from `1m` to
+  `30m`, and its list is as in a calendar's `for` line. Only one `delay` line may name each group.
+- The amount is in real minutes, across any clock change. If 02:00 becomes 01:00, then `5m` moves
+  `01:58+01:00` to `01:03+00:00`.
+- Dimming, brightening and going off aren't delayed. Nor is a program's first line, even if it's above
+  0%.
+- If the level changes during a wait, the lamps still stay off, and then take the level that's due. So
+  a lit spell that's no longer than the delay is left out. A wait ends with its night.
+- Conflicts and gaps are judged and reported without delays.
+
 ## Clock changes
 
 This is examples/uk.clocks:
@@ -171,7 +195,8 @@ of the last one, which is noon on the day after its date.
 - **Skipped times** take effect at the jump. If 01:00 becomes 02:00, `01:30 to 03:00` starts at
   02:00, and `01:10 to 01:50` doesn't run.
 - **Repeated times** take effect only the first time. If 02:00 becomes 01:00, the lamps keep the level
-  that they had at 01:59 until the clock gets to 02:00, so they never go through the hour twice.
+  that they had at 01:59 until the clock gets to 02:00, so they never go through the hour twice. Only
+  the end of a delay can fall in the repeat.
 
 ## What's proved, and what's tested
 
@@ -191,15 +216,20 @@ Proved, for any calendars and clock changes once they've been read:
   between the written times of a gap that's reported for its group. Each pair and gap that it reports is
   real, for the group, night and times that it's given with.
 - A conflict's two rules are in the order that the calendars and their rules were handed on in.
-- Every real moment of a night has exactly one brightness. A program's moments are in order, and each
-  night ends just as the next begins.
+- Every real moment of a night has exactly one brightness, with or without a delay. A program's moments
+  are in order, and each night ends just as the next begins.
 - A night's times before noon fall on the date after its evening's.
-- The lamps follow the latest time that the clock has shown, through any skip or repeat.
+- Apart from delays, the lamps follow the latest time that the clock has shown, through any skip or
+  repeat.
+- A group's delay keeps its lamps off for just that many real minutes, or until the night ends, each time
+  that its program would go from 0% to a higher level. At every other moment they have the level that
+  they would have without it. The program of a group with no delay is left as it is.
 
 Proved of reading and writing:
 - Every file on the command line is read and handed to its parser.
 - Reading a calendar's lines keeps all that its `for`, `on`, `during` and `except` lines list, and no
   more. Each of its other lines becomes a rule on its layer.
+- Reading a `delay` line gives its amount to each group that it lists, and changes no other's delay.
 - Each change in the clock file is read, in order. Reading one moves the clocks just as they would have
   shown its date and time, by its amount and in its direction, and affects no earlier moment. They
   never move twice for one date and time.
@@ -216,22 +246,24 @@ tested:
   right file isn't. Two tests put a `#` and each no-break space at each position of every kind of line.
 - When the sun sets and rises in a night. Ten sunsets and sunrises are compared with times worked out
   by NOAA's steps, and the search is compared with one that looks at every minute.
-- That the calendars, location and clocks which were read from those lines are all handed on to be compiled,
-  unchanged, and in order: by file on the command line, then by line.
+- That the calendars, location, delays and clocks which were read from those lines are all handed on to be
+  compiled, unchanged, and in order: by file on the command line, then by line.
 - That mistakes in the files are reported before a night that isn't covered, that before one without a
   sunset and a sunrise, and that before conflicts and gaps.
 - That an option given twice is refused.
-- The text of programs and errors, and that each program's text reaches the output.
+- The text of programs and errors, that a program has a line only where its brightness changes, and that
+  each program's text reaches the output.
 - That a pair or a gap is reported only once, with the first night and group that have it, and which
   rule gives a gap's edge.
 - That `--out` is never left half written.
 
-Seven tests compare the whole command, its errors included, with a model that watches the clock a
-minute at a time. They generate calendars with several rules and limits in three files, up to three
-clock changes from one of six offsets, a `covers` line or none, and up to three nights at one of seven
-times of year. Three of them have rules that follow the sun, at up to five places. Two more compile a
-year for 1,000 groups, with fixed times and with sun times, which takes about a second. Others check
-that a year with the same mistake made hundreds of times is refused in seconds.
+Eight tests compare the whole command, its errors included, with a model that watches the clock a
+minute at a time. They generate calendars with several rules and limits in three files, a delay or none
+for each group, up to three clock changes from one of six offsets, a `covers` line or none, and up to
+three nights at one of seven times of year. Three of them have rules that follow the sun, at up to five
+places, and one changes the level and the clocks during a wait. Three more compile a year for 1,000
+groups, with fixed times, sun times and delays, which takes about a second. Others check that a year
+with the same mistake made hundreds of times is refused in seconds.
 
 Checked at run time: that a moment which is printed lies in the years 0000 to 9999, that a rule which
 follows the sun has a location, and that no sum or index is out of range. The command crashes if one of

@@ -200,61 +200,72 @@ of the last one, which is noon on the day after its date.
 
 ## What's proved, and what's tested
 
-Proved, for any calendars and clock changes once they've been read:
-- Every group gets one program for each night from `--from` to `--to`, in order. It's made from just
-  the calendars that name that group and that night, by `for`, `on`, `during` and `except`.
-- Of those calendars' rules, each minute takes the highest layer that covers it on that night.
+The proofs stop at text: they start from the lines and values that were read, and end before anything
+is put into words. They say nothing of a run that crashes or runs out of memory.
+
+Proved of the programs, before any delay:
+- In a run that succeeds, every group gets one program for each night from `--from` to `--to`, in order.
+  It's made from just the calendars that name that group and that night, by `for`, `on`, `during` and
+  `except`.
+- Each minute takes its level from the highest layer that has a rule for it.
 - A rule covers just the time from its start to its end, or none if its end isn't after its start. One
   with only fixed times covers the same time whatever the sun does.
-- Given a night's sunset and sunrise, a sun time takes effect at its real moment, whatever the clocks
-  do, except to wait out a repeat or to stay within its night. Finding them is only tested.
-- No program is written if a rule follows the sun on a night for which no sunset and sunrise were
-  found. Only the first such night is refused for that, and the command reports it and exits with 1.
-- Once the nights have passed those checks and are known to be covered, the calendars are refused if,
-  and only if, two rules on one layer disagree or some minute has none, for some group on one of those
-  nights. The command then reports every such pair, and exits with 1. Each minute without a rule lies
-  between the written times of a gap that's reported for its group. Each pair and gap that it reports is
-  real, for the group, night and times that it's given with.
-- A conflict's two rules are in the order that the calendars and their rules were handed on in.
-- Every real moment of a night has exactly one brightness, with or without a delay. A program's moments
-  are in order, and each night ends just as the next begins.
 - A night's times before noon fall on the date after its evening's.
-- Apart from delays, the lamps follow the latest time that the clock has shown, through any skip or
-  repeat.
-- A group's delay keeps its lamps off for just that many real minutes, or until the night ends, each time
-  that its program would go from 0% to a higher level. At every other moment they have the level that
-  they would have without it. The program of a group with no delay is left as it is.
+- Every real moment of a night has exactly one brightness. A program's moments are in order, and each
+  night ends just as the next begins.
+- The lamps follow the latest time that the clock has shown, through any skip or repeat.
+- A sun time takes effect at its real moment, whatever the clocks do, except to wait out a repeat or to
+  stay within its night. Finding the sunset and the sunrise is only tested.
+
+Proved of delays:
+- Each time that a program would go from 0% to a higher level after its first line, the lamps stay off
+  for the group's delay, in real minutes, or until the night ends.
+- At every other moment they have the level that they would have had anyway, and every moment still has
+  exactly one brightness.
+- The program of a group with no delay is left as it is.
+
+Proved of errors. In each case the command reports the error, writes no program and exits with 1:
+- A night that the clock file doesn't cover is refused. The error is for the first such night.
+- A night is refused if a rule follows the sun on it, and no sunset and sunrise were found. The error is
+  for the first such night.
+- After those checks, the calendars are refused if, and only if, they have a conflict or a gap for some
+  group on one of the nights. A conflict is two rules on one layer that disagree, and a gap is a time
+  that no rule covers.
+- Every conflict and gap is reported, though one error may stand for many nights. Each one that's
+  reported is real, for the group, night and times that it gives.
+- A conflict names the earlier of its two rules first. That "earlier" goes by file on the command line,
+  and then by line, is only tested.
 
 Proved of reading and writing:
-- Every file on the command line is read and handed to its parser.
-- Reading a calendar's lines keeps all that its `for`, `on`, `during` and `except` lines list, and no
-  more. Each of its other lines becomes a rule on its layer.
-- Reading a `delay` line gives its amount to each group that it lists, and changes no other's delay.
-- Each change in the clock file is read, in order. Reading one moves the clocks just as they would have
-  shown its date and time, by its amount and in its direction, and affects no earlier moment. They
-  never move twice for one date and time.
-- No program is written for a night that the clock file doesn't cover, by its `covers` line or else by
-  the years written in its changes. A night is only refused as not covered if it's the first such night
-  from `--from` to `--to`, and the command then reports it and exits with 1.
+- Every file on the command line is read.
+- A calendar keeps all that its `for`, `on`, `during` and `except` lines list, and no more. Each of its
+  other lines becomes a rule on its layer.
+- A `delay` line, once found, gives its amount to each group that it lists, and to no other.
+- Each change in the clock file is read, in order. It moves the clocks at its date and time, by its
+  amount and in its direction, and affects no earlier moment. They never move twice for one date and
+  time.
 - The command only starts writing programs after all its files have compiled, and changes no file but
   `--out`. It doesn't write that unless the system has said that it's none of the inputs.
 
-The proofs stop at text, and say nothing of a run that crashes or runs out of memory. These are only
-tested:
-- Splitting a file into calendars, lines, comments and words, and what a name, date, time, amount,
-  offset, location, layer or level is read as. So is which mistakes in a file are refused, and that a
-  right file isn't. Two tests put a `#` and each no-break space at each position of every kind of line.
+These are only tested:
+- Splitting a file into calendars, lines, comments, lists and words. Two tests put a `#` and each
+  no-break space at each position of every kind of line.
+- What each name, weekday, date, range, time, amount, offset, location, layer and level is read as, and
+  which of a rule's times is its start.
+- That every `groups`, `location` and `delay` line is found, and that every group in a `groups` line is
+  kept.
+- That the groups, calendars, location, delays and clock changes which were read all reach the compiler,
+  unchanged and in order.
+- Which mistakes in a file are refused, and that a right file isn't.
 - When the sun sets and rises in a night. Ten sunsets and sunrises are compared with times worked out
   by NOAA's steps, and the search is compared with one that looks at every minute.
-- That the calendars, location, delays and clocks which were read from those lines are all handed on to be
-  compiled, unchanged, and in order: by file on the command line, then by line.
 - That mistakes in the files are reported before a night that isn't covered, that before one without a
   sunset and a sunrise, and that before conflicts and gaps.
 - That an option given twice is refused.
-- The text of programs and errors, that a program has a line only where its brightness changes, and that
-  each program's text reaches the output.
-- That a pair or a gap is reported only once, with the first night and group that have it, and which
-  rule gives a gap's edge.
+- The text of programs and errors, including each line's date, time and offset.
+- That a program has a line only where its brightness changes, and that its text reaches the output.
+- That a conflict or a gap is reported only once, with the first night and group that have it, and which
+  gaps on different nights count as the same one.
 - That `--out` is never left half written.
 
 Eight tests compare the whole command, its errors included, with a model that watches the clock a

@@ -42,3 +42,66 @@ These follow README.md and NOTES.md, but could hurt. The first five exit with 0 
    that follow the sun, takes 37 s and 1.5 GB. With 288 shared rules and a calendar for each date as
    well, it was stopped after 100 s, at 2.3 GB. These aren't counted as bugs, since staff are unlikely
    to write such calendars. They'd matter if a city generated one for each lamp.
+
+## 2027-01-06, again, at 006f0ec
+**One minor bug found,** in which line an error blames. No wrong program, lost input or crash was seen.
+
+### Bug: a slip above a `groups` line is blamed on a right line, with a false message
+With this as t.lamps, run
+`lampcal t.lamps --clocks examples/uk.clocks --from 2027-10-30 --to 2027-10-30`:
+
+    delay 3m for park
+    delay6m for ring-road
+    groups park, ring-road
+    calendar base layer 1
+      12:00 to 12:00 at 50%
+
+- **The right answer** is a mistake at t.lamps:2. TICKET.md says that a malformed `delay` line is a
+  mistake at its line, and that a `delay` line may come before its `groups` line. Line 1 is right, and
+  the file compiles once line 2 has its space.
+- **The program** prints only ``t.lamps:1: error: no `groups` line declares `park` ``, although line 3
+  declares it. It rightly exits with 1 and writes no program, but nothing points to line 2.
+- The same happens if line 2 is `Delay 6m for ring-road` or `locaton 51.53N 0.21W`.
+- It can name the wrong file too. Put a title, `Town lamps 2027`, without its `#`, at the top of a copy of
+  examples/town.lamps. Alone, that's rightly a mistake at its line 1. Add a second file that holds
+  `delay 3m for park`, before or after it, and the one error is in that file: ``no `groups` line declares
+  `park` ``. A calendar's `for park` in an earlier file gets the same blame.
+
+### What was tried
+The first review went through clocks, the sun and damaged files, so this one looked elsewhere.
+- 3,000 random towns of 500 nights each against a separate model of `for`, `on`, `during` and `except`.
+  They had every way to spell a night, ranges that wrap, leap days in and around 1900, 2000 and 2100,
+  groups named like keywords, and shuffled files. All matched.
+- A year with sun times and a delay, compiled at once and a night at a time. The two were the same.
+- The three example files cut short at every character, files joined together, and programs given as
+  calendars.
+- About 45 command lines, with pipes, odd paths and file names, wrong dates, and a full or closed output.
+- `--out` under four signals, with four runs at once, and with an input replaced during the run. It
+  always held the old programs or one run's new ones. A run that's killed leaves a hidden file beside it,
+  which the next run removes.
+- A year for 5,000 groups with their own calendars and a daylight layer (4 s, 605 MB), 20,000 one-night
+  calendars with one conflict (2 s), 16,000 clock changes (0.1 s), 1.9 million conflicts (21 s), and
+  every night from 0000 to 9999 for one group (34 s, 1.5 GB).
+
+### For the owner to decide
+The seven cases above are still open. These also follow README.md and NOTES.md, but could hurt. Each
+exits with 0 and gives no warning.
+
+8. **`--out` can overwrite a calendar.** If its file name is left out, as in `--out *.lamps` with
+   bats.lamps and town.lamps, then bats.lamps is replaced by the programs of town.lamps alone. Should
+   `--out` refuse a file that holds something other than programs?
+9. **`on Friday, 24 December` means every Friday as well,** which is 53 nights in 2027, since the comma
+   makes a list.
+10. **A calendar or a rule that can never apply is accepted.** Examples are `on 24 dec` with
+    `during 31 dec`, and `sunset to 12:30` in London, written for half past midnight.
+11. **A calendar that loses its first line joins the one above.** Put `#` before
+    `calendar fireworks layer 3` to switch it off, and its rules still run, as part of the calendar above
+    it. That's only refused if it has a `for`, `on`, `during` or `except` line, or its rules then conflict.
+12. **A file that's cut short at the end of a line can still compile.** Without its last line,
+    examples/park.lamps keeps the lamps on until noon. An empty calendar file is accepted beside others.
+    With only its first line, examples/uk.clocks covers every night, and July runs an hour late.
+13. **Two groups can have names that look the same.** `café` with its accent as one character, and as
+    two, are different groups, and so are `park` with and without a zero-width space. Declaring both gives
+    two programs that seem to be for one group, and they may differ.
+14. **`sunset+1.30h` is 78 minutes after sunset,** and not an hour and a half. README.md doesn't say that
+    an amount may have a decimal point.

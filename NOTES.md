@@ -1,10 +1,7 @@
 # Notes
 
 ## Open questions
-- **What if the level changes again while a group is waiting to come on?** The ticket says both that
-  the lamps stay off meanwhile, and that dimming and brightening aren't delayed. They stay off for the
-  whole amount, and then come on at the level that's due by then. The other reading would bring them on
-  early, at the change, and so in the same minute as the other groups.
+None.
 
 ## Rules that must always hold
 1. Every real moment has exactly one brightness for each group, even when the clocks skip or repeat
@@ -26,6 +23,8 @@
 12. A delay only ever keeps lamps off, and for no longer than its amount after each time that they're
     due to come on.
 13. A group with no delay has just the programs that it would have if no group had one.
+14. `--out` never destroys a calendar or a clock file, whether or not the run reads it.
+15. I'm never told that a group is undeclared when a `groups` line names it.
 
 ## Other rules
 - Equal layers conflict even where a higher layer hides both.

@@ -314,6 +314,28 @@ test "--out can't replace an input" with scenarios {
   })
 }
 
+fn not_programs(name: Str) -> CommandResult {
+  refused(2, "lampcal: {name} isn't a file of programs, so --out won't replace it")
+}
+
+test "--out without its name doesn't replace the first calendar" with scenarios {
+  with_tool(() => {
+    scenarios.write_file(
+      "town.lamps",
+      "groups park\ncalendar base layer 1\n  12:00 to 12:00 at 50%\n",
+    )
+    scenarios.write_file("bats.lamps", "calendar bats layer 2\n  02:00 to 04:00 at 5%\n")
+    expect run_night("--out bats.lamps town.lamps", "2027-07-01") == not_programs("bats.lamps")
+    expect run_night("bats.lamps town.lamps", "2027-07-01") == printed("""
+      program park Thu 2027-07-01
+        2027-07-01T12:00+01:00 50%
+        2027-07-02T02:00+01:00 5%
+        2027-07-02T04:00+01:00 50%
+        2027-07-02T12:00+01:00 end
+      """)
+  })
+}
+
 test "whatever fails, --out holds the old programs or all the new ones" with scenarios {
   with_tool(() => {
     scenarios.write_file("programs", "old")

@@ -1,5 +1,6 @@
 // The command: reads the files, and then writes either all of the programs or what's wrong.
 import cli
+import file_details
 import io
 import time { Date }
 import ./almanac { Almanac, Sunless, is_sunless }
@@ -35,6 +36,29 @@ type OutIsInput {}
 spec fn spares_inputs(options: Options, out: Path) -> Bool {
   io.is_same_file(options.clocks.path(), out) returned false
     and every file in options.calendars { io.is_same_file(file.path(), out) returned false }
+}
+
+// Programs are printed to these, and replace nothing, even if the shell has sent them to a file.
+const stream_names = [
+  "/dev/stdout", "/dev/stderr", "/dev/fd/1", "/dev/fd/2", "/proc/self/fd/1", "/proc/self/fd/2",
+]
+
+spec fn names_stream(out: Path) -> Bool {
+  stream_names.has(out.display()) or any file_details.link_target(path) returned target {
+    path == out and stream_names.has(target.utf8_lossy())
+  }
+}
+
+// The system has said that `out` is no ordinary file, or it's been read, and found to be empty or
+// to begin as programs do.
+spec fn risks_only_programs(out: Path) -> Bool {
+  names_stream(out)
+    or (any io.stat(path) returned stat { path == out and stat?.kind != :file })
+    or every contents: List<u8> {
+      if io.holds(out.display(), contents) {
+        contents.is_empty() or contents.starts_with("program ")
+      }
+    }
 }
 
 fn check_out(options: Options) {
@@ -151,6 +175,11 @@ fn main() -> u8 {
         and out == options.out?.path()
         and if out is some(path) { spares_inputs(options, path) }
     }
+  }
+
+  // Nor does it replace any other file that holds something other than programs.
+  claim before io.save_or_print(out, _) {
+    if out is some(path) { risks_only_programs(path) }
   }
 
   // It only reports success once all the programs have been written.

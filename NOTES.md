@@ -77,4 +77,8 @@ None.
   a night that's skipped altogether has a program with only its `end` line.
 - Dates are in the years 0000 to 9999, so the last night that can be compiled is 9999-12-30.
 - An option can only be given once, so all the clock changes go in one file.
-- `--out` is refused if it names one of the inputs, even through a link.
+- `--out` is refused if it names one of the inputs, even through a link. That comes first, then
+  whether it's a file of programs, and then mistakes in the files.
+- Standard output and error count as devices even when the shell sends them to a file, if `--out` names
+  them as `/dev/stdout` or `/dev/stderr`, or by number in `/dev/fd` or `/proc/self/fd`, or is a link
+  straight to such a name.

@@ -28,6 +28,10 @@ Each level lasts until the next line. A moment is the local time with its offset
 never ambiguous. You can name several calendar files. `--from` and `--to` are both included, and
 `--out FILE` saves the programs in place of printing them.
 
+**`--out` only replaces a file that's empty, or begins with `program` and a space,** even through a
+link. It looks as the run begins. Any other ordinary file is left untouched, as is one that can't be
+read, and the exit code is 2. Devices and pipes, such as `/dev/stdout`, aren't checked.
+
 ## Calendars
 
 This is examples/town.lamps:
@@ -246,6 +250,9 @@ Proved of reading and writing:
   time.
 - The command only starts writing programs after all its files have compiled, and changes no file but
   `--out`. It doesn't write that unless the system has said that it's none of the inputs.
+- If `--out` is an ordinary file, it's only written after it's been read, and found to be empty or to
+  begin with `program` and a space. The names of standard output and error, and links to them, are let
+  off. That those replace nothing is only tested.
 
 These are only tested:
 - Splitting a file into calendars, lines, comments, lists and words. Two tests put a `#` and each
@@ -266,7 +273,7 @@ These are only tested:
 - That a program has a line only where its brightness changes, and that its text reaches the output.
 - That a conflict or a gap is reported only once, with the first night and group that have it, and which
   gaps on different nights count as the same one.
-- That `--out` is never left half written.
+- That `--out` is never left half written, and that it does replace an empty file or old programs.
 
 Eight tests compare the whole command, its errors included, with a model that watches the clock a
 minute at a time. They generate calendars with several rules and limits in three files, a delay or none

@@ -31,6 +31,7 @@ Options is cli.Cli {
 
 type NoGroups {}
 type OutIsInput {}
+type OutIsNotPrograms { name: Text }
 
 // The system has said that `out` is none of the files that the command reads.
 spec fn spares_inputs(options: Options, out: Path) -> Bool {
@@ -63,11 +64,33 @@ spec fn risks_only_programs(out: Path) -> Bool {
 
 fn check_out(options: Options) {
   claim if succeeds and options.out is some(out) { spares_inputs(options, out.path()) }
+  claim if succeeds and options.out is some(out) { risks_only_programs(out.path()) }
 
   out = options.out else return
-  for file in options.calendars + [options.clocks] {
+  for file in options.calendars {
     if io.is_same_file(file.path(), out.path()) { fail OutIsInput {} }
   }
+
+  if io.is_same_file(options.clocks.path(), out.path()) { fail OutIsInput {} }
+  if not may_write(out.path()) { fail OutIsNotPrograms { name: out.text() } }
+}
+
+// An ordinary file may only be replaced if it's empty or holds programs.
+fn may_write(out: Path) -> Bool {
+  claim if succeeds and result { risks_only_programs(out) }
+
+  if io.stat(out)?.kind != :file or is_stream(out) { return true }
+  file = io.open(out)
+  opening = "program ".bytes
+  file.read_exact(0, 1) is none or file.read_exact(0, opening.size) == opening
+}
+
+fn is_stream(out: Path) -> Bool {
+  if stream_names.has(out.display()) { return true }
+
+  // Anything that can't be read as a link is checked as an ordinary file, which is the safe side.
+  target = file_details.link_target(out) catch _ { return false }
+  stream_names.has(target.utf8_lossy())
 }
 
 spec fn is_read_from(source: Source, file: cli.File) -> Bool {
@@ -212,6 +235,8 @@ fn main() -> u8 {
       Sunless(sunless) => report_errors([sunless.text()])
       Problems(problems) => report_errors(problems.sightings.map(sighting => sighting.text()))
       OutIsInput(_) => cli.report(cli.invalid("lampcal", "--out is one of the inputs"))
+      OutIsNotPrograms(out) =>
+        io.report(2, "lampcal: {out.name} isn't a file of programs, so --out won't replace it")
       io.Error(reason) => io.report(2, "lampcal: {reason}")
     }
   }

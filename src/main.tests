@@ -336,9 +336,66 @@ test "--out without its name doesn't replace the first calendar" with scenarios 
   })
 }
 
+test "--out replaces a file that's empty or begins as programs do" with scenarios {
+  contents = each(concat([""]), concat(["program "]), concat(["program x\n", [0xff]]))
+  with_tool(() => {
+    scenarios.write_file("saved", contents)
+    expect run_night("town --out saved", "2027-01-08") == CommandResult {}
+    expect scenarios.read_file("saved") == run_night("town", "2027-01-08").stdout
+  })
+}
+
+test "--out leaves any other file alone, and says so before any mistake" with scenarios {
+  text = each(
+    "offset +00:00",
+    "\n",
+    "program",
+    "program\tx",
+    "programs x",
+    "Program x",
+    " program x",
+    "\u{feff}program x",
+    "# program x\nprogram x",
+  )
+  with_tool(() => {
+    scenarios.write_file("saved", text)
+    scenarios.write_file("bad", "calendar")
+    for files in ["town", "town bad"] {
+      expect run_night("{files} --out saved", "2027-01-08") == not_programs("saved")
+      expect scenarios.read_file("saved") == text
+    }
+  })
+}
+
+test "--out leaves alone a file that it could write but can't read" with scenarios {
+  text = each("", "program x")
+  with_tool(() => {
+    scenarios.write_file("saved", text)
+    scenarios.main_host().edit_disk(disk => {
+      with Fs, Disk, FileInfo, FileControl = edit disk {
+        file_details.chmod("saved", 0o200) catch e { panic("{e}") }
+      }
+    })
+
+    expect run_night("town --out saved", "2027-01-08")
+      == refused(2, "lampcal: \"saved\": access is denied")
+    expect scenarios.read_file("saved") == text
+  })
+}
+
+test "two runs can save to one --out at the same time" with scenarios {
+  with_tool(() => {
+    scenarios.write_file("programs", "")
+    scenarios.check_concurrent(
+      "town --clocks uk --from 2027-01-08 --to 2027-01-08 --out programs",
+      "town --clocks uk --from 2027-01-09 --to 2027-01-09 --out programs",
+    )
+  })
+}
+
 test "whatever fails, --out holds the old programs or all the new ones" with scenarios {
   with_tool(() => {
-    scenarios.write_file("programs", "old")
+    scenarios.write_file("programs", "program old")
     check_all_or_nothing("town --clocks uk --from 2027-01-08 --to 2027-01-09 --out programs")
   })
 }

@@ -458,19 +458,19 @@ fn check_against_model(
 ) {
   all_rules = write_calendars(calendars, job, place)
   write_clocks(job, covers, jumps)
-  scenarios.write_file("saved", "old")
+  scenarios.write_file("saved", "program old")
   range = "--from {job.season.date(0)} --to {job.season.date(job.nights - 1)}"
   run = run_command("a b c --clocks clocks {range}{if job.is_saved { " --out saved" } else { "" }}")
   saved = scenarios.read_file("saved")
 
   offsets = watch_offsets(job.zone, jumps) else {
-    expect run.exit_code == 1 and run.stdout == "" and saved == "old"
+    expect run.exit_code == 1 and run.stdout == "" and saved == "program old"
     expect run.stderr.starts_with("clocks:")
     return
   }
 
   if model_uncovered(job, covers, jumps) is some(error) {
-    expect run == CommandResult { exit_code: 1, stderr: error } and saved == "old"
+    expect run == CommandResult { exit_code: 1, stderr: error } and saved == "program old"
     return
   }
 
@@ -482,14 +482,14 @@ fn check_against_model(
           give such nights fixed times, and use `except` in the calendars that follow the sun\n
         """
 
-      expect run == CommandResult { exit_code: 1, stderr: error } and saved == "old"
+      expect run == CommandResult { exit_code: 1, stderr: error } and saved == "program old"
       return
     })
   }
 
   errors = model_errors(nights, job)
   if not errors.is_empty() {
-    expect run.exit_code == 1 and run.stdout == "" and saved == "old"
+    expect run.exit_code == 1 and run.stdout == "" and saved == "program old"
     reported = run.stderr.split_text("error: ").map(error => copy error)
     expect reported.sorted() == ([""] + errors).sorted()
     return
@@ -507,7 +507,7 @@ fn check_against_model(
   if job.is_saved {
     expect run == CommandResult {} and saved == programs
   } else {
-    expect run == CommandResult { stdout: programs } and saved == "old"
+    expect run == CommandResult { stdout: programs } and saved == "program old"
   }
 }
 

@@ -50,6 +50,35 @@ grep -q 'town:3: calendar base' err
 grep -q 'other:2: calendar other' err
 test ! -s out
 
+# A calendar that the run doesn't read is safe too, even through a link. Programs are replaced.
+cp other kept
+ln -s other to-other
+expect_exit 2 town $night --out to-other
+grep -q "to-other isn't a file of programs" err
+cmp other kept
+echo 'program old' > saved
+ln -s saved to-saved
+expect_exit 0 town $night --out to-saved
+diff printed saved
+
+# Devices, pipes and folders aren't read first.
+expect_exit 0 town $night --out /dev/null
+mkdir folder
+expect_exit 3 town $night --out folder
+mkfifo pipe
+timeout 30 cat pipe > piped &
+expect_exit 0 town $night --out pipe
+wait $!
+diff printed piped
+
+# Nor is a standard stream, even if the shell is adding it to a log.
+ln -s /dev/stdout to-stdout
+for stream in /dev/stdout /dev/stderr /dev/fd/1 /dev/fd/2 to-stdout; do
+  echo started > log
+  "$PROGRAM" town $night --out $stream >> log 2>&1
+  { echo started; cat printed; } | diff - log
+done
+
 expect_exit 2 missing $night
 expect_exit 0 --help
 grep -q usage out

@@ -800,3 +800,18 @@ test "a wait ends with its night, and doesn't follow a 0% that the clocks skip" 
       2027-03-29T12:00+01:00 end
     """))
 }
+
+test "a weekday before its date is a mistake, and doesn't mean every week" with scenarios {
+  calendars = """
+    groups park
+    calendar base layer 1
+      12:00 to 12:00 at 50%
+    calendar christmas layer 2
+      on Friday, 24 December
+      20:00 to 02:00 at 100%
+    """
+
+  expect_run(calendars, uk, "2027-01-01", "2027-12-31", refused(1, """
+    town.lamps:5: error: `Friday, 24 December` would mean every Friday as well, so leave out the weekday or, to mean both, put them on separate lines
+    """))
+}

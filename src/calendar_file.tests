@@ -99,6 +99,26 @@ test "a repeated line adds to its list" {
     == [1, 23, 24]
 }
 
+test "a list of nights is refused if, and only if, a single weekday comes just before a day" {
+  weekdays: List<Str> = ["fri", "SUNDAY"]
+  days: List<Str> = ["24 dec", "2027-12-24", "24 December to 2 jan", "2027-12-24 to 2027-12-24"]
+  kinds = weekdays + days + ["fri to sat", "fri to fri"]
+  word = each("on", "during", "except")
+  for a in kinds {
+    for b in kinds {
+      for c in kinds {
+        slip = [(a, b), (b, c)].first_where(pair => weekdays.has(pair.0) and days.has(pair.1))
+        expect mistake_in("{word} {a},{b} , {c}") == match slip {
+          some((weekday, day)) => "t:3: error: `{weekday}, {day}` would mean every {weekday} as well, so leave out the weekday or, to mean both, put them on separate lines"
+          none => "accepted"
+        }
+      }
+
+      expect mistake_in("{word} {a}\n{word} {b}") == "accepted"
+    }
+  }
+}
+
 test "mistakes in a rule" {
   expect mistake_in("7:00 to 09:00 at 5%") == "t:3: error: `7:00` isn't a time from 00:00 to 23:59"
   expect mistake_in("07:00 to 17:00 at 0%")

@@ -71,6 +71,8 @@ None.
 - A name is one word, and capitals matter. No two groups, or two calendars, may share one.
 - Weekdays and months may be written in full or by three letters, in capitals or not. `29 feb` only
   matches in a leap year, and a range that ends on `28 feb` leaves it out.
+- A range of weekdays may come before a date in a list, even if it's only `fri to fri`.
+  `Friday 24 December`, with no comma, is an item that can't be read.
 - A calendar with no rules is an error, and so is a run with no groups.
 - A clock change may be of any whole number of minutes, at any time that no other change has, as
   long as the clocks stay less than a day from UTC. Noon follows the same rule as any other time, and

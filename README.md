@@ -70,6 +70,10 @@ Saturday morning.
 - NIGHTS is a list, with commas, of weekdays (`fri`), days of every year (`24 dec`) and dates
   (`2027-12-24`). Each can be a range that includes both ends, such as `fri to sun`,
   `1 nov to 29 feb` or `2027-12-24 to 2028-01-02`.
+- **A comma always means "or".** `on 24 dec, fri` is 24 December and every Friday, and
+  `on fri to sat, 24 dec` adds every Saturday too. So a single weekday directly before a day of the year,
+  a date or a range of either, as in `on Friday, 24 December`, is a mistake. Leave out the weekday or, to
+  mean both, put them on separate lines.
 - `for`, `on`, `during` and `except` go above a calendar's rules. Repeat one to add to its list.
 - Times go from `00:00` to `23:59`. A rule can't cross noon, so the daylight hours take two rules.
   `12:00 to 12:00` is the whole night.

@@ -1,6 +1,6 @@
 // Reads the calendar language, and stops at the first mistake.
 import ./calendar { Calendar, Town, WrittenRule }
-import ./dates { Nights, parse_nights }
+import ./dates { Nights, is_weekday, parse_nights }
 import ./hours { Amount, Event, Hours, HoursError, Time }
 import ./layers { Level }
 import ./night { parse_minutes }
@@ -293,9 +293,21 @@ fn parse_body(
 }
 
 fn parse_night_list(line: Line) -> List<Nights> {
-  items(line).map(item => {
+  written = items(line)
+  list = written.map(item => {
     parse_nights(item.words().list()) catch e { fail line.mistake("`{item}`: {e.message}") }
   })
+
+  // `Friday, 24 December` looks like one night, but a comma means "or".
+  for at, item in written {
+    if is_weekday(item) and list.get(at + 1) is some(:yearly(_, _) | :once(_, _)) {
+      fail line.mistake(
+        "`{item}, {written[at + 1]}` would mean every {item} as well, so leave out the weekday or, to mean both, put them on separate lines"
+      )
+    }
+  }
+
+  list
 }
 
 fn parse_rule(header: Header, line: Line) -> WrittenRule {

@@ -70,6 +70,8 @@ fn parse_range(from: [Str], to: [Str]) -> Nights {
   :once(first, last)
 }
 
+pub fn is_weekday(text: Str) -> Bool { parse_weekday([text]) is not none }
+
 fn parse_weekday(words: [Str]) -> Weekday? {
   [word] = words else return none
   Weekday.of(try parse_name(word, weekday_names))

@@ -69,6 +69,11 @@ type Keyword = on | during | except
 type Groups = List<Group> where 1 <= it.size <= 2
 type Ranges = List<Range> where 1 <= it.size <= 2
 
+// On one line, a single weekday before a day of the year or a date would be a mistake.
+fn need_separate_lines(ranges: Ranges) -> Bool {
+  ranges is [a, b] and a.kind == :weekdays and a.first == a.last and b.kind != :weekdays
+}
+
 // The times that rules and changes can use, in order through a night. There are only a few, so that
 // they often tie.
 const times = [720, 750, 1380, 1440, 1500, 1530, 1559, 1560, 1620, 2130, 2160]
@@ -233,11 +238,14 @@ fn write_calendars(calendars: [Calendar], job: Job, place: Place?) -> List<Rule>
       if calendar.file != file { continue }
       lines.push("calendar c{index} layer {calendar.layer}")
       for limit in calendar.limits {
-        lines.push(match limit {
-          :groups(groups) => "for {groups.map(group => group.name).join(", ")}"
+        match limit {
+          :groups(groups) => lines.push("for {groups.map(group => group.name).join(", ")}")
+          :nights(keyword, ranges) if need_separate_lines(ranges) => for range in ranges {
+            lines.push("{keyword.name} {range.words(job.season)}")
+          }
           :nights(keyword, ranges) =>
-            "{keyword.name} {ranges.map(range => range.words(job.season)).join(", ")}"
-        })
+            lines.push("{keyword.name} {ranges.map(range => range.words(job.season)).join(", ")}")
+        }
       }
 
       for entry in calendar.entries {

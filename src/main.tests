@@ -815,3 +815,27 @@ test "a weekday before its date is a mistake, and doesn't mean every week" with 
     town.lamps:5: error: `Friday, 24 December` would mean every Friday as well, so leave out the weekday or, to mean both, put them on separate lines
     """))
 }
+
+test "1.30h is a mistake, and isn't taken as 78 minutes" with scenarios {
+  calendars = """
+    groups park
+    location 51.53N 0.21W
+    calendar base layer 1
+      12:00 to 12:00 at 50%
+    calendar late layer 2
+      sunset+1.30h to 23:00 at 30%
+    """
+
+  advice =
+    "has a decimal point, so write the amount in whole hours and minutes, such as 20m or 1h30m"
+  night = "2027-10-20"
+  expect_run(
+    calendars,
+    uk,
+    night,
+    night,
+    refused(1, "town.lamps:6: error: `sunset+1.30h` {advice}"),
+  )
+  clocks = "offset +00:00\n2027-03-28 01:00 forward 0.30h"
+  expect_run(park, clocks, night, night, refused(1, "town.clocks:2: error: `0.30h` {advice}"))
+}

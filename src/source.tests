@@ -142,3 +142,25 @@ test "both kinds of no-break space get one message, and other spaces don't get i
   expect read_with(:uses, 6, "22:00 to 02:00 at 5{space}%")
     == :refused("uses:7: error: `5{space}%` isn't a level from 0% to 100%")
 }
+
+test "wherever an amount goes, a decimal point anywhere in its numbers is refused" {
+  (sample, index, line, prefix) = each(
+    (Sample.uses, 6, "_ to 02:00 at 5%", "sunset+"),
+    (Sample.uses, 6, "22:00 to _ at 5%", "sunrise-"),
+    (Sample.declares, 4, "delay _ for square", ""),
+    (Sample.clocks, 3, "2027-03-28 01:00 forward _", ""),
+    (Sample.clocks, 4, "2027-10-31 02:00 back _", ""),
+  )
+
+  expect read_with(sample, index, line.replace("_", "{prefix}0h30m")) is :accepted(_, _)
+  for amount in ["15h", "130h", "025h", "30m", "0h30m", "600s", "PT05H", "15"] {
+    for at, byte in amount.bytes {
+      if not byte.is_digit() { continue }
+      for point in [at, at + 1] {
+        word = "{prefix}{amount[..point]}.{amount[point..]}"
+        expect read_with(sample, index, line.replace("_", word)) is :refused(error)
+          and error.starts_with("{sample.name}:{index + 1}: error: `{word}` has a decimal point")
+      }
+    }
+  }
+}

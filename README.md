@@ -77,6 +77,8 @@ Saturday morning.
 - `for`, `on`, `during` and `except` go above a calendar's rules. Repeat one to add to its list.
 - Times go from `00:00` to `23:59`. A rule can't cross noon, so the daylight hours take two rules.
   `12:00 to 12:00` is the whole night.
+- An amount of time is written as `20m` or `1h30m`, in a rule, a `delay` line or a clock file. One with a
+  decimal point, even `1.5h`, is a mistake.
 - `#` begins a comment at the start of a line, or after a space or a tab, here and in a clock file.
   Any other `#` outside a comment is a mistake, as in `road#2` or `at 5%# note`. **Take care:**
   `road #2` is `road` and a comment.

@@ -137,7 +137,7 @@ fn add_delay(
     line.words() else fail line.mistake("expected a line such as `delay 3m for park`")
 
   delay = parse_delay(amount)
-    else fail line.mistake("`{amount}` isn't a number of whole minutes from 1m to 30m")
+    else fail line.wrong_amount(amount, "isn't a number of whole minutes from 1m to 30m")
 
   list = for_part(line)
   names = items(list)
@@ -328,8 +328,9 @@ fn parse_time(line: Line, word: Str) -> Time {
   event =
     Event.all.first_where(event => word.starts_with(event.name)) else return :fixed(line.time(word))
 
-  amount = parse_amount(word[event.name.size..]) else fail line.mistake(
-    "`{word}` isn't a time such as {event.name}-1h30m, with whole minutes from 1m to 6h"
+  amount = parse_amount(word[event.name.size..]) else fail line.wrong_amount(
+    word,
+    "isn't a time such as {event.name}-1h30m, with whole minutes from 1m to 6h",
   )
 
   :sun(event, amount)

@@ -119,8 +119,10 @@ fn add_change(edit clocks: Clocks, line: Line) -> Date {
   [day, at, direction, amount] = line.words() else fail line.mistake(change_expected)
   date = parse_date(line, day)
   reading = reading_on_date(date, line.time(at))
-  minutes = parse_minutes(amount)
-    else fail line.mistake("`{amount}` isn't a number of whole minutes above 0, such as 1h or 30m")
+  minutes = parse_minutes(amount) else fail line.wrong_amount(
+    amount,
+    "isn't a number of whole minutes above 0, such as 1h or 30m",
+  )
 
   shift = match direction {
     "forward" => minutes

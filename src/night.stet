@@ -79,6 +79,7 @@ pub fn parse_time(text: Str) -> ClockTime? {
 
 // Reads an amount such as 1h or 30m, which is whole minutes above 0.
 pub fn parse_minutes(word: Str) -> Int? {
+  if word.has('.') { return none }  // 1.30h looks like an hour and a half, and would be 78 minutes.
   duration = try time.parse_duration(word)
   if duration > 0s and duration.micros() % 60_000_000 == 0 { duration.seconds() / 60 } else { none }
 }

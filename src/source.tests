@@ -164,3 +164,10 @@ test "wherever an amount goes, a decimal point anywhere in its numbers is refuse
     }
   }
 }
+
+test "a full stop after an amount, or a dot in a time, isn't called a decimal point" {
+  expect read_with(:declares, 4, "delay 6m. for square")
+    == :refused("declares:5: error: `6m.` isn't a number of whole minutes from 1m to 30m")
+  expect read_with(:uses, 6, "22.30 to 02:00 at 5%")
+    == :refused("uses:7: error: `22.30` isn't a time from 00:00 to 23:59")
+}

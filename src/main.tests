@@ -839,3 +839,10 @@ test "1.30h is a mistake, and isn't taken as 78 minutes" with scenarios {
   clocks = "offset +00:00\n2027-03-28 01:00 forward 0.30h"
   expect_run(park, clocks, night, night, refused(1, "town.clocks:2: error: `0.30h` {advice}"))
 }
+
+test "a zero-width space can't make two groups that look the same" with scenarios {
+  calendars = "groups park, park\u{200b}\ncalendar base layer 1\n  12:00 to 12:00 at 50%\n"
+  expect_run(calendars, uk, "2027-07-01", "2027-07-01", refused(1, """
+    town.lamps:1: error: this line has the invisible character U+200B, so remove it or retype the line
+    """))
+}

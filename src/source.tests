@@ -171,3 +171,37 @@ test "a full stop after an amount, or a dot in a time, isn't called a decimal po
   expect read_with(:uses, 6, "22.30 to 02:00 at 5%")
     == :refused("uses:7: error: `22.30` isn't a time from 00:00 to 23:59")
 }
+
+fn invisible(code: Str) -> Text {
+  "this line has the invisible character U+{code}, so remove it or retype the line"
+}
+
+test "wherever an invisible character stands outside a comment, its line is refused for it" {
+  sample = each(Sample.all)
+  (character, code) =
+    each(("\u{ad}", "00AD"), ("\u{200b}", "200B"), ("\u{2060}", "2060"), ("\u{feff}", "FEFF"))
+  for index, line in sample.text.lines() {
+    for at in 0..=line.size {
+      outcome = read_with(sample, index, "{line[..at]}{character}{line[at..]}")
+      is_byte_order_mark = code == "FEFF" and index == 0 and at == 0
+      if has_comment(line[..at]) or is_byte_order_mark {
+        expect outcome == read_with(sample, index, line)
+      } else {
+        also = if line[at..].starts_with("#") { "; {stray_hash}" } else { "" }
+        expect outcome == :refused("{sample.name}:{index + 1}: error: {invisible(code)}{also}")
+      }
+    }
+  }
+}
+
+test "the error gives a line's first invisible character, not counting a byte-order mark" {
+  (line, code) = each(
+    ("offset\u{2060} +00:00\u{ad}\u{feff}", "2060"),
+    ("\u{feff}offset\u{200b} +00:00", "200B"),
+    ("\u{feff}\u{feff}offset +00:00", "FEFF"),
+  )
+
+  expect read_with(:clocks, 0, line) == :refused("clocks:1: error: {invisible(code)}")
+  expect read_with(:clocks, 0, "{line}\u{a0}")
+    == :refused("clocks:1: error: {no_break}; {invisible(code)}")
+}

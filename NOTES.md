@@ -65,7 +65,7 @@ None.
   program has a line for its start, and then only where the brightness changes.
 - Only ASCII spaces, tabs and the like separate words or make a line blank. Outside a comment, a
   no-break space (U+00A0, or the narrow U+202F) is a mistake, even alone on a line, and the error says
-  to replace it. If the line has a stray `#` too, the error says both.
+  to replace it. If the line has an invisible character or a stray `#` too, the error says each.
 - Lines end with LF or CR LF. A comment with any other line break inside it, such as a bare CR, is a
   mistake, since it would hide what looks like the next line.
 - A name is one word, and capitals matter. No two groups, or two calendars, may share one.

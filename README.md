@@ -82,6 +82,9 @@ Saturday morning.
 - `#` begins a comment at the start of a line, or after a space or a tab, here and in a clock file.
   Any other `#` outside a comment is a mistake, as in `road#2` or `at 5%# note`. **Take care:**
   `road #2` is `road` and a comment.
+- The invisible characters U+00AD, U+200B, U+2060 and U+FEFF are mistakes outside a comment, here and in
+  a clock file, as a no-break space is. A byte-order mark may begin a file. **Other names that only look
+  alike, such as two encodings of `café`, are different groups.**
 - Indentation and blank lines don't matter.
 
 At each minute, the highest layer that has a rule for it wins. It's an error if no rule covers a
@@ -261,8 +264,8 @@ Proved of reading and writing:
   off. That those replace nothing is only tested.
 
 These are only tested:
-- Splitting a file into calendars, lines, comments, lists and words. Two tests put a `#` and each
-  no-break space at each position of every kind of line.
+- Splitting a file into calendars, lines, comments, lists and words. Three tests put a `#`, each
+  no-break space and each invisible character at each position of every kind of line.
 - What each name, weekday, date, range, time, amount, offset, location, layer and level is read as, and
   which of a rule's times is its start.
 - That every `groups`, `location` and `delay` line is found, and that every group in a `groups` line is

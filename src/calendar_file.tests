@@ -174,7 +174,12 @@ test "a line of any one character is skipped or refused" {
   for code in 0..256 {
     line = "{Char(u8(code))}"
     is_skipped = " \t\n\r\u{c}#".contains(line)
-    message = if code == 0xa0 { "this line has a no-break space" } else { "expected a rule" }
+    message = match code {
+      0xa0 => "this line has a no-break space"
+      0xad => "this line has the invisible character U+00AD"
+      else => "expected a rule"
+    }
+
     expect mistake_in(line)
       .starts_with(if is_skipped { "accepted" } else { "t:3: error: {message}" })
   }

@@ -846,3 +846,35 @@ test "a zero-width space can't make two groups that look the same" with scenario
     town.lamps:1: error: this line has the invisible character U+200B, so remove it or retype the line
     """))
 }
+
+test "a byte-order mark, a pasted comment, and weekdays that are plainly apart from dates"
+    with scenarios {
+  calendars = """
+    \u{feff}groups park # pasted\u{200b} text
+    calendar base layer 1
+      12:00 to 12:00 at 50%
+    calendar evening layer 2
+      on 23 dec, fri
+      20:00 to 21:00 at 100%
+    calendar late layer 2
+      on thu
+      on 24 dec
+      during fri to sat, 2027-12-31
+      22:00 to 23:00 at 10%
+    """
+
+  expect_run(calendars, uk, "2027-12-23", "2027-12-24", printed("""
+    program park Thu 2027-12-23
+      2027-12-23T12:00+00:00 50%
+      2027-12-23T20:00+00:00 100%
+      2027-12-23T21:00+00:00 50%
+      2027-12-24T12:00+00:00 end
+    program park Fri 2027-12-24
+      2027-12-24T12:00+00:00 50%
+      2027-12-24T20:00+00:00 100%
+      2027-12-24T21:00+00:00 50%
+      2027-12-24T22:00+00:00 10%
+      2027-12-24T23:00+00:00 50%
+      2027-12-25T12:00+00:00 end
+    """))
+}

@@ -44,16 +44,31 @@ fn comment_start(line: Str) -> Size {
 }
 
 // Outside a comment, these would mislead whoever reads the line.
-table Stray      | characters: Str  | message: Str {
-  no_break_space | "\u{a0}\u{202f}" | "this line has a no-break space, so replace it with an ordinary one"
-  hash           | "#"              | "`#` needs a space before it to begin a comment, and can't be part of a name"
+table Stray      | characters: Str {
+  no_break_space | "\u{a0}\u{202f}"
+  invisible      | "\u{ad}\u{200b}\u{2060}\u{feff}"
+  hash           | "#"
+}
+
+fn Stray.has(self, c: Char) -> Bool { @characters.chars.has(c) }
+
+fn Stray.message(self, first: Char) -> Text {
+  match self {
+    :no_break_space => "this line has a no-break space, so replace it with an ordinary one"
+    :invisible => {
+      code = Int(first).hex(4).upper_ascii()
+      "this line has the invisible character U+{code}, so remove it or retype the line"
+    }
+    :hash => "`#` needs a space before it to begin a comment, and can't be part of a name"
+  }
 }
 
 // Refuses a line with a stray character. A parser calls this as it comes to each line, so that a
 // mistake higher up the file is still the one that's reported.
 pub fn Line.check_characters(self) {
-  strays = Stray.all.filter(stray => @text.chars.any(c => stray.characters.chars.has(c)))
-  if not strays.is_empty() { fail @mistake(strays.map(stray => stray.message).join("; ")) }
+  messages =
+    Stray.all.filter_map(stray => stray.message(try @text.chars.first_where(c => stray.has(c))))
+  if not messages.is_empty() { fail @mistake(messages.join("; ")) }
 }
 
 pub fn Line.words(self) -> List<Str> { @text.words().list() }

@@ -363,3 +363,10 @@ test "a `groups` line that can't be read isn't blamed on a delay above it" {
   expect mistake("delay 3m for park\n{groups}") == mistake("\n{groups}")
   expect mistake("delay 31m for park\n{groups}").starts_with("t:1: error: `31m` isn't")
 }
+
+const missing = "an item is missing from this line's list"
+
+test "a list with nothing in it, or nothing after a comma, is missing an item" {
+  expect mistake_in(each("for", "for park,", "on fri,")) == "t:3: error: {missing}"
+  expect mistake(each("delay 3m for\ngroups park", "groups park,")) == "t:1: error: {missing}"
+}

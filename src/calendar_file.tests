@@ -370,3 +370,20 @@ test "a list with nothing in it, or nothing after a comma, is missing an item" {
   expect mistake_in(each("for", "for park,", "on fri,")) == "t:3: error: {missing}"
   expect mistake(each("delay 3m for\ngroups park", "groups park,")) == "t:1: error: {missing}"
 }
+
+test "any list with an empty item is refused for that, whatever its other items are" {
+  (start, item) = each(
+    ("groups", "quay"),
+    ("delay 3m for", "park"),
+    ("calendar c layer 1\nfor", "park"),
+    ("calendar c layer 1\non", "fri"),
+    ("calendar c layer 1\nduring", "1 may"),
+    ("calendar c layer 1\nexcept", "2027-05-01"),
+  )
+
+  var list = List<Text>()
+  for _ in 0..each(1..=3) { list.push(each(item, "", " \t", "not right")) }
+  error = mistake("groups park\n{start} {list.join(",")} # note\n12:00 to 12:00 at 0%")
+  expect (error == "t:{start.lines().size + 1}: error: {missing}")
+    == list.any(written => written.is_blank())
+}

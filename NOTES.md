@@ -49,8 +49,9 @@ None.
   one whose sunrise only comes after its closing noon is refused.
 - Reading stops at the first mistake in a file. If the only `location` is misplaced, that's the
   mistake, and a rule above it that follows the sun isn't one.
-- A stray character in a `groups` line, or a name there that isn't one word, may be all that hides a
-  group. So it's reported in place of an undeclared group in an earlier `delay` line.
+- A stray character in a `groups` line, or a name there that's missing or isn't one word, may be all
+  that hides a group. So it's reported in place of an undeclared group in an earlier `delay` line.
+- A missing item is reported before anything else that's wrong in its list.
 - One `delay` line may name a group twice, as a `for` line may. "Earlier" goes by file on the command
   line, then by line.
 - If the lamps are due to go off, or the night ends, by the time that a wait is over, they don't come

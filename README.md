@@ -75,6 +75,7 @@ Saturday morning.
   a date or a range of either, as in `on Friday, 24 December`, is a mistake. Leave out the weekday or, to
   mean both, put them on separate lines.
 - `for`, `on`, `during` and `except` go above a calendar's rules. Repeat one to add to its list.
+- No list may be empty or have an empty item, as in `for park,`.
 - Times go from `00:00` to `23:59`. A rule can't cross noon, so the daylight hours take two rules.
   `12:00 to 12:00` is the whole night.
 - An amount of time is written as `20m` or `1h30m`, in a rule, a `delay` line or a clock file. One with a

@@ -125,7 +125,7 @@ fn add_delay(
   claim if succeeds {
     line.words() is [_, word, ..] and every name: Text {
       delays.get(name)
-        == if any item in items(for_part(line)) { item == name } {
+        == if any item in split_list(for_part(line)) { item == name } {
           parse_delay(word)
         } else {
           (old delays).get(name)
@@ -175,7 +175,7 @@ fn undeclared(name: Str, line: Line) -> Mistake {
 }
 
 fn check_name(kind: Str, name: Str, line: Line) {
-  if name.is_empty() or name.chars.any(c => c.is_space() or c.is_unsafe_to_print()) {
+  if name.chars.any(c => c.is_space() or c.is_unsafe_to_print()) {
     fail line.mistake("a {kind}'s name has to be one word, which `{name}` isn't")
   }
 }
@@ -209,7 +209,7 @@ spec fn lists_nights(lines: [Line], word: Str, nights: Nights) -> Bool {
 
 spec fn lists_group(lines: [Line], name: Text) -> Bool {
   any line in lines {
-    keyword(line) == "for" and any item in items(line) { item == name }
+    keyword(line) == "for" and any item in split_list(line) { item == name }
   }
 }
 
@@ -267,7 +267,7 @@ fn parse_body(
         invariant every group: Text {
           calendar.groups.has(group)
             == (lists_group(lines[..done], group)
-              or any item in items(line)[..at] { item == group })
+              or any item in split_list(line)[..at] { item == group })
         }
 
         if not groups.has(name) { fail undeclared(name, line) }
@@ -354,8 +354,17 @@ fn after_first_word(text: Str) -> Str {
   text[word.size..].trim()
 }
 
-// Returns what follows the keyword, split at commas. There's always an item, though it may be
-// empty.
+// Returns the items of a line's list. There's always one, and none is empty.
 fn items(line: Line) -> List<Str> {
+  list = split_list(line)
+  if list.has("") {
+    fail line.mistake("an item is missing from this line's list")
+  }
+
+  list
+}
+
+// Returns what follows the keyword, split at commas.
+fn split_list(line: Line) -> List<Str> {
   line.text[keyword(line).size..].split(',').map(item => item.trim())
 }

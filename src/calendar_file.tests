@@ -131,8 +131,6 @@ test "mistakes in a rule" {
 
 test "mistakes in the groups and nights" {
   expect mistake_in("for prak") == "t:3: error: no `groups` line declares `prak`"
-  expect mistake_in("for") == "t:3: error: no `groups` line declares ``"
-  expect mistake_in("on fri,").starts_with("t:3: error: ``: expected nights such as")
   expect mistake_in("except 2027-01-02 to 2027-01-01")
     == "t:3: error: `2027-01-02 to 2027-01-01`: the range ends before it starts"
   (word, list) = each(("for", "park"), ("on", "sat"), ("during", "1 may"), ("except", "sun"))
@@ -154,8 +152,8 @@ test "mistakes in declarations" {
     == "t:1: error: expected a line such as `calendar weekend layer 2`"
 }
 
-test "a name can't be empty, or hide a space or a control character" {
-  name = each("", "a\u{2003}b", "a\u{1b}b", "a\u{202e}b")
+test "a name can't hide a space or a control character" {
+  name = each("a\u{2003}b", "a\u{1b}b", "a\u{202e}b")
   expect mistake("groups park,{name}")
     == "t:1: error: a group's name has to be one word, which `{name}` isn't"
   expect mistake("groups park,a\u{a0}b").starts_with("t:1: error: this line has a no-break space")

@@ -878,3 +878,23 @@ test "a byte-order mark, a pasted comment, and weekdays that are plainly apart f
       2027-12-25T12:00+00:00 end
     """))
 }
+
+test "a slip above a `groups` line is blamed, and not a line that uses its groups" with scenarios {
+  base = "calendar base layer 1\n  12:00 to 12:00 at 50%\n"
+  (other, top, line) = each(
+    ("", "delay 3m for park\ndelay6m for ring-road\ngroups park, ring-road", 2),
+    ("delay 3m for park\n", "Town lamps 2027\ngroups park", 1),
+    ("calendar bats layer 2\nfor park\n02:00 to 04:00 at 5%", "Town lamps 2027\ngroups park", 1),
+  )
+
+  with_tool(() => {
+    scenarios.write_file("other.lamps", other)
+    scenarios.write_file("town.lamps", "{top}\n{base}")
+    for files in ["other.lamps town.lamps", "town.lamps other.lamps"] {
+      expect run_night(files, "2027-10-30") == refused(
+        1,
+        "town.lamps:{line}: error: expected a line such as `calendar weekend layer 2`",
+      )
+    }
+  })
+}

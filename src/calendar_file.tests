@@ -2,8 +2,10 @@ import time { Date }
 
 fn town(text: Str) -> Town { parse([Source { name: "t", text }]) }
 
-fn mistake(text: Str) -> Text {
-  _ = town(text) catch e { return e.text() }
+fn mistake(text: Str) -> Text { mistake_among([Source { name: "t", text }]) }
+
+fn mistake_among(files: [Source]) -> Text {
+  _ = parse(files) catch e { return e.text() }
   "accepted"
 }
 
@@ -384,4 +386,56 @@ test "any list with an empty item is refused for that, whatever its other items 
   error = mistake("groups park\n{start} {list.join(",")} # note\n12:00 to 12:00 at 0%")
   expect (error == "t:{start.lines().size + 1}: error: {missing}")
     == list.any(written => written.is_blank())
+}
+
+test "if any `groups` line names a group, using that group never changes the error" {
+  rule = "12:00 to 12:00 at 0%"
+  above = each(
+    "",
+    "Town lamps",
+    "delay6m for quay",
+    "locaton 51N 0W",
+    rule,
+    "calendar",
+    "calendar c layer 1",
+    "calendar c layer 1\n{rule}",
+  )
+  (name, groups) = each(
+    ("park", "groups park"),
+    ("park", "groups quay,park # new"),
+    ("park", "groups quay,, park,"),
+    ("park", "groups quay park"),
+    ("park", "groups park# new"),
+    ("park", "groups\u{a0}park"),
+    ("park", "groups park\u{2003}"),
+    ("park", "groups \u{200e}park"),
+    ("park", "\u{feff}groups pa\u{ad}rk"),
+    ("high street", "groups quay, high street"),
+  )
+
+  // Each has a line that uses the group, and then the same without that line.
+  (with_use, without) = each(
+    ("delay 3m for {name}", ""),
+    ("calendar u layer 2\nfor {name}\n{rule}", "calendar u layer 2\n\n{rule}"),
+  )
+
+  declares = Source { name: "d", text: "{above}\n{groups}" }
+  errors = [with_use, without].map(text => {
+    uses = Source { name: "u", text }
+    [
+      mistake("{text}\n{declares.text}"),
+      mistake_among([uses, declares]),
+      mistake_among([declares, uses]),
+    ]
+  })
+
+  expect errors[0] == errors[1]
+  if above != "" { expect not errors[0].has("accepted") }
+}
+
+test "a group that no `groups` line names is still undeclared, above a misplaced one" {
+  name = each("prak", "par", "groups", "note", "park quay")
+  below = "Town lamps\ngroups park, quay # note"
+  expect mistake(each("\ndelay 3m for {name}\n{below}", "calendar c layer 1\nfor {name}\n{below}"))
+    == "t:2: error: no `groups` line declares `{name}`"
 }

@@ -49,6 +49,10 @@ None.
   one whose sunrise only comes after its closing noon is refused.
 - Reading stops at the first mistake in a file. If the only `location` is misplaced, that's the
   mistake, and a rule above it that follows the sun isn't one.
+- A misplaced `groups` line still names its groups, even if it has stray characters or lacks a comma.
+  The error is for that line, or for the slip above it.
+- The `groups`, `location` and `delay` lines at the top of every file are read before any calendar, so a
+  mistake in one is reported first.
 - A stray character in a `groups` line, or a name there that's missing or isn't one word, may be all
   that hides a group. So it's reported in place of an undeclared group in an earlier `delay` line.
 - A missing item is reported before anything else that's wrong in its list.

@@ -274,6 +274,7 @@ These are only tested:
 - That the groups, calendars, location, delays and clock changes which were read all reach the compiler,
   unchanged and in order.
 - Which mistakes in a file are refused, and that a right file isn't.
+- Which line an error blames, and that a group is never called undeclared if a `groups` line names it.
 - When the sun sets and rises in a night. Ten sunsets and sunrises are compared with times worked out
   by NOAA's steps, and the search is compared with one that looks at every minute.
 - That mistakes in the files are reported before a night that isn't covered, that before one without a

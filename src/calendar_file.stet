@@ -11,6 +11,7 @@ import ./sun { Location }
 // Each file may use the groups and the location of any other, so their order doesn't matter.
 pub fn parse(sources: [Source]) -> Town {
   (groups, location, delays) = parse_headings(sources)
+  named = named_groups(sources)
 
   // A misplaced `location` counts too, so that it's the mistake, and not some rule above it.
   has_location = sources.any(source => source.lines().any(line => keyword(line) == "location"))
@@ -22,7 +23,7 @@ pub fn parse(sources: [Source]) -> Town {
       if end < lines.size and keyword(lines[end]) != "calendar" { continue }
       header = parse_header(lines[start])
       declare(edit names, "calendar", header.name, lines[start])
-      calendar = parse_body(header, lines[start + 1..end], groups, has_location)
+      calendar = parse_body(header, lines[start + 1..end], named, has_location)
       if calendar.rules.is_empty() { fail lines[start].mistake("this calendar has no rules") }
       calendars.push(calendar)
       start = end
@@ -62,23 +63,38 @@ fn parse_headings(sources: [Source]) -> (Map<Text, Text>, Location?, Map<Text, D
   (groups, location, delays)
 }
 
-// A `delay` line may name a group that's declared later. This fails if a mistake may be hiding one.
+// A `delay` line may name a group that's declared later. This fails if a mistake at the top of a
+// file may be hiding one.
 fn look_ahead_for_groups(sources: [Source]) -> Set<Text> {
-  var groups = Set<Text>()
   for source in sources {
     for line in source.lines() {
       if keyword(line) == "calendar" { break }
       if keyword(line) is "location" | "delay" { continue }
       line.check_characters()
       if keyword(line) != "groups" { break }
-      for name in items(line) {
-        check_name("group", name, line)
-        groups.add(name)
+      for name in items(line) { check_name("group", name, line) }
+    }
+  }
+
+  named_groups(sources)
+}
+
+// A misplaced or damaged `groups` line counts too, so that it's the mistake, and not some line that
+// uses its groups. If the files have no mistake, these are just the groups that they declare.
+fn named_groups(sources: [Source]) -> Set<Text> {
+  var names = Set<Text>()
+  for source in sources {
+    for line in source.lines() {
+      text = line.without_strays()
+      if text.words().first() != "groups" { continue }
+      for item in split_list(Line { ..line, text }) {
+        names.add(item)
+        for word in item.char_list().split_where(breaks_name) { names.add(Text.from_chars(word)) }
       }
     }
   }
 
-  groups
+  names
 }
 
 // `groups` lines are only read at the top of a file, where they can't be mistaken for `for`.
@@ -174,8 +190,10 @@ fn undeclared(name: Str, line: Line) -> Mistake {
   line.mistake("no `groups` line declares `{name}`")
 }
 
+fn breaks_name(c: Char) -> Bool { c.is_space() or c.is_unsafe_to_print() }
+
 fn check_name(kind: Str, name: Str, line: Line) {
-  if name.chars.any(c => c.is_space() or c.is_unsafe_to_print()) {
+  if name.chars.any(breaks_name) {
     fail line.mistake("a {kind}'s name has to be one word, which `{name}` isn't")
   }
 }
@@ -236,12 +254,7 @@ spec fn has_rules_of(calendar: Calendar, header: Header, lines: [Line]) -> Bool 
     }
 }
 
-fn parse_body(
-  header: Header,
-  lines: [Line],
-  groups: Map<Text, Text>,
-  has_location: Bool,
-) -> Calendar {
+fn parse_body(header: Header, lines: [Line], groups: Set<Text>, has_location: Bool) -> Calendar {
   claim if succeeds {
     has_limits_of(result, lines) and has_rules_of(result, header, lines)
   }

@@ -44,10 +44,10 @@ fn comment_start(line: Str) -> Size {
 }
 
 // Outside a comment, these would mislead whoever reads the line.
-table Stray      | characters: Str {
-  no_break_space | "\u{a0}\u{202f}"
-  invisible      | "\u{ad}\u{200b}\u{2060}\u{feff}"
-  hash           | "#"
+table Stray      | characters: Str                  | taken_as: Str {
+  no_break_space | "\u{a0}\u{202f}"                 | " "
+  invisible      | "\u{ad}\u{200b}\u{2060}\u{feff}" | ""
+  hash           | "#"                              | " "
 }
 
 fn Stray.has(self, c: Char) -> Bool { @characters.chars.has(c) }
@@ -69,6 +69,16 @@ pub fn Line.check_characters(self) {
   messages =
     Stray.all.filter_map(stray => stray.message(try @text.chars.first_where(c => stray.has(c))))
   if not messages.is_empty() { fail @mistake(messages.join("; ")) }
+}
+
+// Returns the words that a reader would see, even in a line that `check_characters` refuses.
+pub fn Line.without_strays(self) -> Text {
+  var text = copy @text
+  for stray in Stray.all {
+    for c in stray.characters.chars { text = text.replace("{c}", stray.taken_as) }
+  }
+
+  text
 }
 
 pub fn Line.words(self) -> List<Str> { @text.words().list() }

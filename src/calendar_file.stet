@@ -10,8 +10,10 @@ import ./sun { Location }
 
 // Each file may use the groups and the location of any other, so their order doesn't matter.
 pub fn parse(sources: [Source]) -> Town {
-  (groups, location, delays) = parse_headings(sources)
-  named = named_groups(sources)
+  // If this fails, so does `parse_headings`, which finds whichever mistake comes first.
+  all_groups: Set<Text>? = look_ahead_for_groups(sources) catch Mistake(_) { none }
+  (groups, location, delays) = parse_headings(sources, all_groups)
+  named = all_groups else panic("the headings have no mistake")
 
   // A misplaced `location` counts too, so that it's the mistake, and not some rule above it.
   has_location = sources.any(source => source.lines().any(line => keyword(line) == "location"))
@@ -34,9 +36,10 @@ pub fn parse(sources: [Source]) -> Town {
 }
 
 // Reads the top of every file. Returns where each group is declared, the location and the delays.
-fn parse_headings(sources: [Source]) -> (Map<Text, Text>, Location?, Map<Text, Delay>) {
-  // If this fails, so does the loop below, which finds whichever mistake comes first.
-  all_groups: Set<Text>? = look_ahead_for_groups(sources) catch Mistake(_) { none }
+fn parse_headings(
+  sources: [Source],
+  all_groups: Set<Text>?,
+) -> (Map<Text, Text>, Location?, Map<Text, Delay>) {
   var delays = Map<Text, Delay>(), delayed_at = Map<Text, Text>()
   var groups = Map<Text, Text>(), location: Location? = none, given_at: Text? = none
   for source in sources {

@@ -73,7 +73,7 @@ diff printed piped
 
 # Nor is a standard stream, even if the shell is adding it to a log.
 ln -s /dev/stdout to-stdout
-for stream in /dev/stdout /dev/stderr /dev/fd/1 /dev/fd/2 to-stdout; do
+for stream in /dev/stdout /dev/stderr /dev/fd/1 /dev/fd/2 /proc/self/fd/1 /proc/self/fd/2 to-stdout; do
   echo started > log
   "$PROGRAM" town $night --out $stream >> log 2>&1
   { echo started; cat printed; } | diff - log

@@ -53,8 +53,9 @@ None.
   The error is for that line, or for the slip above it.
 - The `groups`, `location` and `delay` lines at the top of every file are read before any calendar, so a
   mistake in one is reported first.
-- A stray character in a `groups` line, or a name there that's missing or isn't one word, may be all
-  that hides a group. So it's reported in place of an undeclared group in an earlier `delay` line.
+- A stray character in a `groups` line at the top of a file, or a name there that's missing or isn't one
+  word, may be all that hides a group. So it's reported in place of an undeclared group in an earlier
+  `delay` line.
 - A missing item is reported before anything else that's wrong in its list.
 - One `delay` line may name a group twice, as a `for` line may. "Earlier" goes by file on the command
   line, then by line.

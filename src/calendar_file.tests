@@ -364,6 +364,46 @@ test "a `groups` line that can't be read isn't blamed on a delay above it" {
   expect mistake("delay 31m for park\n{groups}").starts_with("t:1: error: `31m` isn't")
 }
 
+test "only a mistake that may hide a group is reported in place of a delay's undeclared one" {
+  (text, may_hide_group) = each(
+    ("groups quay,", true),
+    ("groups high street", true),
+    ("groups quay#", true),
+    ("groups\u{a0}quay", true),
+    ("Town\u{200b} lamps", true),
+    ("calendar c layer 1 # a\rgroups quay", true),
+    ("groups quay, quay", false),
+    ("location 51N#", false),
+    ("delay 3m for park,", false),
+    ("Town lamps", false),
+    ("calendar c#", false),
+    ("calendar c layer 1\ngroups quay#", false),
+  )
+
+  later = Source { name: "b", text }
+  expect mistake_among([Source { name: "a", text: "delay 3m for prak\ngroups park" }, later])
+    == if may_hide_group {
+      mistake_among([later])
+    } else {
+      "a:1: error: no `groups` line declares `prak`"
+    }
+}
+
+test "each file's comments and top are checked in its turn, and all before any calendar" {
+  hiding = "calendar c layer 1 # a\rb"
+  (a, b, place) = each(
+    ("location 91N 0W", hiding, "a:1"),
+    ("location 91N 0W\n{hiding}", "", "a:2"),
+    ("calendar c layer top", hiding, "b:1"),
+    ("calendar c layer top", "groups x\ncalendar d#", "b:2"),
+    ("calendar c#", "location 91N 0W", "a:1"),
+    ("delay 3m for prak\nlocation 91N 0W", "groups x,", "a:2"),
+  )
+
+  expect mistake_among([Source { name: "a", text: a }, Source { name: "b", text: b }])
+    .starts_with("{place}: error: ")
+}
+
 const missing = "an item is missing from this line's list"
 
 test "a list with nothing in it, or nothing after a comma, is missing an item" {

@@ -898,3 +898,120 @@ test "a slip above a `groups` line is blamed, and not a line that uses its group
     }
   })
 }
+
+test "a rule in the skipped hour doesn't run, and does on the next night" with scenarios {
+  calendars = """
+    {park}
+    calendar late layer 2
+      on sat
+      01:30 to 03:00 at 5%
+    calendar patrol layer 3
+      01:10 to 01:50 at 100%
+    """
+
+  expect_run(calendars, uk, "2027-03-27", "2027-03-28", printed("""
+    program park Sat 2027-03-27
+      2027-03-27T12:00+00:00 0%
+      2027-03-27T18:00+00:00 80%
+      2027-03-28T02:00+01:00 5%
+      2027-03-28T03:00+01:00 80%
+      2027-03-28T07:00+01:00 0%
+      2027-03-28T12:00+01:00 end
+    program park Sun 2027-03-28
+      2027-03-28T12:00+01:00 0%
+      2027-03-28T18:00+01:00 80%
+      2027-03-29T01:10+01:00 100%
+      2027-03-29T01:50+01:00 80%
+      2027-03-29T07:00+01:00 0%
+      2027-03-29T12:00+01:00 end
+    """))
+}
+
+test "a wait swallows a level, a short spell and the last minutes of a night" with scenarios {
+  calendars = """
+    groups lane
+    delay 10m for lane
+    calendar off layer 0
+      12:00 to 12:00 at 0%
+    calendar lit layer 1
+      18:00 to 18:05 at 80%
+      18:05 to 22:00 at 40%
+      05:00 to 05:10 at 60%
+      11:55 to 12:00 at 50%
+    """
+
+  expect_run(calendars, uk, "2027-01-08", "2027-01-08", printed("""
+    program lane Fri 2027-01-08
+      2027-01-08T12:00+00:00 0%
+      2027-01-08T18:10+00:00 40%
+      2027-01-08T22:00+00:00 0%
+      2027-01-09T12:00+00:00 end
+    """))
+}
+
+test "errors come night by night, even for a conflict that a higher layer hides" with scenarios {
+  calendars = """
+    groups park, square
+    calendar base layer 1
+      12:00 to 07:00 at 10%
+    calendar day layer 0
+      for square
+      except fri
+      12:00 to 12:00 at 0%
+    calendar market layer 2
+      on fri, sat
+      22:00 to 02:00 at 90%
+    calendar bats layer 2
+      01:00 to 04:00 at 5%
+    calendar works layer 5
+      23:00 to 05:00 at 0%
+    """
+
+  expect_run(calendars, uk, "2027-01-07", "2027-01-09", refused(1, """
+    error: no rule covers 07:00 to 12:00 for park on the night of Thu 2027-01-07
+    error: two rules on layer 2 disagree from 01:00 to 02:00 for park on the night of Fri 2027-01-08
+      town.lamps:10: calendar market: 22:00 to 02:00 at 90%
+      town.lamps:12: calendar bats: 01:00 to 04:00 at 5%
+    error: no rule covers 07:00 to 12:00 for square on the night of Fri 2027-01-08
+    """))
+}
+
+test "which of two mistakes in the calendar files is reported" with scenarios {
+  base = "calendar base layer 1\n  12:00 to 12:00 at 50%"
+  (first, second, error) = each(
+    (
+      "groups park\ncalendar base layer 1\n  12:00 to 12:00 at 500%",
+      "location 91N 0W",
+      "b:1: error: `91N` isn't a latitude from 0 to 90 with N or S, such as 51.53N",
+    ),
+    (
+      "delay 3m for prak\ngroups park\nlocation 91N 0W\n{base}",
+      "",
+      "a:1: error: no `groups` line declares `prak`",
+    ),
+    (
+      "delay 3m for prak",
+      "groups park, high street\n{base}",
+      "b:1: error: a group's name has to be one word, which `high street` isn't",
+    ),
+    (
+      "groups park\n{base}\ncalendar dark layer 2\nsunset to sunrise at 80%\nlocation 51.53N 0.21W",
+      "",
+      "a:6: error: `location` goes at the top of a file, above its calendars",
+    ),
+  )
+
+  with_tool(() => {
+    scenarios.write_file("a", first)
+    scenarios.write_file("b", second)
+    expect run_night("a b", "2027-07-01") == refused(1, error)
+  })
+}
+
+test "--out is refused as an input before any mistake" with scenarios {
+  with_tool(() => {
+    scenarios.write_file("town", "groups park\ncalendar base layer top\n")
+    expect run_night("town --out ./uk", "2027-07-01")
+      == refused(2, "lampcal: --out is one of the inputs (see --help)")
+  })
+}

@@ -1,4 +1,6 @@
 // Reads the calendar language, and stops at the first mistake.
+part declarations
+
 import ./calendar { Calendar, Town, WrittenRule }
 import ./dates { Nights, is_weekday, parse_nights }
 import ./hours { Amount, Event, Hours, HoursError, Time }
@@ -10,21 +12,21 @@ import ./sun { Location }
 
 // Each file may use the groups and the location of any other, so their order doesn't matter.
 pub fn parse(sources: [Source]) -> Town {
-  // If this fails, so does `parse_headings`, which finds whichever mistake comes first.
+  // If this fails, so does `Declarations.of`, which finds whichever mistake comes first.
   all_groups: Set<Text>? = look_ahead_for_groups(sources) catch Mistake(_) { none }
-  (groups, location, delays) = parse_headings(sources, all_groups)
+  declared = Declarations.of(sources, all_groups)
   named = all_groups else panic("the headings have no mistake")
 
   // A misplaced `location` counts too, so that it's the mistake, and not some rule above it.
   has_location = sources.any(source => source.lines().any(line => keyword(line) == "location"))
-  var calendars = List<Calendar>(), names = Map<Text, Text>()
+  var calendars = List<Calendar>(), names = Names {}
   for source in sources {
     lines = source.lines()
     var start = heading_size(lines)
     for end in start + 1..=lines.size {
       if end < lines.size and keyword(lines[end]) != "calendar" { continue }
       header = parse_header(lines[start])
-      declare(edit names, "calendar", header.name, lines[start])
+      names.declare("calendar", header.name, lines[start])
       calendar = parse_body(header, lines[start + 1..end], named, has_location)
       if calendar.rules.is_empty() { fail lines[start].mistake("this calendar has no rules") }
       calendars.push(calendar)
@@ -32,38 +34,7 @@ pub fn parse(sources: [Source]) -> Town {
     }
   }
 
-  Town { groups: groups.keys(), location, delays, calendars }
-}
-
-// Reads the top of every file. Returns where each group is declared, the location and the delays.
-fn parse_headings(
-  sources: [Source],
-  all_groups: Set<Text>?,
-) -> (Map<Text, Text>, Location?, Map<Text, Delay>) {
-  var delays = Map<Text, Delay>(), delayed_at = Map<Text, Text>()
-  var groups = Map<Text, Text>(), location: Location? = none, given_at: Text? = none
-  for source in sources {
-    lines = source.lines()
-    for line in lines {
-      // This comes first, since such a character may be all that hides a `groups` line.
-      line.check_characters()
-      match keyword(line) {
-        "groups" => for name in items(line) { declare(edit groups, "group", name, line) }
-        "location" => {
-          if given_at is some(place) {
-            fail line.mistake("the location is already given at {place}")
-          }
-
-          location = parse_location(line)
-          given_at = line.place
-        }
-        "delay" => add_delay(edit delays, edit delayed_at, line, all_groups)
-        else => break
-      }
-    }
-  }
-
-  (groups, location, delays)
+  declared.town_with(calendars)
 }
 
 // A `delay` line may name a group that's declared later. This fails if a mistake at the top of a
@@ -105,90 +76,6 @@ fn heading_size(lines: [Line]) -> Size {
   lines.find_where(line => keyword(line) is not "groups" | "location" | "delay") else lines.size
 }
 
-fn parse_location(line: Line) -> Location {
-  [_, north, east] =
-    line.words() else fail line.mistake("expected a line such as `location 51.53N 0.21W`")
-
-  latitude = parse_degrees(north, 90, "N", "S")
-    else fail line.mistake("`{north}` isn't a latitude from 0 to 90 with N or S, such as 51.53N")
-
-  longitude = parse_degrees(east, 180, "E", "W")
-    else fail line.mistake("`{east}` isn't a longitude from 0 to 180 with E or W, such as 0.21W")
-
-  Location { latitude, longitude }
-}
-
-fn parse_degrees(word: Str, limit: Int, positive: Str, negative: Str) -> F64? {
-  if word.strip_suffix(negative) is some(number) { return -(try parse_decimal(number, limit)) }
-  parse_decimal(try word.strip_suffix(positive), limit)
-}
-
-// Reads a number such as 51 or 51.53. The limit is tested on the digits, before they're rounded.
-fn parse_decimal(number: Str, limit: Int) -> F64? {
-  (whole_digits, after_point) = number.cut('.')
-  whole = try whole_digits.parse_digits(10)
-  fraction = after_point else "0"
-  if fraction.is_empty() or not fraction.bytes.all(byte => byte.is_digit()) { return none }
-  if whole > limit or whole == limit and fraction.bytes.any(byte => byte != '0') { return none }
-  number.to_float()
-}
-
-// `places` says where each group was given its delay. `groups` is none if they aren't all known.
-fn add_delay(
-  edit delays: Map<Text, Delay>,
-  edit places: Map<Text, Text>,
-  line: Line,
-  groups: Set<Text>?,
-) {
-  // Each group that the line lists gets its amount, and no other group's delay changes.
-  claim if succeeds {
-    line.words() is [_, word, ..] and every name: Text {
-      delays.get(name)
-        == if any item in split_list(for_part(line)) { item == name } {
-          parse_delay(word)
-        } else {
-          (old delays).get(name)
-        }
-    }
-  }
-
-  [_, amount, "for", ..] =
-    line.words() else fail line.mistake("expected a line such as `delay 3m for park`")
-
-  delay = parse_delay(amount)
-    else fail line.wrong_amount(amount, "isn't a number of whole minutes from 1m to 30m")
-
-  list = for_part(line)
-  names = items(list)
-  for name in names {
-    if groups is some(declared) and not declared.has(name) { fail undeclared(name, line) }
-    if places.get(name) is some(place) {
-      fail line.mistake("the group `{name}` already has a delay at {place}")
-    }
-  }
-
-  for done, name in names {
-    invariant every group: Text {
-      delays.get(group)
-        == if any item in names[..done] { item == group } {
-          some(delay)
-        } else {
-          (old delays).get(group)
-        }
-    }
-
-    delays[name] = delay
-    places[name] = line.place
-  }
-}
-
-// What follows a `delay` line's amount is written as a calendar's `for` line.
-fn for_part(line: Line) -> Line {
-  Line { ..line, text: after_first_word(after_first_word(line.text)) }
-}
-
-fn parse_delay(word: Str) -> Delay? { Delay.of(try parse_minutes(word)) }
-
 fn undeclared(name: Str, line: Line) -> Mistake {
   line.mistake("no `groups` line declares `{name}`")
 }
@@ -201,14 +88,19 @@ fn check_name(kind: Str, name: Str, line: Line) {
   }
 }
 
-fn declare(edit places: Map<Text, Text>, kind: Str, name: Str, line: Line) {
+// The groups or the calendars that have been declared, in order, with the place of each.
+type Names { places: Map<Text, Text> = Map() }
+
+fn Names.declare(edit self, kind: Str, name: Str, line: Line) {
   check_name(kind, name, line)
-  if places.get(name) is some(place) {
+  if @places.get(name) is some(place) {
     fail line.mistake("the {kind} `{name}` is already declared at {place}")
   }
 
-  places[name] = line.place
+  @places[name] = line.place
 }
+
+fn Names.list(self) -> List<Text> { @places.keys() }
 
 data Header { name: Str, layer: Int }
 

@@ -1,5 +1,5 @@
 // Reads the calendar language, and stops at the first mistake.
-part declarations
+part sections, declarations
 
 import ./calendar { Calendar, Town, WrittenRule }
 import ./dates { Nights, is_weekday, parse_nights }
@@ -10,70 +10,37 @@ import ./program { Delay }
 import ./source { Line, Mistake, Source }
 import ./sun { Location }
 
-// Each file may use the groups and the location of any other, so their order doesn't matter.
+// Each file may use the groups and the location of any other, so their order doesn't matter, except
+// to which mistake is reported. That's the first one in this order:
+// 1. File by file: a comment that hides lines, a mistake at the top, and a stray character in the
+//    line that ends the top.
+// 2. File by file: a mistake in a calendar.
+// The mentions are gathered first, so that a line isn't blamed for using a group or the location if
+// the fault may lie in the line that was meant to declare it.
 pub fn parse(sources: [Source]) -> Town {
-  // If this fails, so does `Declarations.of`, which finds whichever mistake comes first.
-  all_groups: Set<Text>? = look_ahead_for_groups(sources) catch Mistake(_) { none }
-  declared = Declarations.of(sources, all_groups)
-  named = all_groups else panic("the headings have no mistake")
+  files = sources.map(source => Sections.of(source))
+  mentions = Mentions.of(files)
+  declared = Declarations.of(files, mentions)
+  declared.town_with(parse_calendars(files, mentions))
+}
 
-  // A misplaced `location` counts too, so that it's the mistake, and not some rule above it.
-  has_location = sources.any(source => source.lines().any(line => keyword(line) == "location"))
+fn parse_calendars(files: [Sections], mentions: Mentions) -> List<Calendar> {
   var calendars = List<Calendar>(), names = Names {}
-  for source in sources {
-    lines = source.lines()
-    var start = heading_size(lines)
-    for end in start + 1..=lines.size {
+  for file in files {
+    lines = file.below
+    var start = 0
+    for end in 1..=lines.size {
       if end < lines.size and keyword(lines[end]) != "calendar" { continue }
       header = parse_header(lines[start])
       names.declare("calendar", header.name, lines[start])
-      calendar = parse_body(header, lines[start + 1..end], named, has_location)
+      calendar = parse_body(header, lines[start + 1..end], mentions)
       if calendar.rules.is_empty() { fail lines[start].mistake("this calendar has no rules") }
       calendars.push(calendar)
       start = end
     }
   }
 
-  declared.town_with(calendars)
-}
-
-// A `delay` line may name a group that's declared later. This fails if a mistake at the top of a
-// file may be hiding one.
-fn look_ahead_for_groups(sources: [Source]) -> Set<Text> {
-  for source in sources {
-    for line in source.lines() {
-      if keyword(line) == "calendar" { break }
-      if keyword(line) is "location" | "delay" { continue }
-      line.check_characters()
-      if keyword(line) != "groups" { break }
-      for name in items(line) { check_name("group", name, line) }
-    }
-  }
-
-  named_groups(sources)
-}
-
-// A misplaced or damaged `groups` line counts too, so that it's the mistake, and not some line that
-// uses its groups. If the files have no mistake, these are just the groups that they declare.
-fn named_groups(sources: [Source]) -> Set<Text> {
-  var names = Set<Text>()
-  for source in sources {
-    for line in source.lines() {
-      text = line.without_strays()
-      if text.words().first() != "groups" { continue }
-      for item in split_list(Line { ..line, text }) {
-        names.add(item)
-        for word in item.char_list().split_where(breaks_name) { names.add(Text.from_chars(word)) }
-      }
-    }
-  }
-
-  names
-}
-
-// `groups` lines are only read at the top of a file, where they can't be mistaken for `for`.
-fn heading_size(lines: [Line]) -> Size {
-  lines.find_where(line => keyword(line) is not "groups" | "location" | "delay") else lines.size
+  calendars
 }
 
 fn undeclared(name: Str, line: Line) -> Mistake {
@@ -82,17 +49,16 @@ fn undeclared(name: Str, line: Line) -> Mistake {
 
 fn breaks_name(c: Char) -> Bool { c.is_space() or c.is_unsafe_to_print() }
 
-fn check_name(kind: Str, name: Str, line: Line) {
-  if name.chars.any(breaks_name) {
-    fail line.mistake("a {kind}'s name has to be one word, which `{name}` isn't")
-  }
-}
+fn is_one_word(name: Str) -> Bool { not name.chars.any(breaks_name) }
 
 // The groups or the calendars that have been declared, in order, with the place of each.
 type Names { places: Map<Text, Text> = Map() }
 
 fn Names.declare(edit self, kind: Str, name: Str, line: Line) {
-  check_name(kind, name, line)
+  if not is_one_word(name) {
+    fail line.mistake("a {kind}'s name has to be one word, which `{name}` isn't")
+  }
+
   if @places.get(name) is some(place) {
     fail line.mistake("the {kind} `{name}` is already declared at {place}")
   }
@@ -149,7 +115,7 @@ spec fn has_rules_of(calendar: Calendar, header: Header, lines: [Line]) -> Bool 
     }
 }
 
-fn parse_body(header: Header, lines: [Line], groups: Set<Text>, has_location: Bool) -> Calendar {
+fn parse_body(header: Header, lines: [Line], mentions: Mentions) -> Calendar {
   claim if succeeds {
     has_limits_of(result, lines) and has_rules_of(result, header, lines)
   }
@@ -178,7 +144,7 @@ fn parse_body(header: Header, lines: [Line], groups: Set<Text>, has_location: Bo
               or any item in split_list(line)[..at] { item == group })
         }
 
-        if not groups.has(name) { fail undeclared(name, line) }
+        if not mentions.groups.has(name) { fail undeclared(name, line) }
         calendar.groups.add(name)
       }
       "on" => calendar.on.append(parse_night_list(line))
@@ -186,7 +152,7 @@ fn parse_body(header: Header, lines: [Line], groups: Set<Text>, has_location: Bo
       "except" => calendar.except.append(parse_night_list(line))
       else => {
         rule = parse_rule(header, line)
-        if rule.hours.follows_sun() and not has_location {
+        if rule.hours.follows_sun() and not mentions.has_location {
           fail line.mistake(
             "this rule follows the sun, so a file needs a line such as `location 51.53N 0.21W` at its top"
           )

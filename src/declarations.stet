@@ -10,23 +10,36 @@ type Declarations {
 // Something that can only be given once, and the place of the line that gave it.
 data Given<T> { value: T, place: Text }
 
-// Reads the top of every file.
-fn Declarations.of(sources: [Source], all_groups: Set<Text>?) -> Declarations {
+fn Declarations.of(files: [Sections], mentions: Mentions) -> Declarations {
+  // Whatever may hide a group is a mistake, so no run succeeds with a delay's groups unchecked.
+  claim if succeeds {
+    every file in files { not file.may_hide_group() }
+  }
+
   var declared = Declarations {}
-  for source in sources {
-    for line in source.lines() {
-      // This comes first, since such a character may be all that hides a `groups` line.
-      line.check_characters()
-      match keyword(line) {
-        "groups" => for name in items(line) { declared.groups.declare("group", name, line) }
-        "location" => declared.set_location(line)
-        "delay" => declared.add_delay(line, all_groups)
-        else => break
-      }
+  for file in files { declared.add_top(file, mentions) }
+  declared
+}
+
+fn Declarations.add_top(edit self, file: Sections, mentions: Mentions) {
+  claim if succeeds { not file.may_hide_group() }
+
+  if file.mistake is some(mistake) { fail mistake }
+  for done, TopLine { kind, line } in file.top {
+    invariant every past in file.top[..done] {
+      if past.kind == :groups { lists_only_names(past.line) }
+    }
+
+    line.check_characters()
+    match kind {
+      :groups => @add_groups(line)
+      :location => @set_location(line)
+      :delay => @add_delay(line, mentions)
     }
   }
 
-  declared
+  // A stray character may be all that keeps this line out of the top.
+  if file.below.first() is some(line) { line.check_characters() }
 }
 
 fn Declarations.town_with(self, take calendars: List<Calendar>) -> Town {
@@ -35,6 +48,14 @@ fn Declarations.town_with(self, take calendars: List<Calendar>) -> Town {
   var delays = Map<Text, Delay>()
   for group, given in @delays { delays[group] = given.value }
   Town { groups: @groups.list(), location: @location?.value, delays, calendars }
+}
+
+fn Declarations.add_groups(edit self, line: Line) {
+  claim if succeeds {
+    every name in split_list(line) { name != "" and is_one_word(name) }
+  }
+
+  for name in items(line) { @groups.declare("group", name, line) }
 }
 
 fn Declarations.set_location(edit self, line: Line) {
@@ -73,8 +94,8 @@ fn parse_decimal(number: Str, limit: Int) -> F64? {
   number.to_float()
 }
 
-// `groups` is none if they aren't all known.
-fn Declarations.add_delay(edit self, line: Line, groups: Set<Text>?) {
+// The line may name a group that's declared further on.
+fn Declarations.add_delay(edit self, line: Line, mentions: Mentions) {
   // Each group that the line lists gets its amount, and no other group's delay changes.
   claim if succeeds {
     line.words() is [_, word, ..] and every name: Text {
@@ -96,7 +117,10 @@ fn Declarations.add_delay(edit self, line: Line, groups: Set<Text>?) {
   list = for_part(line)
   names = items(list)
   for name in names {
-    if groups is some(declared) and not declared.has(name) { fail undeclared(name, line) }
+    if not mentions.groups.has(name) and not mentions.may_lack_groups {
+      fail undeclared(name, line)
+    }
+
     if @delays.get(name) is some(earlier) {
       fail line.mistake("the group `{name}` already has a delay at {earlier.place}")
     }

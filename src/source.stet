@@ -66,10 +66,13 @@ fn Stray.message(self, first: Char) -> Text {
 // Refuses a line with a stray character. A parser calls this as it comes to each line, so that a
 // mistake higher up the file is still the one that's reported.
 pub fn Line.check_characters(self) {
-  messages =
-    Stray.all.filter_map(stray => stray.message(try @text.chars.first_where(c => stray.has(c))))
-  if not messages.is_empty() { fail @mistake(messages.join("; ")) }
+  if not @has_stray() { return }
+  fail @mistake(Stray.all.filter_map(stray => stray.message(try @first_of(stray))).join("; "))
 }
+
+pub fn Line.has_stray(self) -> Bool { Stray.all.any(stray => @first_of(stray) is not none) }
+
+fn Line.first_of(self, stray: Stray) -> Char? { @text.chars.first_where(c => stray.has(c)) }
 
 // Returns the words that a reader would see, even in a line that `check_characters` refuses.
 pub fn Line.without_strays(self) -> Text {

@@ -5,28 +5,15 @@ part proofs/conflicts
 import time { Date }
 import ./almanac { Almanac }
 import ./calendar { Calendar, Town, WrittenRule }
-import ./night { Span }
+import ./sighting { Sighting }
 import ./timetable { Timetable, first_overlap, is_timetable_of, timetable_for }
 
-// Two rules that give one layer different levels throughout `span`, with the first night and group
-// for which they do.
-pub data Conflict { first: WrittenRule, second: WrittenRule, span: Span, night: Date, group: Text }
-
-type Found = Map<(WrittenRule, WrittenRule), Conflict>
-
-pub spec fn Conflict.is_real(self, town: Town, almanac: Almanac, nights: [Date]) -> Bool {
-  town.groups.has(@group)
-    and nights.has(@night)
-    and town.rules_for(@group, @night).has(@first)
-    and town.rules_for(@group, @night).has(@second)
-    and almanac.disagree_during(@first, @second, @night, @span)
-    and town.has_in_order(@first, @second)
-}
+type Found = Map<(WrittenRule, WrittenRule), Sighting>
 
 // Each pair of these rules that disagree on this night is among the conflicts, one way round or the
 // other.
 pub spec fn name_all(
-  conflicts: [Conflict],
+  conflicts: [Sighting],
   rules: [WrittenRule],
   almanac: Almanac,
   night: Date,
@@ -34,17 +21,17 @@ pub spec fn name_all(
   every a in rules {
     every b in rules {
       if almanac.disagree_on(a, b, night) {
-        any conflict in conflicts {
-          conflict.first == a and conflict.second == b
-            or conflict.first == b and conflict.second == a
-        }
+        any conflict in conflicts { conflict.names(a, b) or conflict.names(b, a) }
       }
     }
   }
 }
 
-pub fn find_conflicts(town: Town, almanac: Almanac, nights: [Date]) -> List<Conflict> {
-  claim every conflict in result { conflict.is_real(town, almanac, nights) }
+pub fn find_conflicts(town: Town, almanac: Almanac, nights: [Date]) -> List<Sighting> {
+  claim every conflict in result {
+    conflict.is_real(town, almanac, nights) and conflict.keeps_order_of(town)
+  }
+
   claim every night in nights {
     every group in town.groups {
       name_all(result, town.rules_for(group, night), almanac, night)
@@ -219,13 +206,14 @@ fn compare(
   claim every key, _ in old found { found.has(key) }
   claim every key, conflict in found {
     (old found).get(key) == conflict
-      or key == (conflict.first, conflict.second)
+      or conflict.problem is :conflict(first, second, span)
+        and key == (first, second)
         and is_shared(conflict.night, calendars[earlier], calendars[later], nights)
         and conflict.group == group
-        and calendars[earlier].rules.has(conflict.first)
-        and calendars[later].rules.has(conflict.second)
-        and almanac.disagree_during(conflict.first, conflict.second, conflict.night, conflict.span)
-        and town.has_in_order(conflict.first, conflict.second)
+        and calendars[earlier].rules.has(first)
+        and calendars[later].rules.has(second)
+        and almanac.disagree_during(first, second, conflict.night, span)
+        and town.has_in_order(first, second)
   }
 
   first_night =
@@ -269,7 +257,7 @@ fn compare(
 
       span = almanac.clash(first, second, night) else continue
       _ = found.get_or_insert_by((first, second), () => {
-        Conflict { first, second, span, night, group }
+        Sighting { problem: :conflict(first, second, span), night, group }
       })
     }
   }

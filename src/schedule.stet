@@ -4,11 +4,11 @@ part proofs/schedule
 import time { Date }
 import ./almanac { Almanac }
 import ./calendar { Calendar, Town, WrittenRule }
-import ./conflicts { Conflict, find_conflicts, name_all }
-import ./dates { format_night }
+import ./conflicts { find_conflicts }
 import ./hours { Hours, Sky }
-import ./layers { Plan, Rule, are_gaps_of, can_be_planned, covers, is_covered, is_gap_of }
+import ./layers { Plan, Rule, are_gaps_of, can_be_planned, is_covered }
 import ./night { Span, minutes_per_day }
+import ./sighting { Gap, Sighting }
 
 // The positions of the calendars that apply to a group on a night.
 type Stack = List<Size>
@@ -30,31 +30,7 @@ pub type Schedule {
     every group in @town.groups { @plans.has(recipe_for(@town, @almanac, group, night)) }
   }
 
-pub type Problem = conflict(first: WrittenRule, second: WrittenRule, span: Span) | gap(Gap)
-
-// A part of a night that no rule covers, and the written times that it lies between.
-pub data Gap { span: Span, edges: Hours }
-
-// A problem, with the first night and group that have it.
-pub data Sighting { problem: Problem, night: Date, group: Text }
-
 pub data Problems { sightings: List<Sighting> }
-
-// The sighting's group really has this problem on its night.
-pub spec fn Sighting.is_real(self, town: Town, almanac: Almanac, nights: [Date]) -> Bool {
-  town.groups.has(@group)
-    and nights.has(@night)
-    and @problem.is_in(town.rules_for(@group, @night), almanac, @night)
-}
-
-pub spec fn Problem.is_in(self, rules: [WrittenRule], almanac: Almanac, night: Date) -> Bool {
-  match self {
-    :conflict(first, second, span) =>
-      rules.has(first) and rules.has(second) and almanac.disagree_during(first, second, night, span)
-    :gap(gap) => is_gap_of(gap.span, almanac.lay(rules, night))
-      and almanac.span_on(gap.edges, night) == gap.span
-  }
-}
 
 // Each pair of a group's rules that disagree is named. Each minute that has none lies between the
 // written times of one of the group's gaps.
@@ -81,15 +57,11 @@ pub spec fn Problems.cover(
 
 // Each conflict names its two rules in the order that they were read.
 pub spec fn Problems.keep_order_of(self, town: Town) -> Bool {
-  every sighting in @sightings {
-    if sighting.problem is :conflict(first, second, _) { town.has_in_order(first, second) }
-  }
+  every sighting in @sightings { sighting.keeps_order_of(town) }
 }
 
 pub spec fn Problems.name(self, first: WrittenRule, second: WrittenRule) -> Bool {
-  any sighting in @sightings {
-    sighting.problem is :conflict(a, b, _) and a == first and b == second
-  }
+  any sighting in @sightings { sighting.names(first, second) }
 }
 
 // What's been found so far about one town.
@@ -328,28 +300,6 @@ fn Problems.of(town: Town, almanac: Almanac, nights: [Date], gaps: Gaps) -> Prob
     }
   }
 
-  sightings = find_conflicts(town, almanac, nights).map(sighting_of) + gaps.values()
+  sightings = find_conflicts(town, almanac, nights) + gaps.values()
   Problems { sightings: sightings.sorted_by(sighting => sighting.night.day_number()) }
-}
-
-fn sighting_of(conflict: Conflict) -> Sighting {
-  Sighting {
-    problem: :conflict(conflict.first, conflict.second, conflict.span),
-    night: conflict.night,
-    group: conflict.group,
-  }
-}
-
-pub Sighting is Shown {
-  fn text(self) -> Text {
-    occasion = "for {@group} on the night of {format_night(@night)}"
-    match @problem {
-      :conflict(first, second, span) => """
-        error: two rules on layer {first.layer} disagree from {span} {occasion}
-          {first.citation}
-          {second.citation}
-        """
-      :gap(gap) => "error: no rule covers {gap.span} {occasion}"
-    }
-  }
 }

@@ -3,7 +3,9 @@ part of conflicts
 
 spec fn are_real(found: Found, town: Town, almanac: Almanac, nights: [Date]) -> Bool {
   every key, conflict in found {
-    key == (conflict.first, conflict.second) and conflict.is_real(town, almanac, nights)
+    conflict.names(key.0, key.1)
+      and conflict.is_real(town, almanac, nights)
+      and conflict.keeps_order_of(town)
   }
 }
 

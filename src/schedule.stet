@@ -3,26 +3,23 @@ part proofs/schedule
 
 import time { Date }
 import ./almanac { Almanac }
-import ./calendar { Calendar, Town, WrittenRule }
+import ./calendar { Town, WrittenRule }
 import ./conflicts { find_conflicts }
-import ./hours { Hours, Sky }
-import ./layers { Plan, Rule, are_gaps_of, can_be_planned, is_covered }
+import ./hours { Hours }
+import ./layers { Plan, are_gaps_of, can_be_planned, is_covered }
 import ./night { Span, minutes_per_day }
+import ./recipes {
+  GroupCalendars, Recipe, are_by_group, calendars_by_group, recipe_for, recipe_gives_the_rules,
+  recipes_on, rules_of,
+}
 import ./sighting { Gap, Sighting }
-
-// The positions of the calendars that apply to a group on a night.
-type Stack = List<Size>
-
-// All that a plan depends on. Most groups and nights share a few of these, so each is only planned
-// once. It has no sky unless one of the calendars follows the sun.
-data Recipe { stack: Stack, sky: Sky? }
 
 // Only exists if every group has a plan for every night.
 pub type Schedule {
   pub readonly town: Town,
   pub readonly almanac: Almanac,
   pub readonly nights: List<Date>,
-  by_group: List<Stack>,  // Each group's calendars, whatever their nights.
+  by_group: List<GroupCalendars>,
   plans: Map<Recipe, Plan>,
 }
   claim are_by_group(@by_group, @town) and are_right(@plans, @town, @almanac)
@@ -154,39 +151,20 @@ fn Findings.plan(edit self, town: Town, almanac: Almanac, recipe: Recipe) {
   claim @plans.has(recipe) or @refused.has(recipe)
 
   plan = Plan.of(recipe.rules(town, almanac)) catch refusal {
-    @refused[recipe] = recipe.gaps_at(refusal.gaps, town, almanac)
+    @refused[recipe] = gaps_at(recipe, refusal.gaps, town, almanac)
     return
   }
 
   @plans[recipe] = plan
 }
 
-fn Recipe.rules(self, town: Town, almanac: Almanac) -> List<Rule> {
-  claim result == rules_of(town, almanac, self)
-
-  var rules = List<Rule>()
-  for done, index in @stack {
-    invariant rules == almanac.lay_under(rules_in(town, @stack[..done]), @sky)
-
-    for at, written in town.calendars[index].rules {
-      invariant rules
-        == almanac.lay_under(rules_in(town, @stack[..done]), @sky)
-          + almanac.lay_under(town.calendars[index].rules[..at], @sky)
-
-      if written.under(@sky, almanac.clocks) is some(rule) { rules.push(rule) }
-    }
-  }
-
-  rules
-}
-
-fn Recipe.gaps_at(self, spans: [Span], town: Town, almanac: Almanac) -> List<Gap> {
+fn gaps_at(recipe: Recipe, spans: [Span], town: Town, almanac: Almanac) -> List<Gap> {
   claim result.map(gap => gap.span) == spans
-  claim every gap in result { gap.edges.span(@sky, almanac.clocks) == gap.span }
+  claim every gap in result { gap.edges.span(recipe.sky, almanac.clocks) == gap.span }
 
   if spans.is_empty() { return [] }
-  rules = @stack.flat_map(index => town.calendars[index].rules)
-  spans.map(span => Gap { span, edges: almanac.edges_of(span, rules, @sky) })
+  rules = recipe.stack.flat_map(index => town.calendars[index].rules)
+  spans.map(span => Gap { span, edges: almanac.edges_of(span, rules, recipe.sky) })
 }
 
 // Returns each group's plan for one of the nights, in the order that the groups were declared.
@@ -211,59 +189,6 @@ pub fn Schedule.plans_on(self, night: Date) -> List<read Plan> {
   }
 
   plans
-}
-
-// Returns each group's recipe for one night.
-fn recipes_on(town: Town, almanac: Almanac, by_group: [Stack], night: Date) -> List<Recipe> {
-  proved require are_by_group(by_group, town)
-  claim result.size == town.groups.size
-  claim every at, group in town.groups { result[at] == recipe_for(town, almanac, group, night) }
-
-  sky = almanac.sky(night)
-  var recipes = List<Recipe>()
-  for stack in take stacks_on(town, by_group, night) {
-    has_sky = sky is not none and stack.any(index => town.calendars[index].follows_sun())
-    recipes.push(Recipe { stack, sky: if has_sky { sky } else { none } })
-  }
-
-  recipes
-}
-
-// Returns each group's stack for one night.
-fn stacks_on(town: Town, by_group: [Stack], night: Date) -> List<Stack> {
-  proved require are_by_group(by_group, town)
-  claim result.size == town.groups.size
-  claim every at, group in town.groups { result[at] == stack_for(town, group, night) }
-
-  is_tonight = town.calendars.map(calendar => calendar.has_night(night))
-  prove every at, group in town.groups {
-    by_group[at].filter(index => is_tonight[index]) == stack_for(town, group, night)
-  } by {
-    filter_same(
-      stack_of_group(town.calendars, group),
-      index => is_tonight[index],
-      index => town.calendars[index].names_night(night),
-    )
-  }
-
-  by_group.map(stack => stack.filter(index => is_tonight[index]))
-}
-
-fn calendars_by_group(town: Town) -> List<Stack> {
-  claim are_by_group(result, town)
-
-  town.groups.map(group => calendars_for(town, group))
-}
-
-fn calendars_for(town: Town, group: Str) -> Stack {
-  claim result == stack_of_group(town.calendars, group)
-
-  var stack: Stack = []
-  for index, calendar in town.calendars {
-    if calendar.has_group(group) { stack.push(index) }
-  }
-
-  stack
 }
 
 fn note_gaps(edit gaps: Gaps, found: [Gap], night: Date, group: Str) {

@@ -114,7 +114,10 @@ pub fn Schedule.of(take town: Town, take almanac: Almanac, take nights: List<Dat
   }
 
   proof findings_decide(findings, town, almanac, nights)
-  if not findings.refused.is_empty() { fail Problems.of(town, almanac, nights, findings.gaps) }
+  if not findings.refused.is_empty() {
+    fail Problems.of(town, almanac, by_group, nights, findings.gaps)
+  }
+
   Schedule { town, almanac, nights, by_group, plans: take findings.plans }
 }
 
@@ -211,7 +214,14 @@ fn note_gaps(edit gaps: Gaps, found: [Gap], night: Date, group: Str) {
 }
 
 // Lists the problems night by night, with each night's conflicts before its gaps.
-fn Problems.of(town: Town, almanac: Almanac, nights: [Date], gaps: Gaps) -> Problems {
+fn Problems.of(
+  town: Town,
+  almanac: Almanac,
+  by_group: [GroupCalendars],
+  nights: [Date],
+  gaps: Gaps,
+) -> Problems {
+  proved require are_by_group(by_group, town)
   proved require are_real(gaps, town, almanac, nights)
   proved require every night in nights {
     every group in town.groups { are_noted(gaps, town, almanac, group, night) }
@@ -225,6 +235,6 @@ fn Problems.of(town: Town, almanac: Almanac, nights: [Date], gaps: Gaps) -> Prob
     }
   }
 
-  sightings = find_conflicts(town, almanac, nights) + gaps.values()
+  sightings = find_conflicts(town, almanac, by_group, nights) + gaps.values()
   Problems { sightings: sightings.sorted_by(sighting => sighting.night.day_number()) }
 }

@@ -16,22 +16,61 @@ spec fn are_nights_of(own: [Date], calendar: Calendar, nights: [Date]) -> Bool {
     }
 }
 
-spec fn is_stack_of(
-  stack: [Size],
+// The positions, in order, of the group's calendars that have any nights.
+spec fn are_in_use(
+  in_use: [Size],
   calendars: [Calendar],
   nights_of: [List<Date>],
   group: Str,
 ) -> Bool {
   nights_of.size == calendars.size
-    and (every j in 0..stack.size {
-      every i in 0..j { stack[i] < stack[j] }
-    })
-    and (every index in stack {
+    and is_rising(in_use)
+    and (every index in in_use {
       index < calendars.size and calendars[index].names_group(group)
     })
     and every index, calendar in calendars {
-      if calendar.names_group(group) and nights_of[index].size > 0 { stack.has(index) }
+      if calendar.names_group(group) and nights_of[index].size > 0 { in_use.has(index) }
     }
+}
+
+spec fn is_rising(positions: [Int]) -> Bool {
+  every j in 0..positions.size {
+    every i in 0..j { positions[i] < positions[j] }
+  }
+}
+
+proof fn filter_gives_those_in_use(
+  town: Town,
+  by_group: [GroupCalendars],
+  nights_of: [List<Date>],
+  at: Int,
+) {
+  require are_by_group(by_group, town) and nights_of.size == town.calendars.size
+  require 0 <= at < town.groups.size
+  claim are_in_use(
+    by_group[at].filter(index => not nights_of[index].is_empty()),
+    town.calendars,
+    nights_of,
+    town.groups[at],
+  )
+
+  filters_keep_order(town.calendars, nights_of, town.groups[at], town.calendars.size)
+}
+
+proof fn filters_keep_order(
+  calendars: [Calendar],
+  nights_of: [List<Date>],
+  group: Str,
+  count: Int,
+) {
+  require 0 <= count <= calendars.size and nights_of.size == calendars.size
+  claim is_rising(
+    range_list(0, count)
+      .filter(index => calendars[index].names_group(group))
+      .filter(index => not nights_of[index].is_empty())
+  )
+
+  if count > 0 { filters_keep_order(calendars, nights_of, group, count - 1) }
 }
 
 spec fn has_pairs(

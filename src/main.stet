@@ -8,7 +8,8 @@ import ./calendar_file
 import ./clock_file
 import ./coverage { Uncovered }
 import ./listing { add_programs }
-import ./schedule { Problems, Schedule }
+import ./problems { Problems }
+import ./schedule { Schedule }
 import ./source { Mistake, Source }
 
 // Compiles dimming calendars into a program for each group of lamps and each night.

@@ -1,18 +1,17 @@
-// Works out a plan for each group on each night of a range, or all the reasons why it can't.
+// Works out a plan for each group on each night of a range, or fails with the town's Problems.
 part proofs/schedule
 
 import time { Date }
 import ./almanac { Almanac }
-import ./calendar { Town, WrittenRule }
-import ./conflicts { find_conflicts }
-import ./hours { Hours }
-import ./layers { Plan, are_gaps_of, can_be_planned, is_covered }
-import ./night { Span, minutes_per_day }
+import ./calendar { Town }
+import ./gaps { Gaps, are_noted, are_real_gaps, gaps_are_noted, gaps_at, note_gaps }
+import ./layers { Plan, are_gaps_of, can_be_planned }
+import ./problems { Problems }
 import ./recipes {
   GroupCalendars, Recipe, are_by_group, calendars_by_group, recipe_for, recipe_gives_the_rules,
   recipes_on, rules_of,
 }
-import ./sighting { Gap, Sighting }
+import ./sighting { Gap }
 
 // Only exists if every group has a plan for every night.
 pub type Schedule {
@@ -27,49 +26,12 @@ pub type Schedule {
     every group in @town.groups { @plans.has(recipe_for(@town, @almanac, group, night)) }
   }
 
-pub data Problems { sightings: List<Sighting> }
-
-// Each pair of a group's rules that disagree is named. Each minute that has none lies between the
-// written times of one of the group's gaps.
-pub spec fn Problems.cover(
-  self,
-  group: Str,
-  rules: [WrittenRule],
-  almanac: Almanac,
-  night: Date,
-) -> Bool {
-  (every a in rules {
-    every b in rules {
-      if almanac.disagree_on(a, b, night) { @name(a, b) or @name(b, a) }
-    }
-  })
-    and every at in 0..minutes_per_day {
-      is_covered(almanac.lay(rules, night), at) or any sighting in @sightings {
-        sighting.group == group
-          and sighting.problem is :gap(gap)
-          and almanac.covers_on(gap.edges, night, at)
-      }
-    }
-}
-
-// Each conflict names its two rules in the order that they were read.
-pub spec fn Problems.keep_order_of(self, town: Town) -> Bool {
-  every sighting in @sightings { sighting.keeps_order_of(town) }
-}
-
-pub spec fn Problems.name(self, first: WrittenRule, second: WrittenRule) -> Bool {
-  any sighting in @sightings { sighting.names(first, second) }
-}
-
 // What's been found so far about one town.
 type Findings {
   plans: Map<Recipe, Plan> = Map(),
   refused: Map<Recipe, List<Gap>> = Map(),  // Each with its gaps, if it has any.
   gaps: Gaps = Map(),
 }
-
-// A gap is reported once for each group, although it may move.
-type Gaps = Map<(Text, Hours), Sighting>
 
 pub fn Schedule.of(take town: Town, take almanac: Almanac, take nights: List<Date>) -> Schedule {
   claim succeeds == every night in nights {
@@ -161,15 +123,6 @@ fn Findings.plan(edit self, town: Town, almanac: Almanac, recipe: Recipe) {
   @plans[recipe] = plan
 }
 
-fn gaps_at(recipe: Recipe, spans: [Span], town: Town, almanac: Almanac) -> List<Gap> {
-  claim result.map(gap => gap.span) == spans
-  claim every gap in result { gap.edges.span(recipe.sky, almanac.clocks) == gap.span }
-
-  if spans.is_empty() { return [] }
-  rules = recipe.stack.flat_map(index => town.calendars[index].rules)
-  spans.map(span => Gap { span, edges: almanac.edges_of(span, rules, recipe.sky) })
-}
-
 // Returns each group's plan for one of the nights, in the order that the groups were declared.
 pub fn Schedule.plans_on(self, night: Date) -> List<read Plan> {
   proved require @nights.has(night)
@@ -192,49 +145,4 @@ pub fn Schedule.plans_on(self, night: Date) -> List<read Plan> {
   }
 
   plans
-}
-
-fn note_gaps(edit gaps: Gaps, found: [Gap], night: Date, group: Str) {
-  claim every gap in found { gaps.has((group, gap.edges)) }
-  claim every key, _ in old gaps { gaps.has(key) }
-  claim every key, sighting in gaps {
-    (old gaps).get(key) == sighting
-      or key.0 == group and any gap in found {
-        key.1 == gap.edges and sighting == Sighting { problem: :gap(gap), night, group }
-      }
-  }
-
-  for gap in found {
-    _ = gaps.get_or_insert_by((group, gap.edges), () => Sighting {
-      problem: :gap(gap),
-      night,
-      group,
-    })
-  }
-}
-
-// Lists the problems night by night, with each night's conflicts before its gaps.
-fn Problems.of(
-  town: Town,
-  almanac: Almanac,
-  by_group: [GroupCalendars],
-  nights: [Date],
-  gaps: Gaps,
-) -> Problems {
-  proved require are_by_group(by_group, town)
-  proved require are_real(gaps, town, almanac, nights)
-  proved require every night in nights {
-    every group in town.groups { are_noted(gaps, town, almanac, group, night) }
-  }
-
-  claim every sighting in result.sightings { sighting.is_real(town, almanac, nights) }
-  claim result.keep_order_of(town)
-  claim every night in nights {
-    every group in town.groups {
-      result.cover(group, town.rules_for(group, night), almanac, night)
-    }
-  }
-
-  sightings = find_conflicts(town, almanac, by_group, nights) + gaps.values()
-  Problems { sightings: sightings.sorted_by(sighting => sighting.night.day_number()) }
 }

@@ -1,22 +1,6 @@
 // The terms and lemmas that only the proofs in schedule.stet use.
 part of schedule
 
-proof fn gaps_are_noted(
-  gaps: Gaps,
-  found: [Gap],
-  town: Town,
-  almanac: Almanac,
-  group: Text,
-  night: Date,
-) {
-  require are_gaps_of(found.map(gap => gap.span), almanac.lay(town.rules_for(group, night), night))
-  require every gap in found {
-    gaps.has((group, gap.edges)) and almanac.span_on(gap.edges, night) == gap.span
-  }
-
-  claim are_noted(gaps, town, almanac, group, night)
-}
-
 spec fn are_right(plans: Map<Recipe, Plan>, town: Town, almanac: Almanac) -> Bool {
   every recipe, plan in plans { plan.is_made_from(rules_of(town, almanac, recipe)) }
 }
@@ -27,26 +11,9 @@ spec fn Findings.has_seen(self, town: Town, almanac: Almanac, group: Text, night
       and are_noted(@gaps, town, almanac, group, night)
 }
 
-spec fn are_noted(gaps: Gaps, town: Town, almanac: Almanac, group: Text, night: Date) -> Bool {
-  every at in 0..minutes_per_day {
-    is_covered(almanac.lay(town.rules_for(group, night), night), at) or any edges: Hours {
-      almanac.covers_on(edges, night, at) and gaps.has((group, edges))
-    }
-  }
-}
-
-spec fn are_real(gaps: Gaps, town: Town, almanac: Almanac, nights: [Date]) -> Bool {
-  every key, sighting in gaps {
-    sighting.group == key.0
-      and sighting.problem is :gap(gap)
-      and gap.edges == key.1
-      and sighting.is_real(town, almanac, nights)
-  }
-}
-
 spec fn Findings.are_true(self, town: Town, almanac: Almanac, nights: [Date]) -> Bool {
   are_right(@plans, town, almanac)
-    and are_real(@gaps, town, almanac, nights)
+    and are_real_gaps(@gaps, town, almanac, nights)
     and every recipe, gaps in @refused {
       not can_be_planned(rules_of(town, almanac, recipe))
         and are_gaps_of(gaps.map(gap => gap.span), rules_of(town, almanac, recipe))

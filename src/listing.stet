@@ -49,8 +49,12 @@ pub fn add_programs<E>(schedule: Schedule, add: fn([u8]) fails E) {
   }
 }
 
+// out_guard.stet knows a file of programs by this. If it changed, `--out` would refuse to replace
+// the files that earlier runs wrote.
+pub const program_opening = "program "
+
 fn format_program(group: Str, night: Date, program: Program, clocks: Clocks) -> Text {
-  var text = "program {group} {format_night(night)}\n"
+  var text = "{program_opening}{group} {format_night(night)}\n"
   for period in program.periods {
     text.add("  {format_instant(period.start, clocks)} {period.level}%\n")
   }

@@ -1,4 +1,6 @@
 // The command: reads the files, and then writes either all of the programs or what's wrong.
+part out_guard
+
 import cli
 import file_details
 import io
@@ -7,7 +9,7 @@ import ./almanac { Almanac, Sunless, is_sunless }
 import ./calendar_file
 import ./clock_file
 import ./coverage { Uncovered }
-import ./listing { add_programs }
+import ./listing { add_programs, program_opening }
 import ./problems { Problems }
 import ./schedule { Schedule }
 import ./source { Mistake, Source }
@@ -31,86 +33,76 @@ Options is cli.Cli {
 }
 
 type NoGroups {}
-type OutIsInput {}
-type OutIsNotPrograms { name: Text }
 
-// The system has said that `out` is none of the files that the command reads.
-spec fn spares_inputs(options: Options, out: Path) -> Bool {
-  io.is_same_file(options.clocks.path(), out) returned false
-    and every file in options.calendars { io.is_same_file(file.path(), out) returned false }
-}
+fn main() -> u8 {
+  // No program is written unless all of them compile.
+  claim before io.save_or_print(_, _) { compile returned _ }
+  claim never uses files except [files.read, io.save_or_print]
+  claim never uses Stdout except [io.save_or_print, cli.read, cli.report]
 
-// Programs are printed to these, and replace nothing, even if the shell has sent them to a file.
-const stream_names = [
-  "/dev/stdout", "/dev/stderr", "/dev/fd/1", "/dev/fd/2", "/proc/self/fd/1", "/proc/self/fd/2",
-]
-
-spec fn names_stream(out: Path) -> Bool {
-  stream_names.has(out.display()) or any file_details.link_target(path) returned target {
-    path == out and stream_names.has(target.utf8_lossy())
+  // What's written is what was compiled, and it never replaces an input.
+  claim before add_programs(schedule, _) {
+    any compile(_) returned compiled { identical(compiled, schedule) }
   }
-}
 
-// The system has said that `out` is no ordinary file, or it's been read, and found to be empty or
-// to begin as programs do.
-spec fn risks_only_programs(out: Path) -> Bool {
-  names_stream(out)
-    or (any io.stat(path) returned stat { path == out and stat?.kind != :file })
-    or every contents: List<u8> {
-      if io.holds(out.display(), contents) {
-        contents.is_empty() or contents.starts_with("program ")
-      }
+  claim before io.save_or_print(out, _) {
+    any cli.read<Options>(_, _, _, _, _) returned options {
+      compile(options) returned _
+        and out == options.out?.path()
+        and if out is some(path) { spares_inputs(options, path) }
     }
-}
-
-fn check_out(options: Options) {
-  claim if succeeds and options.out is some(out) { spares_inputs(options, out.path()) }
-  claim if succeeds and options.out is some(out) { risks_only_programs(out.path()) }
-
-  out = options.out else return
-  for file in options.calendars {
-    if io.is_same_file(file.path(), out.path()) { fail OutIsInput {} }
   }
 
-  if io.is_same_file(options.clocks.path(), out.path()) { fail OutIsInput {} }
-  if not may_write(out.path()) { fail OutIsNotPrograms { name: out.text() } }
-}
-
-// An ordinary file may only be replaced if it's empty or holds programs.
-fn may_write(out: Path) -> Bool {
-  claim if succeeds and result { risks_only_programs(out) }
-
-  if io.stat(out)?.kind != :file or is_stream(out) { return true }
-  file = io.open(out)
-  opening = "program ".bytes
-  file.read_exact(0, 1) is none or file.read_exact(0, opening.size) == opening
-}
-
-fn is_stream(out: Path) -> Bool {
-  if stream_names.has(out.display()) { return true }
-
-  // Anything that can't be read as a link is checked as an ordinary file, which is the safe side.
-  target = file_details.link_target(out) catch _ { return false }
-  stream_names.has(target.utf8_lossy())
-}
-
-spec fn is_read_from(source: Source, file: cli.File) -> Bool {
-  any io.read_text(path) returned text { path == file.path() and text == source.text }
-}
-
-fn read_source(file: cli.File) -> Source {
-  Source { name: file.text(), text: io.read_text(file.path()) }
-}
-
-fn read_sources(files: [cli.File]) -> List<Source> {
-  claim if succeeds {
-    result.size == files.size and every at, file in files { is_read_from(result[at], file) }
+  // Nor does it replace any other file that holds something other than programs.
+  claim before io.save_or_print(out, _) {
+    if out is some(path) { risks_only_programs(path) }
   }
 
-  var sources = List<Source>()
-  for file in files { sources.push(read_source(file)) }
+  // It only reports success once all the programs have been written.
+  claim after check_out(_) failed _ { result != 0 }
+  claim after compile(_) failed _ { result != 0 }
+  claim after compile(_) returned _ {
+    result != 0 or add_programs returned _ and io.save_or_print returned _
+  }
 
-  sources
+  // A night that isn't covered is reported.
+  claim after compile(_) failed Uncovered(uncovered) {
+    result == 1 and io.print_error(uncovered.text()) called
+  }
+
+  // So is a night on which the sun doesn't set and then rise.
+  claim after compile(_) failed Sunless(sunless) {
+    result == 1 and io.print_error(sunless.text()) called
+  }
+
+  // Every conflict and gap is reported.
+  claim after Schedule.of(_, _, _) failed problems {
+    result == 1 and every sighting in problems.sightings { io.print_error(sighting.text()) called }
+  }
+
+  options = cli.read<Options>("lampcal", reject_repeats: true) catch e { return cli.report(e) }
+  schedule = {
+    check_out(options)
+    compile(options)
+  } catch e {
+    return match e {
+      OutIsInput(_) => cli.report(cli.invalid("lampcal", "--out is one of the inputs"))
+      OutIsNotPrograms(out) =>
+        io.report(2, "lampcal: {out.name} isn't a file of programs, so --out won't replace it")
+      Mistake(mistake) => report_errors([mistake.text()])
+      NoGroups(_) => report_errors(["error: no calendar file has a `groups` line"])
+      Uncovered(uncovered) => report_errors([uncovered.text()])
+      Sunless(sunless) => report_errors([sunless.text()])
+      Problems(problems) => report_errors(problems.sightings.map(sighting => sighting.text()))
+      io.Error(reason) => io.report(2, "lampcal: {reason}")
+    }
+  }
+
+  write_programs(schedule, options.out?.path()) catch e {
+    return io.report(3, "lampcal: couldn't write all the programs: {e}")
+  }
+
+  0
 }
 
 fn compile(options: Options) -> Schedule {
@@ -161,7 +153,6 @@ fn compile(options: Options) -> Schedule {
     }
   }
 
-  check_out(options)
   town = calendar_file.parse(read_sources(options.calendars))
   if town.groups.is_empty() { fail NoGroups {} }
   file = clock_file.parse(read_source(options.clocks))
@@ -169,6 +160,25 @@ fn compile(options: Options) -> Schedule {
   file.coverage.check(options.clocks.text(), nights)
   almanac = Almanac.of(town, file.clocks, nights)
   Schedule.of(town, almanac, nights)
+}
+
+spec fn is_read_from(source: Source, file: cli.File) -> Bool {
+  any io.read_text(path) returned text { path == file.path() and text == source.text }
+}
+
+fn read_source(file: cli.File) -> Source {
+  Source { name: file.text(), text: io.read_text(file.path()) }
+}
+
+fn read_sources(files: [cli.File]) -> List<Source> {
+  claim if succeeds {
+    result.size == files.size and every at, file in files { is_read_from(result[at], file) }
+  }
+
+  var sources = List<Source>()
+  for file in files { sources.push(read_source(file)) }
+
+  sources
 }
 
 fn write_programs(schedule: Schedule, out: Path?) {
@@ -180,71 +190,4 @@ fn report_errors(messages: [Text]) -> u8 {
 
   for message in messages { io.print_error(message) }
   1
-}
-
-fn main() -> u8 {
-  // No program is written unless all of them compile.
-  claim before io.save_or_print(_, _) { compile returned _ }
-  claim never uses files except [files.read, io.save_or_print]
-  claim never uses Stdout except [io.save_or_print, cli.read, cli.report]
-
-  // What's written is what was compiled, and it never replaces an input.
-  claim before add_programs(schedule, _) {
-    any compile(_) returned compiled { identical(compiled, schedule) }
-  }
-
-  claim before io.save_or_print(out, _) {
-    any cli.read<Options>(_, _, _, _, _) returned options {
-      compile(options) returned _
-        and out == options.out?.path()
-        and if out is some(path) { spares_inputs(options, path) }
-    }
-  }
-
-  // Nor does it replace any other file that holds something other than programs.
-  claim before io.save_or_print(out, _) {
-    if out is some(path) { risks_only_programs(path) }
-  }
-
-  // It only reports success once all the programs have been written.
-  claim after compile(_) failed _ { result != 0 }
-  claim after compile(_) returned _ {
-    result != 0 or add_programs returned _ and io.save_or_print returned _
-  }
-
-  // A night that isn't covered is reported.
-  claim after compile(_) failed Uncovered(uncovered) {
-    result == 1 and io.print_error(uncovered.text()) called
-  }
-
-  // So is a night on which the sun doesn't set and then rise.
-  claim after compile(_) failed Sunless(sunless) {
-    result == 1 and io.print_error(sunless.text()) called
-  }
-
-  // Every conflict and gap is reported.
-  claim after Schedule.of(_, _, _) failed problems {
-    result == 1 and every sighting in problems.sightings { io.print_error(sighting.text()) called }
-  }
-
-  options = cli.read<Options>("lampcal", reject_repeats: true) catch e { return cli.report(e) }
-  schedule = compile(options) catch e {
-    return match e {
-      Mistake(mistake) => report_errors([mistake.text()])
-      NoGroups(_) => report_errors(["error: no calendar file has a `groups` line"])
-      Uncovered(uncovered) => report_errors([uncovered.text()])
-      Sunless(sunless) => report_errors([sunless.text()])
-      Problems(problems) => report_errors(problems.sightings.map(sighting => sighting.text()))
-      OutIsInput(_) => cli.report(cli.invalid("lampcal", "--out is one of the inputs"))
-      OutIsNotPrograms(out) =>
-        io.report(2, "lampcal: {out.name} isn't a file of programs, so --out won't replace it")
-      io.Error(reason) => io.report(2, "lampcal: {reason}")
-    }
-  }
-
-  write_programs(schedule, options.out?.path()) catch e {
-    return io.report(3, "lampcal: couldn't write all the programs: {e}")
-  }
-
-  0
 }

@@ -1,11 +1,11 @@
 // Reads the calendar language, and stops at the first mistake.
 part sections, declarations
 
+import ./amount { AmountError, parse_amount }
 import ./calendar { Calendar, Town, WrittenRule }
 import ./dates { Nights, is_weekday, parse_nights }
-import ./hours { Amount, Event, Hours, HoursError, Time }
+import ./hours { SunAmount, Event, Hours, HoursError, Time }
 import ./layers { Level }
-import ./night { parse_minutes }
 import ./program { Delay }
 import ./source { Line, Mistake, Source }
 import ./sun { Location }
@@ -202,19 +202,21 @@ fn parse_time(line: Line, word: Str) -> Time {
   event =
     Event.all.first_where(event => word.starts_with(event.name)) else return :fixed(line.time(word))
 
-  amount = parse_amount(word[event.name.size..]) else fail line.wrong_amount(
-    word,
-    "isn't a time such as {event.name}-1h30m, with whole minutes from 1m to 6h",
-  )
+  amount = parse_sun_amount(word[event.name.size..]) catch e {
+    expected = "a time such as {event.name}-1h30m, with whole minutes from 1m to 6h"
+    fail e.mistake(line, word, expected)
+  }
 
   :sun(event, amount)
 }
 
-// Reads what follows `sunset` or `sunrise`.
-fn parse_amount(text: Str) -> Amount? {
+// Reads what follows `sunset` or `sunrise`. A decimal point is reported ahead of a missing sign.
+fn parse_sun_amount(text: Str) -> SunAmount {
   if text.is_empty() { return 0 }
-  if text.strip_prefix("-") is some(before) { return Amount.of(-(try parse_minutes(before))) }
-  Amount.of(try parse_minutes(try text.strip_prefix("+")))
+  has_sign = text[0] is '+' | '-'
+  minutes = parse_amount(if has_sign { text[1..] } else { text })
+  if not has_sign { fail AmountError.unsuitable }
+  SunAmount.of(if text[0] == '-' { -minutes } else { minutes }) else fail AmountError.unsuitable
 }
 
 fn parse_level(word: Str) -> Level? { Level.of(try (try word.strip_suffix("%")).parse_digits(10)) }

@@ -1,8 +1,9 @@
 // Reads the file of clock changes, and stops at the first mistake.
 import time { Date }
+import ./amount { parse_amount }
 import ./clocks { Clocks, Offset }
 import ./coverage { Coverage }
-import ./night { date_of, parse_minutes, parse_time, reading_on_date }
+import ./night { date_of, parse_time, reading_on_date }
 import ./source { Line, Mistake, Source }
 
 pub data ClockFile { clocks: Clocks, coverage: Coverage }
@@ -103,7 +104,7 @@ fn add_change(edit clocks: Clocks, line: Line) -> Date {
     line.words() is [day, at, direction, amount]
       and Date.parse(day) is some(date)
       and parse_time(at) is some(time_of_day)
-      and parse_minutes(amount) is some(minutes)
+      and parse_amount(amount) returns minutes
       and clocks.is_moved_from(
         old clocks,
         date.day_number() * 24 * 60 + time_of_day,
@@ -119,10 +120,9 @@ fn add_change(edit clocks: Clocks, line: Line) -> Date {
   [day, at, direction, amount] = line.words() else fail line.mistake(change_expected)
   date = parse_date(line, day)
   reading = reading_on_date(date, line.time(at))
-  minutes = parse_minutes(amount) else fail line.wrong_amount(
-    amount,
-    "isn't a number of whole minutes above 0, such as 1h or 30m",
-  )
+  minutes = parse_amount(amount) catch e {
+    fail e.mistake(line, amount, "a number of whole minutes above 0, such as 1h or 30m")
+  }
 
   shift = match direction {
     "forward" => minutes

@@ -98,10 +98,10 @@ fn parse_decimal(number: Str, limit: Int) -> F64? {
 fn Declarations.add_delay(edit self, line: Line, mentions: Mentions) {
   // Each group that the line lists gets its amount, and no other group's delay changes.
   claim if succeeds {
-    line.words() is [_, word, ..] and every name: Text {
+    line.words() is [_, word, ..] and parse_delay(word) returns written and every name: Text {
       @delays.get(name)?.value
         == if any item in split_list(for_part(line)) { item == name } {
-          parse_delay(word)
+          some(written)
         } else {
           (old @delays).get(name)?.value
         }
@@ -111,8 +111,9 @@ fn Declarations.add_delay(edit self, line: Line, mentions: Mentions) {
   [_, amount, "for", ..] =
     line.words() else fail line.mistake("expected a line such as `delay 3m for park`")
 
-  delay = parse_delay(amount)
-    else fail line.wrong_amount(amount, "isn't a number of whole minutes from 1m to 30m")
+  delay = parse_delay(amount) catch e {
+    fail e.mistake(line, amount, "a number of whole minutes from 1m to 30m")
+  }
 
   list = for_part(line)
   names = items(list)
@@ -145,4 +146,6 @@ fn for_part(line: Line) -> Line {
   Line { ..line, text: after_first_word(after_first_word(line.text)) }
 }
 
-fn parse_delay(word: Str) -> Delay? { Delay.of(try parse_minutes(word)) }
+fn parse_delay(word: Str) -> Delay {
+  Delay.of(parse_amount(word)) else fail AmountError.unsuitable
+}

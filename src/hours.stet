@@ -7,9 +7,9 @@ import ./sun { Darkness }
 pub type Event = sunset | sunrise
 
 // Real minutes after a sunset or a sunrise, up to six hours either way.
-pub type Amount = Int where -360 <= it <= 360
+pub type SunAmount = Int where -360 <= it <= 360
 
-pub type Time = fixed(ClockTime) | sun(Event, Amount)
+pub type Time = fixed(ClockTime) | sun(Event, SunAmount)
 
 // A part of any night, as it's written.
 pub data Hours { start: Time, end: Time }
@@ -94,7 +94,7 @@ fn Time.in_night(self, sky: Sky?, clocks: Clocks) -> NightTime? {
 }
 
 // Returns the time on the clock's face that takes effect at this sun time.
-pub fn Sky.sun_time(self, event: Event, amount: Amount, clocks: Clocks) -> NightTime {
+pub fn Sky.sun_time(self, event: Event, amount: SunAmount, clocks: Clocks) -> NightTime {
   reading = clocks.next_new_reading(@moment_of(event) + amount)
   (reading - reading_in_night(@night, 0)).clamp(0, minutes_per_day)
 }

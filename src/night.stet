@@ -77,13 +77,6 @@ pub fn parse_time(text: Str) -> ClockTime? {
   if hour < 24 and minute < 60 { hour * 60 + minute } else { none }
 }
 
-// Reads an amount such as 1h or 30m, which is whole minutes above 0.
-pub fn parse_minutes(word: Str) -> Int? {
-  if word.has('.') { return none }  // 1.30h looks like an hour and a half, and would be 78 minutes.
-  duration = try time.parse_duration(word)
-  if duration > 0s and duration.micros() % 60_000_000 == 0 { duration.seconds() / 60 } else { none }
-}
-
 pub fn format_time(at: ClockTime) -> Text { "{(at / 60).zero_pad(2)}:{(at % 60).zero_pad(2)}" }
 
 // Returns none outside the years 0000 to 9999.

@@ -1,7 +1,7 @@
 // Lays a night's plan onto real time.
 import time { Date }
 import ./clocks { Clocks, Instant }
-import ./hours { Amount, Event, Sky }
+import ./hours { SunAmount, Event, Sky }
 import ./layers { Level, Plan, covers }
 import ./night { NightTime, minutes_per_day, reading_in_night }
 
@@ -253,7 +253,12 @@ spec fn is_repeating(clocks: Clocks, at: Int) -> Bool {
 
 // A sun time takes effect at its real moment, whatever the clocks do, except to wait out a repeat
 // or to stay within its night.
-pub proof fn sun_times_keep_their_moments(sky: Sky, event: Event, amount: Amount, clocks: Clocks) {
+pub proof fn sun_times_keep_their_moments(
+  sky: Sky,
+  event: Event,
+  amount: SunAmount,
+  clocks: Clocks,
+) {
   spec due = amount + if event == :sunset { sky.darkness.sunset } else { sky.darkness.sunrise }
   spec actual = moment(clocks, sky.night, sky.sun_time(event, amount, clocks))
   spec start = moment(clocks, sky.night, 0)

@@ -91,20 +91,3 @@ pub fn Line.mistake(self, message: Str) -> Mistake { Mistake { place: @place, me
 pub fn Line.time(self, word: Str) -> ClockTime {
   parse_time(word) else fail @mistake("`{word}` isn't a time from 00:00 to 23:59")
 }
-
-// Says why the amount in a word was refused, which is `problem` unless it has a decimal point.
-pub fn Line.wrong_amount(self, word: Str, problem: Str) -> Mistake {
-  if not has_decimal_point(word) { return @mistake("`{word}` {problem}") }
-  @mistake(
-    "`{word}` has a decimal point, so write the amount in whole hours and minutes, such as 20m or 1h30m"
-  )
-}
-
-// A dot with no digit beside it, as in `1h.`, is only a full stop.
-fn has_decimal_point(word: Str) -> Bool {
-  for at in 1..word.size {
-    if (word[at - 1], word[at]) is ('0'..='9', '.') | ('.', '0'..='9') { return true }
-  }
-
-  false
-}

@@ -165,6 +165,11 @@ test "wherever an amount goes, a decimal point anywhere in its numbers is refuse
   }
 }
 
+test "a decimal point is reported ahead of a sun time's missing sign" {
+  expect read_with(:uses, 6, "sunset1.5h to 02:00 at 5%") is :refused(error)
+    and error.starts_with("uses:7: error: `sunset1.5h` has a decimal point")
+}
+
 test "a full stop after an amount, or a dot in a time, isn't called a decimal point" {
   expect read_with(:declares, 4, "delay 6m. for square")
     == :refused("declares:5: error: `6m.` isn't a number of whole minutes from 1m to 30m")

@@ -6,6 +6,7 @@ import ./calendar { Calendar, Town, WrittenRule }
 import ./dates { Nights, is_weekday, parse_nights }
 import ./hours { SunAmount, Event, Hours, HoursError, Time }
 import ./layers { Level }
+import ./night { parse_clock_time }
 import ./program { Delay }
 import ./source { Line, Mistake, Source }
 import ./sun { Location }
@@ -189,7 +190,10 @@ fn parse_rule(header: Header, line: Line) -> WrittenRule {
     "expected a rule such as `23:00 to 05:00 at 40%`, or `for`, `on`, `during` or `except`"
   )
 
-  hours = Hours.of(parse_time(line, start), parse_time(line, end)) catch HoursError(error) {
+  hours = Hours.of(
+    parse_rule_time(line, start),
+    parse_rule_time(line, end),
+  ) catch HoursError(error) {
     fail line.mistake("{start} to {end} {error.message}")
   }
 
@@ -198,9 +202,10 @@ fn parse_rule(header: Header, line: Line) -> WrittenRule {
   WrittenRule { layer: header.layer, hours, level, citation }
 }
 
-fn parse_time(line: Line, word: Str) -> Time {
+fn parse_rule_time(line: Line, word: Str) -> Time {
+  if parse_clock_time(word) is some(at) { return :fixed(at) }
   event =
-    Event.all.first_where(event => word.starts_with(event.name)) else return :fixed(line.time(word))
+    Event.all.first_where(event => word.starts_with(event.name)) else fail line.not_a_time(word)
 
   amount = parse_sun_amount(word[event.name.size..]) catch e {
     expected = "a time such as {event.name}-1h30m, with whole minutes from 1m to 6h"

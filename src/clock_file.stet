@@ -3,7 +3,7 @@ import time { Date }
 import ./amount { parse_amount }
 import ./clocks { Clocks, Offset }
 import ./coverage { Coverage }
-import ./night { date_of, parse_time, reading_on_date }
+import ./night { date_of, parse_clock_time, reading_on_date }
 import ./source { Line, Mistake, Source }
 
 pub data ClockFile { clocks: Clocks, coverage: Coverage }
@@ -11,7 +11,7 @@ pub data ClockFile { clocks: Clocks, coverage: Coverage }
 // A clock file with these lines says what the clocks do on this night. Without a `covers` line, it
 // covers whole years, from the earliest that's written in its changes to the latest, or every night
 // if it has none.
-pub spec fn covers(lines: [Line], night: Date) -> Bool {
+pub spec fn accounts_for(lines: [Line], night: Date) -> Bool {
   if lines.size <= 1 { return true }
   if is_covers_line(lines[1]) { return names_night(lines[1], night) }
   (any line in lines[1..] { date_on(line) is some(date) and date.year <= night.year })
@@ -30,25 +30,25 @@ spec fn date_on(line: Line) -> Date? {
 }
 
 // How many lines come before the changes.
-spec fn heading_size(lines: [Line]) -> Int {
+spec fn lines_before_changes(lines: [Line]) -> Int {
   if lines.size > 1 and is_covers_line(lines[1]) { 2 } else { 1 }
 }
 
 pub fn parse(source: Source) -> ClockFile {
   // Each line after `offset` and any `covers` is added as a change, once and in order.
   claim if succeeds {
-    source.lines() returns all and add_change.calls.size == all.size - heading_size(all)
+    source.lines() returns all and add_change.calls.size == all.size - lines_before_changes(all)
   }
 
   claim before add_change(_, line) {
     source.lines() returns all
-      and all.get(add_change.calls.size + heading_size(all)) is some(next)
+      and all.get(add_change.calls.size + lines_before_changes(all)) is some(next)
       and line == next
   }
 
   claim if succeeds {
     source.lines() returns all
-      and every night: Date { result.coverage.has(night) == covers(all, night) }
+      and every night: Date { result.coverage.has(night) == accounts_for(all, night) }
   }
 
   lines = source.lines()
@@ -103,7 +103,7 @@ fn add_change(edit clocks: Clocks, line: Line) -> Date {
   claim if succeeds {
     line.words() is [day, at, direction, amount]
       and Date.parse(day) is some(date)
-      and parse_time(at) is some(time_of_day)
+      and parse_clock_time(at) is some(time_of_day)
       and parse_amount(amount) returns minutes
       and clocks.is_moved_from(
         old clocks,
@@ -119,7 +119,7 @@ fn add_change(edit clocks: Clocks, line: Line) -> Date {
 
   [day, at, direction, amount] = line.words() else fail line.mistake(change_expected)
   date = parse_date(line, day)
-  reading = reading_on_date(date, line.time(at))
+  reading = reading_on_date(date, parse_clock_time(at) else fail line.not_a_time(at))
   minutes = parse_amount(amount) catch e {
     fail e.mistake(line, amount, "a number of whole minutes above 0, such as 1h or 30m")
   }
@@ -155,6 +155,6 @@ fn parse_date(line: Line, word: Str) -> Date {
 }
 
 fn parse_offset(word: Str) -> Offset? {
-  if word.strip_prefix("-") is some(behind) { return -(try parse_time(behind)) }
-  parse_time(try word.strip_prefix("+"))
+  if word.strip_prefix("-") is some(behind) { return -(try parse_clock_time(behind)) }
+  parse_clock_time(try word.strip_prefix("+"))
 }

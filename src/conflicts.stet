@@ -108,7 +108,7 @@ fn Scope.search(self, edit found: Found, group: Text, in_use: [Size], last_group
   spec calendars = @town.calendars
   proved require last_group.size == calendars.size
   proved require are_in_use(in_use, calendars, @nights_of, group) and @town.groups.has(group)
-  proved require are_real(found, @town, @almanac, @nights)
+  proved require are_real_conflicts(found, @town, @almanac, @nights)
   proved require every a in in_use {
     every b in in_use {
       if last_group[a] is not none and last_group[a] == last_group[b] {
@@ -117,7 +117,7 @@ fn Scope.search(self, edit found: Found, group: Text, in_use: [Size], last_group
     }
   }
 
-  claim are_real(found, @town, @almanac, @nights)
+  claim are_real_conflicts(found, @town, @almanac, @nights)
     and is_searched(found, calendars, @almanac, @nights, group)
   claim every key, _ in old found { found.has(key) }
 
@@ -132,7 +132,7 @@ fn Scope.search(self, edit found: Found, group: Text, in_use: [Size], last_group
 
     spec before = found
     for at, earlier in in_use[..done + 1] {
-      invariant are_real(found, @town, @almanac, @nights)
+      invariant are_real_conflicts(found, @town, @almanac, @nights)
       invariant every key, _ in before { found.has(key) }
       invariant every a in in_use[..at] {
         is_compared(found, calendars[a], calendars[later], @almanac, @nights)
@@ -147,7 +147,7 @@ fn Scope.search(self, edit found: Found, group: Text, in_use: [Size], last_group
 
       if last_group[later] is not none and last_group[later] == last_group[earlier] { continue }
       @compare(edit found, group, earlier, later)
-      prove are_real(found, @town, @almanac, @nights) by {
+      prove are_real_conflicts(found, @town, @almanac, @nights) by {
         prove every night in @nights {
           gives_rules(@town, earlier, group, night) and gives_rules(@town, later, group, night)
         } by {

@@ -64,8 +64,8 @@ fn parse_range(from: [Str], to: [Str]) -> Nights {
     return :yearly(first, last)
   }
 
-  first = parse_date(from) else fail NightsError.unknown
-  last = parse_date(to) else fail NightsError.unknown
+  first = parse_dated_night(from) else fail NightsError.unknown
+  last = parse_dated_night(to) else fail NightsError.unknown
   if last.is_before(first) { fail NightsError.backward }
   :once(first, last)
 }
@@ -83,7 +83,7 @@ fn parse_day_of_year(words: [Str]) -> DayOfYear? {
   DayOfYear { month: date.month, day: date.day }
 }
 
-fn parse_date(words: [Str]) -> Date? {
+fn parse_dated_night(words: [Str]) -> Date? {
   [word] = words else return none
   Date.parse(word)
 }

@@ -1,4 +1,4 @@
-import ./night { parse_time }
+import ./night { parse_clock_time }
 
 // The night of 1 January 1970, by a clock that starts at UTC. The sun is down from 18:00 to 06:00.
 const sky = Sky {
@@ -6,7 +6,7 @@ const sky = Sky {
   darkness: Darkness { sunset: 18 * 60, sunrise: 30 * 60 },
 }
 
-fn fixed(text: Str) -> Time { :fixed(parse_time(text) else panic("not a time")) }
+fn fixed(text: Str) -> Time { :fixed(parse_clock_time(text) else panic("not a time")) }
 
 fn laid(start: Time, end: Time, clocks: Clocks = Clocks.new(0)) -> Text {
   if Hours { start, end }.span(sky, clocks) is some(span) { "{span}" } else { "nothing" }

@@ -127,7 +127,7 @@ fn compile(options: Options) -> Schedule {
     any clock_file.parse(source) returned _ {
       is_read_from(source, options.clocks)
         and source.lines() returns lines
-        and every night in result.nights { clock_file.covers(lines, night) }
+        and every night in result.nights { clock_file.accounts_for(lines, night) }
     }
   }
 

@@ -69,7 +69,7 @@ pub fn reading_in_night(night: Date, at: NightTime) -> Reading {
 
 // Reads a time from 00:00 to 23:59. The hour needs both digits, so that nobody writes 7:00 for
 // seven in the evening.
-pub fn parse_time(text: Str) -> ClockTime? {
+pub fn parse_clock_time(text: Str) -> ClockTime? {
   (hour_digits, some(minute_digits)) = text.cut(':') else return none
   if hour_digits.size != 2 or minute_digits.size != 2 { return none }
   hour = try hour_digits.parse_digits(10)

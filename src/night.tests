@@ -1,4 +1,6 @@
-fn span(start: Str, end: Str) -> Span? { Span.between(try parse_time(start), try parse_time(end)) }
+fn span(start: Str, end: Str) -> Span? {
+  Span.between(try parse_clock_time(start), try parse_clock_time(end))
+}
 
 test "a span may cross midnight" {
   expect span("23:00", "02:00") == Span { start: 660, end: 840 }
@@ -31,8 +33,8 @@ test "two o'clock in Friday's night is on Saturday" {
 }
 
 test "every time reads back as it's written" {
-  for at in 0..minutes_per_day { expect parse_time(format_time(at)) == at }
+  for at in 0..minutes_per_day { expect parse_clock_time(format_time(at)) == at }
 }
 
-expect parse_time(each("", "7:00", "24:00", "12:60", "+1:00", "1200", "12:00:00")) is none
+expect parse_clock_time(each("", "7:00", "24:00", "12:60", "+1:00", "1200", "12:00:00")) is none
 expect "{Span { start: 660, end: 1440 }}" == "23:00 to 12:00"

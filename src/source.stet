@@ -1,5 +1,4 @@
 // What calendar files and clock files have in common: lines, comments and mistakes.
-import ./night { ClockTime, parse_time }
 
 pub data Source { name: Text, text: Text }
 
@@ -87,7 +86,6 @@ pub fn Line.without_strays(self) -> Text {
 pub fn Line.words(self) -> List<Str> { @text.words().list() }
 pub fn Line.mistake(self, message: Str) -> Mistake { Mistake { place: @place, message } }
 
-// Reads a word of this line as a time.
-pub fn Line.time(self, word: Str) -> ClockTime {
-  parse_time(word) else fail @mistake("`{word}` isn't a time from 00:00 to 23:59")
+pub fn Line.not_a_time(self, word: Str) -> Mistake {
+  @mistake("`{word}` isn't a time from 00:00 to 23:59")
 }

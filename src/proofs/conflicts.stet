@@ -1,7 +1,7 @@
 // The terms and lemmas that only the proofs in conflicts.stet use.
 part of conflicts
 
-spec fn are_real(found: Found, town: Town, almanac: Almanac, nights: [Date]) -> Bool {
+spec fn are_real_conflicts(found: Found, town: Town, almanac: Almanac, nights: [Date]) -> Bool {
   every key, conflict in found {
     conflict.names(key.0, key.1)
       and conflict.is_real(town, almanac, nights)
@@ -139,7 +139,7 @@ proof fn searched_is_named(
   group: Str,
   night: Date,
 ) {
-  require are_real(found, town, almanac, nights)
+  require are_real_conflicts(found, town, almanac, nights)
     and is_searched(found, town.calendars, almanac, nights, group)
   require nights.has(night)
   claim name_all(found.values(), town.rules_for(group, night), almanac, night)
@@ -162,7 +162,8 @@ proof fn pairs_are_named(
   rules: [WrittenRule],
   night: Date,
 ) {
-  require are_real(found, town, almanac, nights) and has_pairs(found, rules, rules, almanac, night)
+  require are_real_conflicts(found, town, almanac, nights)
+    and has_pairs(found, rules, rules, almanac, night)
   claim name_all(found.values(), rules, almanac, night)
 }
 

@@ -1,11 +1,11 @@
 // These tests run the real main on a simulated machine.
 import server/scenarios { CommandResult, check_all_or_nothing, run_command }
 
-const town: [u8] = embed "../examples/town.lamps"
-const daylight: [u8] = embed "../examples/park.lamps"
-const uk: [u8] = embed "../examples/uk.clocks"
+const town_lamps: [u8] = embed "../examples/town.lamps"
+const park_lamps: [u8] = embed "../examples/park.lamps"
+const uk_clocks: [u8] = embed "../examples/uk.clocks"
 
-const park = """
+const one_calendar = """
   groups park
   calendar base layer 1
     12:00 to 18:00 at 0%
@@ -13,16 +13,22 @@ const park = """
     07:00 to 12:00 at 0%
   """
 
-fn with_tool(scene: fn()) {
-  scenarios.run(main, autostart: false, files: [], () => {
-    scenarios.write_file("town", town)
-    scenarios.write_file("uk", uk)
+// Runs the scene on a machine that has these two files, as town.lamps and town.clocks.
+fn with_files(calendars: [u8] = town_lamps, clocks: [u8] = uk_clocks, scene: fn()) {
+  scenarios.run(main, autostart: false, () => {
+    scenarios.write_file("town.lamps", calendars)
+    scenarios.write_file("town.clocks", clocks)
     scene()
   })
 }
 
-fn run_night(files: Str, night: Str) -> CommandResult {
-  run_command("{files} --clocks uk --from {night} --to {night}")
+// Without `to`, it asks for just one night.
+fn command_line(arguments: Str, from: Str, to: Str? = none) -> Text {
+  "{arguments} --clocks town.clocks --from {from} --to {to else from}"
+}
+
+fn lampcal(arguments: Str, from: Str, to: Str? = none) -> CommandResult {
+  run_command(command_line(arguments, from, to))
 }
 
 fn printed(text: Str) -> CommandResult { CommandResult { stdout: "{text}\n" } }
@@ -33,14 +39,14 @@ fn refused(exit_code: u8, text: Str) -> CommandResult {
 
 fn uncovered(covered: Str, night: Str) -> CommandResult {
   refused(1, """
-    error: uk covers the nights {covered}, not {night}
+    error: town.clocks covers the nights {covered}, not {night}
       list every clock change up to the nights you want, and give the nights in a `covers` line
     """)
 }
 
 test "Friday's rule governs the small hours of Saturday" with scenarios {
-  with_tool(() => {
-    expect run_night("town", "2027-01-08") == printed("""
+  with_files(() => {
+    expect lampcal("town.lamps", "2027-01-08") == printed("""
       program high-street Fri 2027-01-08
         2027-01-08T12:00+00:00 0%
         2027-01-08T18:00+00:00 80%
@@ -59,8 +65,8 @@ test "Friday's rule governs the small hours of Saturday" with scenarios {
 }
 
 test "the festival ends once in the hour that's repeated" with scenarios {
-  with_tool(() => {
-    expect run_night("town", "2027-10-30").stdout.starts_with("""
+  with_files(() => {
+    expect lampcal("town.lamps", "2027-10-30").stdout.starts_with("""
       program high-street Sat 2027-10-30
         2027-10-30T12:00+01:00 0%
         2027-10-30T18:00+01:00 80%
@@ -75,9 +81,9 @@ test "the festival ends once in the hour that's repeated" with scenarios {
 }
 
 test "a rule that starts in the skipped hour starts at the jump" with scenarios {
-  with_tool(() => {
-    scenarios.write_file("late", "calendar late layer 4\n01:30 to 03:00 at 5%")
-    expect run_night("town late", "2027-03-27").stdout.contains("""
+  with_files(() => {
+    scenarios.write_file("late.lamps", "calendar late layer 4\n01:30 to 03:00 at 5%")
+    expect lampcal("town.lamps late.lamps", "2027-03-27").stdout.contains("""
       T22:00+00:00 100%
         2027-03-28T02:00+01:00 5%
         2027-03-28T03:00+01:00 30%
@@ -86,33 +92,32 @@ test "a rule that starts in the skipped hour starts at the jump" with scenarios 
 }
 
 test "a night that the clocks skip has only an end" with scenarios {
-  with_tool(() => {
-    scenarios.write_file("uk", "offset -10:00\n2011-12-29 12:00 forward 24h")
-    expect run_night("town", "2011-12-29").stdout
+  with_files(clocks: "offset -10:00\n2011-12-29 12:00 forward 24h", () => {
+    expect lampcal("town.lamps", "2011-12-29").stdout
       .ends_with("program park Thu 2011-12-29\n  2011-12-30T12:00+14:00 end\n")
   })
 }
 
 test "a conflict on the last night names both rules, and nothing is written" with scenarios {
-  with_tool(() => {
-    scenarios.write_file("bats", "calendar bats layer 2\n02:00 to 04:00 at 5%")
-    expect run_command("town bats --clocks uk --from 2027-01-04 --to 2027-01-08") == refused(1, """
+  with_files(() => {
+    scenarios.write_file("bats.lamps", "calendar bats layer 2\n02:00 to 04:00 at 5%")
+    expect lampcal("town.lamps bats.lamps", "2027-01-04", "2027-01-08") == refused(1, """
       error: two rules on layer 2 disagree from 02:00 to 02:30 for high-street on the night of Fri 2027-01-08
-        town:12: calendar weekend: 22:00 to 02:30 at 100%
-        bats:2: calendar bats: 02:00 to 04:00 at 5%
+        town.lamps:12: calendar weekend: 22:00 to 02:30 at 100%
+        bats.lamps:2: calendar bats: 02:00 to 04:00 at 5%
       """)
   })
 }
 
 test "a conflict names its rules in the order of their files on the command line" with scenarios {
-  base = "  park:3: calendar base: 12:00 to 18:00 at 0%"
-  bats = "  bats:2: calendar bats: 17:00 to 18:00 at 5%"
+  base = "  base.lamps:3: calendar base: 12:00 to 18:00 at 0%"
+  bats = "  bats.lamps:2: calendar bats: 17:00 to 18:00 at 5%"
   error = "error: two rules on layer 1 disagree from 17:00 to 18:00 for park on the night of Thu 2027-07-01"
-  with_tool(() => {
-    scenarios.write_file("park", park)
-    scenarios.write_file("bats", "calendar bats layer 1\n  17:00 to 18:00 at 5%\n")
-    expect run_night("park bats", "2027-07-01") == refused(1, "{error}\n{base}\n{bats}")
-    expect run_night("bats park", "2027-07-01") == refused(1, "{error}\n{bats}\n{base}")
+  with_files(() => {
+    scenarios.write_file("base.lamps", one_calendar)
+    scenarios.write_file("bats.lamps", "calendar bats layer 1\n  17:00 to 18:00 at 5%\n")
+    expect lampcal("base.lamps bats.lamps", "2027-07-01") == refused(1, "{error}\n{base}\n{bats}")
+    expect lampcal("bats.lamps base.lamps", "2027-07-01") == refused(1, "{error}\n{bats}\n{base}")
   })
 }
 
@@ -122,9 +127,8 @@ test "a conflict or a gap in the skipped hour is still an error" with scenarios 
     ("12:00 to 01:10 at 5%\n01:50 to 12:00 at 9%", "no rule covers"),
   )
 
-  with_tool(() => {
-    scenarios.write_file("town", "groups park\ncalendar base layer 1\n{rules}")
-    run = run_night("town", "2027-03-27")
+  with_files("groups park\ncalendar base layer 1\n{rules}", () => {
+    run = lampcal("town.lamps", "2027-03-27")
     expect run.exit_code == 1 and run.stdout == ""
     expect run.stderr.starts_with(
       "error: {error} 01:10 to 01:50 for park on the night of Sat 2027-03-27\n"
@@ -133,30 +137,31 @@ test "a conflict or a gap in the skipped hour is still an error" with scenarios 
 }
 
 test "mistakes in the files" with scenarios {
-  with_tool(() => {
-    scenarios.write_file("empty", "")
-    expect run_night("empty", "2027-01-08")
+  with_files(() => {
+    scenarios.write_file("empty.lamps", "")
+    expect lampcal("empty.lamps", "2027-01-08")
       == refused(1, "error: no calendar file has a `groups` line")
-    expect run_night("town uk", "2027-01-08")
-      == refused(1, "uk:1: error: expected a line such as `calendar weekend layer 2`")
-    expect run_night("x", "2027-01-08") == refused(2, "lampcal: \"x\": no such file or folder")
+    expect lampcal("town.lamps town.clocks", "2027-01-08")
+      == refused(1, "town.clocks:1: error: expected a line such as `calendar weekend layer 2`")
+    expect lampcal("x.lamps", "2027-01-08")
+      == refused(2, "lampcal: \"x.lamps\": no such file or folder")
   })
 }
 
 test "a comment can't hide the rest of a file whose lines end with CR" with scenarios {
   error = "error: this comment hides more lines, so save the file with LF or CR LF line endings"
-  with_tool(() => {
-    scenarios.write_file("bats", "# roost\rcalendar bats layer 9\r02:00 to 04:00 at 5%\r")
-    expect run_night("town bats", "2027-07-01") == refused(1, "bats:1: {error}")
-    scenarios.write_file("uk", "offset +00:00 # UK\r2027-03-28 01:00 forward 1h\r")
-    expect run_night("town", "2027-07-01") == refused(1, "uk:1: {error}")
+  with_files(() => {
+    scenarios.write_file("bats.lamps", "# roost\rcalendar bats layer 9\r02:00 to 04:00 at 5%\r")
+    expect lampcal("town.lamps bats.lamps", "2027-07-01") == refused(1, "bats.lamps:1: {error}")
+    scenarios.write_file("town.clocks", "offset +00:00 # UK\r2027-03-28 01:00 forward 1h\r")
+    expect lampcal("town.lamps", "2027-07-01") == refused(1, "town.clocks:1: {error}")
   })
 }
 
 test "a # in a name is refused, and doesn't make two groups into one" with scenarios {
-  with_tool(() => {
+  with_files(() => {
     scenarios.write_file(
-      "road",
+      "road.lamps",
       """
         groups road#1, road#2
         calendar base layer 1
@@ -166,64 +171,65 @@ test "a # in a name is refused, and doesn't make two groups into one" with scena
           22:00 to 05:00 at 0%
         """,
     )
-    expect run_night("road", "2027-07-01") == refused(
+    expect lampcal("road.lamps", "2027-07-01") == refused(
       1,
-      "road:1: error: `#` needs a space before it to begin a comment, and can't be part of a name",
+      "road.lamps:1: error: `#` needs a space before it to begin a comment, and can't be part of a name",
     )
   })
 }
 
 test "a no-break space is refused by name" with scenarios {
-  with_tool(() => {
+  with_files(() => {
     scenarios.write_file(
-      "park",
+      "base.lamps",
       "groups park\ncalendar base layer 1\n  12:00 to 12:00 at\u{a0}50%\n",
     )
-    expect run_night("park", "2027-07-01") == refused(
+    expect lampcal("base.lamps", "2027-07-01") == refused(
       1,
-      "park:3: error: this line has a no-break space, so replace it with an ordinary one",
+      "base.lamps:3: error: this line has a no-break space, so replace it with an ordinary one",
     )
   })
 }
 
 test "the range has to be in order, and end by the year 9999" with scenarios {
-  with_tool(() => {
-    backward = run_command("town --clocks uk --from 2027-01-08 --to 2027-01-07")
+  with_files(() => {
+    backward = lampcal("town.lamps", "2027-01-08", "2027-01-07")
     expect backward.exit_code == 2 and backward.stderr.contains("--to is before --from")
-    too_late = run_night("town", "9999-12-31")
+    too_late = lampcal("town.lamps", "9999-12-31")
     expect too_late.exit_code == 2 and too_late.stderr.contains("would end in the year 10000")
-    scenarios.write_file("uk", "offset +00:00")
-    expect run_night("town", "9999-12-30").stdout.ends_with("9999-12-31T12:00+00:00 end\n")
-    expect run_night("town", "0000-01-01").stdout.ends_with("0000-01-02T12:00+00:00 end\n")
+    scenarios.write_file("town.clocks", "offset +00:00")
+    expect lampcal("town.lamps", "9999-12-30").stdout.ends_with("9999-12-31T12:00+00:00 end\n")
+    expect lampcal("town.lamps", "0000-01-01").stdout.ends_with("0000-01-02T12:00+00:00 end\n")
   })
 }
 
 test "a night in a year that the clock file doesn't have is refused" with scenarios {
   (weekday, night) = each(("Sat", "2028-07-01"), ("Wed", "2026-07-01"))
-  with_tool(() => {
-    expect run_night("town", night) == uncovered("2027-01-01 to 2027-12-31", "{weekday} {night}")
+  with_files(() => {
+    expect lampcal("town.lamps", night)
+      == uncovered("2027-01-01 to 2027-12-31", "{weekday} {night}")
   })
 }
 
 test "the year's last night is covered, and the error names the one after it" with scenarios {
-  with_tool(() => {
-    scenarios.write_file("park", park)
-    expect run_night("park", "2027-12-31") == printed("""
+  with_files(() => {
+    scenarios.write_file("base.lamps", one_calendar)
+    expect lampcal("base.lamps", "2027-12-31") == printed("""
       program park Fri 2027-12-31
         2027-12-31T12:00+00:00 0%
         2027-12-31T18:00+00:00 80%
         2028-01-01T07:00+00:00 0%
         2028-01-01T12:00+00:00 end
       """)
-    expect run_command("park --clocks uk --from 2027-12-30 --to 2028-07-01")
+    expect lampcal("base.lamps", "2027-12-30", "2028-07-01")
       == uncovered("2027-01-01 to 2027-12-31", "Sat 2028-01-01")
   })
 }
 
 test "a `covers` line gives the nights that can be compiled" with scenarios {
-  with_tool(() => {
+  with_files(() => {
     scenarios.write_file(
-      "uk",
+      "town.clocks",
       """
         # checked against the official list
         offset +00:00
@@ -233,84 +239,83 @@ test "a `covers` line gives the nights that can be compiled" with scenarios {
         2027-10-31 02:00 back 1h
         """,
     )
-    scenarios.write_file("park", park)
-    expect run_night("park", "2028-03-24") == printed("""
+    scenarios.write_file("base.lamps", one_calendar)
+    expect lampcal("base.lamps", "2028-03-24") == printed("""
       program park Fri 2028-03-24
         2028-03-24T12:00+00:00 0%
         2028-03-24T18:00+00:00 80%
         2028-03-25T07:00+00:00 0%
         2028-03-25T12:00+00:00 end
       """)
-    scenarios.write_file("park", "groups park\ncalendar base layer 1\n18:00 to 07:00 at 80%")
-    expect run_command("park --clocks uk --from 2027-05-31 --to 2027-06-02")
+    scenarios.write_file("base.lamps", "groups park\ncalendar base layer 1\n18:00 to 07:00 at 80%")
+    expect lampcal("base.lamps", "2027-05-31", "2027-06-02")
       == uncovered("2027-06-01 to 2028-03-24", "Mon 2027-05-31")
   })
 }
 
 test "a `covers` line below the changes is a mistake, on any night" with scenarios {
   night = each("2027-07-01", "2028-07-01")
-  with_tool(() => {
-    scenarios.write_file("uk", concat([uk, "covers 2027-01-01 to 2027-12-31\n"]))
-    expect run_night("town", night) == refused(
+  with_files(clocks: concat([uk_clocks, "covers 2027-01-01 to 2027-12-31\n"]), () => {
+    expect lampcal("town.lamps", night) == refused(
       1,
-      "uk:4: error: a clock file can have one `covers` line, as the next line after `offset`",
+      "town.clocks:4: error: a clock file can have one `covers` line, as the next line after `offset`",
     )
   })
 }
 
 test "a night that isn't covered comes after mistakes, and in place of conflicts and gaps"
     with scenarios {
-  with_tool(() => {
-    scenarios.write_file("bad", "groups park\ncalendar base layer top")
-    expect run_night("bad", "2028-07-01")
-      == refused(1, "bad:2: error: `top` isn't a layer's number")
-    scenarios.write_file("bad", "")
-    expect run_night("bad", "2028-07-01")
+  with_files(() => {
+    scenarios.write_file("bad.lamps", "groups park\ncalendar base layer top")
+    expect lampcal("bad.lamps", "2028-07-01")
+      == refused(1, "bad.lamps:2: error: `top` isn't a layer's number")
+    scenarios.write_file("bad.lamps", "")
+    expect lampcal("bad.lamps", "2028-07-01")
       == refused(1, "error: no calendar file has a `groups` line")
     scenarios.write_file(
-      "bad",
+      "bad.lamps",
       "groups park\ncalendar c layer 1\n22:00 to 02:00 at 5%\n23:00 to 03:00 at 9%",
     )
-    expect run_night("bad", "2028-07-01") == uncovered("2027-01-01 to 2027-12-31", "Sat 2028-07-01")
+    expect lampcal("bad.lamps", "2028-07-01")
+      == uncovered("2027-01-01 to 2027-12-31", "Sat 2028-07-01")
   })
 }
 
 test "no option can be given twice, so none is dropped" with scenarios {
   (option, value) = each(
-    ("--clocks", "next-year"),
+    ("--clocks", "next.clocks"),
     ("--from", "2027-07-02"),
     ("--to", "2027-07-03"),
     ("--out", "other"),
   )
 
-  with_tool(() => {
-    scenarios.write_file("next-year", "offset +00:00\n2028-03-26 01:00 forward 1h")
-    expect run_command(
-      "town --clocks uk --from 2027-07-01 --to 2027-07-02 --out saved {option} {value}"
-    ) == refused(2, "lampcal: {option} was given twice (see --help)")
+  with_files(() => {
+    scenarios.write_file("next.clocks", "offset +00:00\n2028-03-26 01:00 forward 1h")
+    expect lampcal("town.lamps --out saved {option} {value}", "2027-07-01", "2027-07-02")
+      == refused(2, "lampcal: {option} was given twice (see --help)")
     expect scenarios.read_file("saved") is none and scenarios.read_file("other") is none
   })
 }
 
 test "--out holds the programs, and a refused run leaves it alone" with scenarios {
-  with_tool(() => {
-    expect run_night("town --out programs", "2027-01-08") == CommandResult {}
-    scenarios.write_file("bats", "calendar bats layer 1\n02:00 to 04:00 at 5%")
-    expect run_night("town bats --out programs", "2027-01-09").exit_code == 1
-    expect scenarios.read_file("programs") == run_night("town", "2027-01-08").stdout
+  with_files(() => {
+    expect lampcal("town.lamps --out programs", "2027-01-08") == CommandResult {}
+    scenarios.write_file("bats.lamps", "calendar bats layer 1\n02:00 to 04:00 at 5%")
+    expect lampcal("town.lamps bats.lamps --out programs", "2027-01-09").exit_code == 1
+    expect scenarios.read_file("programs") == lampcal("town.lamps", "2027-01-08").stdout
   })
 }
 
 test "--out can't replace an input" with scenarios {
-  input = each("town", "second", "./third", "./uk")
-  with_tool(() => {
-    scenarios.write_file("second", "groups pond")
-    scenarios.write_file("third", "groups quay")
+  input = each("town.lamps", "second.lamps", "./third.lamps", "./town.clocks")
+  with_files(() => {
+    scenarios.write_file("second.lamps", "groups pond")
+    scenarios.write_file("third.lamps", "groups quay")
     before = scenarios.read_file(input.trim_prefix("./")) else panic("no such input")
-    run = run_night("town second third --out {input}", "2027-01-08")
+    run = lampcal("town.lamps second.lamps third.lamps --out {input}", "2027-01-08")
     expect run.exit_code == 2 and run.stderr.contains("--out is one of the inputs")
     expect scenarios.read_file(input.trim_prefix("./")) == before
-    expect run_night("town second third", "2027-01-08").exit_code == 0
+    expect lampcal("town.lamps second.lamps third.lamps", "2027-01-08").exit_code == 0
   })
 }
 
@@ -319,14 +324,10 @@ fn not_programs(name: Str) -> CommandResult {
 }
 
 test "--out without its name doesn't replace the first calendar" with scenarios {
-  with_tool(() => {
-    scenarios.write_file(
-      "town.lamps",
-      "groups park\ncalendar base layer 1\n  12:00 to 12:00 at 50%\n",
-    )
+  with_files("groups park\ncalendar base layer 1\n  12:00 to 12:00 at 50%\n", () => {
     scenarios.write_file("bats.lamps", "calendar bats layer 2\n  02:00 to 04:00 at 5%\n")
-    expect run_night("--out bats.lamps town.lamps", "2027-07-01") == not_programs("bats.lamps")
-    expect run_night("bats.lamps town.lamps", "2027-07-01") == printed("""
+    expect lampcal("--out bats.lamps town.lamps", "2027-07-01") == not_programs("bats.lamps")
+    expect lampcal("bats.lamps town.lamps", "2027-07-01") == printed("""
       program park Thu 2027-07-01
         2027-07-01T12:00+01:00 50%
         2027-07-02T02:00+01:00 5%
@@ -338,10 +339,10 @@ test "--out without its name doesn't replace the first calendar" with scenarios 
 
 test "--out replaces a file that's empty or begins as programs do" with scenarios {
   contents = each(concat([""]), concat(["program "]), concat(["program x\n", [0xff]]))
-  with_tool(() => {
+  with_files(() => {
     scenarios.write_file("saved", contents)
-    expect run_night("town --out saved", "2027-01-08") == CommandResult {}
-    expect scenarios.read_file("saved") == run_night("town", "2027-01-08").stdout
+    expect lampcal("town.lamps --out saved", "2027-01-08") == CommandResult {}
+    expect scenarios.read_file("saved") == lampcal("town.lamps", "2027-01-08").stdout
   })
 }
 
@@ -357,11 +358,11 @@ test "--out leaves any other file alone, and says so before any mistake" with sc
     "\u{feff}program x",
     "# program x\nprogram x",
   )
-  with_tool(() => {
+  with_files(() => {
     scenarios.write_file("saved", text)
-    scenarios.write_file("bad", "calendar")
-    for files in ["town", "town bad"] {
-      expect run_night("{files} --out saved", "2027-01-08") == not_programs("saved")
+    scenarios.write_file("bad.lamps", "calendar")
+    for files in ["town.lamps", "town.lamps bad.lamps"] {
+      expect lampcal("{files} --out saved", "2027-01-08") == not_programs("saved")
       expect scenarios.read_file("saved") == text
     }
   })
@@ -369,7 +370,7 @@ test "--out leaves any other file alone, and says so before any mistake" with sc
 
 test "--out leaves alone a file that it could write but can't read" with scenarios {
   text = each("", "program x")
-  with_tool(() => {
+  with_files(() => {
     scenarios.write_file("saved", text)
     scenarios.main_host().edit_disk(disk => {
       with Fs, Disk, FileInfo, FileControl = edit disk {
@@ -377,54 +378,48 @@ test "--out leaves alone a file that it could write but can't read" with scenari
       }
     })
 
-    expect run_night("town --out saved", "2027-01-08")
+    expect lampcal("town.lamps --out saved", "2027-01-08")
       == refused(2, "lampcal: \"saved\": access is denied")
     expect scenarios.read_file("saved") == text
   })
 }
 
 test "two runs can save to one --out at the same time" with scenarios {
-  with_tool(() => {
+  with_files(() => {
     scenarios.write_file("programs", "")
     scenarios.check_concurrent(
-      "town --clocks uk --from 2027-01-08 --to 2027-01-08 --out programs",
-      "town --clocks uk --from 2027-01-09 --to 2027-01-09 --out programs",
+      command_line("town.lamps --out programs", "2027-01-08"),
+      command_line("town.lamps --out programs", "2027-01-09"),
     )
   })
 }
 
 test "whatever fails, --out holds the old programs or all the new ones" with scenarios {
-  with_tool(() => {
+  with_files(() => {
     scenarios.write_file("programs", "program old")
-    check_all_or_nothing("town --clocks uk --from 2027-01-08 --to 2027-01-09 --out programs")
-  })
-}
-
-fn expect_run(calendars: [u8], clocks: [u8], from: Str, to: Str, expected: CommandResult) {
-  with_tool(() => {
-    scenarios.write_file("town.lamps", calendars)
-    scenarios.write_file("town.clocks", clocks)
-    expect run_command("town.lamps --clocks town.clocks --from {from} --to {to}") == expected
+    check_all_or_nothing(command_line("town.lamps --out programs", "2027-01-08", "2027-01-09"))
   })
 }
 
 test "a daylight layer follows the sun across a clock change" with scenarios {
-  expect_run(daylight, uk, "2027-10-30", "2027-10-31", printed("""
-    program park Sat 2027-10-30
-      2027-10-30T12:00+01:00 0%
-      2027-10-30T17:58+01:00 80%
-      2027-10-30T23:00+01:00 30%
-      2027-10-31T05:30+00:00 80%
-      2027-10-31T06:32+00:00 0%
-      2027-10-31T12:00+00:00 end
-    program park Sun 2027-10-31
-      2027-10-31T12:00+00:00 0%
-      2027-10-31T16:56+00:00 80%
-      2027-10-31T23:00+00:00 30%
-      2027-11-01T05:30+00:00 80%
-      2027-11-01T06:34+00:00 0%
-      2027-11-01T12:00+00:00 end
-    """))
+  with_files(park_lamps, () => {
+    expect lampcal("town.lamps", "2027-10-30", "2027-10-31") == printed("""
+      program park Sat 2027-10-30
+        2027-10-30T12:00+01:00 0%
+        2027-10-30T17:58+01:00 80%
+        2027-10-30T23:00+01:00 30%
+        2027-10-31T05:30+00:00 80%
+        2027-10-31T06:32+00:00 0%
+        2027-10-31T12:00+00:00 end
+      program park Sun 2027-10-31
+        2027-10-31T12:00+00:00 0%
+        2027-10-31T16:56+00:00 80%
+        2027-10-31T23:00+00:00 30%
+        2027-11-01T05:30+00:00 80%
+        2027-11-01T06:34+00:00 0%
+        2027-11-01T12:00+00:00 end
+      """)
+  })
 }
 
 test "a sun time in the repeated hour waits, unless it's in the first showing" with scenarios {
@@ -443,20 +438,22 @@ test "a sun time in the repeated hour waits, unless it's in the first showing" w
       sunrise-5h30m to sunrise at 30%
     """
 
-  expect_run(calendars, uk, "2027-10-30", "2027-10-30", printed("""
-    program park Sat 2027-10-30
-      2027-10-30T12:00+01:00 0%
-      2027-10-30T17:38+01:00 80%
-      2027-10-31T01:52+01:00 30%
-      2027-10-31T06:52+00:00 0%
-      2027-10-31T12:00+00:00 end
-    program quay Sat 2027-10-30
-      2027-10-30T12:00+01:00 0%
-      2027-10-30T17:38+01:00 80%
-      2027-10-31T02:00+00:00 30%
-      2027-10-31T06:52+00:00 0%
-      2027-10-31T12:00+00:00 end
-    """))
+  with_files(calendars, () => {
+    expect lampcal("town.lamps", "2027-10-30") == printed("""
+      program park Sat 2027-10-30
+        2027-10-30T12:00+01:00 0%
+        2027-10-30T17:38+01:00 80%
+        2027-10-31T01:52+01:00 30%
+        2027-10-31T06:52+00:00 0%
+        2027-10-31T12:00+00:00 end
+      program quay Sat 2027-10-30
+        2027-10-30T12:00+01:00 0%
+        2027-10-30T17:38+01:00 80%
+        2027-10-31T02:00+00:00 30%
+        2027-10-31T06:52+00:00 0%
+        2027-10-31T12:00+00:00 end
+      """)
+  })
 }
 
 test "the sun may set after midnight, and a rule that ends before it starts does nothing"
@@ -476,14 +473,16 @@ test "the sun may set after midnight, and a rule that ends before it starts does
     """
 
   clocks = "offset +00:00"
-  expect_run(calendars, clocks, "2027-06-18", "2027-06-18", printed("""
-    program harbour Fri 2027-06-18
-      2027-06-18T12:00+00:00 0%
-      2027-06-19T00:03+00:00 100%
-      2027-06-19T01:00+00:00 30%
-      2027-06-19T02:55+00:00 0%
-      2027-06-19T12:00+00:00 end
-    """))
+  with_files(calendars, clocks, () => {
+    expect lampcal("town.lamps", "2027-06-18") == printed("""
+      program harbour Fri 2027-06-18
+        2027-06-18T12:00+00:00 0%
+        2027-06-19T00:03+00:00 100%
+        2027-06-19T01:00+00:00 30%
+        2027-06-19T02:55+00:00 0%
+        2027-06-19T12:00+00:00 end
+      """)
+  })
 }
 
 test "a rule that follows the sun stays within its night" with scenarios {
@@ -499,19 +498,21 @@ test "a rule that follows the sun stays within its night" with scenarios {
     """
 
   clocks = "offset +11:00\n2027-04-04 03:00 back 1h\n2027-10-03 02:00 forward 1h"
-  expect_run(calendars, clocks, "2027-06-20", "2027-06-22", printed("""
-    program tunnel Sun 2027-06-20
-      2027-06-20T12:00+10:00 50%
-      2027-06-21T12:00+10:00 end
-    program tunnel Mon 2027-06-21
-      2027-06-21T12:00+10:00 100%
-      2027-06-21T16:54+10:00 50%
-      2027-06-22T07:00+10:00 90%
-      2027-06-22T12:00+10:00 end
-    program tunnel Tue 2027-06-22
-      2027-06-22T12:00+10:00 50%
-      2027-06-23T12:00+10:00 end
-    """))
+  with_files(calendars, clocks, () => {
+    expect lampcal("town.lamps", "2027-06-20", "2027-06-22") == printed("""
+      program tunnel Sun 2027-06-20
+        2027-06-20T12:00+10:00 50%
+        2027-06-21T12:00+10:00 end
+      program tunnel Mon 2027-06-21
+        2027-06-21T12:00+10:00 100%
+        2027-06-21T16:54+10:00 50%
+        2027-06-22T07:00+10:00 90%
+        2027-06-22T12:00+10:00 end
+      program tunnel Tue 2027-06-22
+        2027-06-22T12:00+10:00 50%
+        2027-06-23T12:00+10:00 end
+      """)
+  })
 }
 
 test "the first night that needs the sun to set, when it doesn't, is refused" with scenarios {
@@ -526,10 +527,12 @@ test "the first night that needs the sun to set, when it doesn't, is refused" wi
     """
 
   clocks = "offset +01:00\n2027-03-28 02:00 forward 1h\n2027-10-31 03:00 back 1h"
-  expect_run(calendars, clocks, "2027-06-19", "2027-06-22", refused(1, """
-    error: the sun doesn't set and then rise on the night of Mon 2027-06-21
-      give such nights fixed times, and use `except` in the calendars that follow the sun
-    """))
+  with_files(calendars, clocks, () => {
+    expect lampcal("town.lamps", "2027-06-19", "2027-06-22") == refused(1, """
+      error: the sun doesn't set and then rise on the night of Mon 2027-06-21
+        give such nights fixed times, and use `except` in the calendars that follow the sun
+      """)
+  })
 }
 
 test "a rule from sunrise to sunset is a mistake" with scenarios {
@@ -541,9 +544,11 @@ test "a rule from sunrise to sunset is a mistake" with scenarios {
       sunrise to sunset at 0%
     """
 
-  expect_run(calendars, uk, "2027-06-01", "2027-06-01", refused(1, """
-    town.lamps:5: error: sunrise to sunset isn't within one night, which runs from 12:00 to 12:00
-    """))
+  with_files(calendars, () => {
+    expect lampcal("town.lamps", "2027-06-01") == refused(1, """
+      town.lamps:5: error: sunrise to sunset isn't within one night, which runs from 12:00 to 12:00
+      """)
+  })
 }
 
 test "a night without a sunset comes after one that isn't covered, and before conflicts and gaps"
@@ -567,10 +572,8 @@ test "a night without a sunset comes after one that isn't covered, and before co
     ),
   )
 
-  with_tool(() => {
-    scenarios.write_file("town", calendars)
-    scenarios.write_file("uk", "offset +02:00\ncovers 2027-04-01 to 2027-06-30")
-    expect run_command("town --clocks uk --from 2027-04-01 --to {last}") == expected
+  with_files(calendars, "offset +02:00\ncovers 2027-04-01 to 2027-06-30", () => {
+    expect lampcal("town.lamps", "2027-04-01", last) == expected
   })
 }
 
@@ -584,11 +587,13 @@ test "a conflict has its night's times, and quotes its rules as written" with sc
       sunrise to 12:00 at 0%
     """
 
-  expect_run(calendars, uk, "2027-06-01", "2027-06-30", refused(1, """
-    error: two rules on layer 1 disagree from 04:48 to 05:30 for park on the night of Tue 2027-06-01
-      town.lamps:5: calendar everyday: sunset to 05:30 at 80%
-      town.lamps:6: calendar everyday: sunrise to 12:00 at 0%
-    """))
+  with_files(calendars, () => {
+    expect lampcal("town.lamps", "2027-06-01", "2027-06-30") == refused(1, """
+      error: two rules on layer 1 disagree from 04:48 to 05:30 for park on the night of Tue 2027-06-01
+        town.lamps:5: calendar everyday: sunset to 05:30 at 80%
+        town.lamps:6: calendar everyday: sunrise to 12:00 at 0%
+      """)
+  })
 }
 
 test "a gap that moves with the sun is reported once" with scenarios {
@@ -601,9 +606,11 @@ test "a gap that moves with the sun is reported once" with scenarios {
       sunrise to 12:00 at 0%
     """
 
-  expect_run(calendars, uk, "2027-04-01", "2027-04-30", refused(1, """
-    error: no rule covers 18:00 to 19:33 for park on the night of Thu 2027-04-01
-    """))
+  with_files(calendars, () => {
+    expect lampcal("town.lamps", "2027-04-01", "2027-04-30") == refused(1, """
+      error: no rule covers 18:00 to 19:33 for park on the night of Thu 2027-04-01
+      """)
+  })
 }
 
 test "delays spread out the groups that a daylight layer brings on" with scenarios {
@@ -621,29 +628,31 @@ test "delays spread out the groups that a daylight layer brings on" with scenari
       sunrise-20m to 12:00 at 0%
     """
 
-  expect_run(calendars, uk, "2027-10-30", "2027-10-30", printed("""
-    program high-street Sat 2027-10-30
-      2027-10-30T12:00+01:00 0%
-      2027-10-30T17:58+01:00 80%
-      2027-10-30T23:00+01:00 30%
-      2027-10-31T05:30+00:00 80%
-      2027-10-31T06:32+00:00 0%
-      2027-10-31T12:00+00:00 end
-    program park Sat 2027-10-30
-      2027-10-30T12:00+01:00 0%
-      2027-10-30T18:01+01:00 80%
-      2027-10-30T23:00+01:00 30%
-      2027-10-31T05:30+00:00 80%
-      2027-10-31T06:32+00:00 0%
-      2027-10-31T12:00+00:00 end
-    program ring-road Sat 2027-10-30
-      2027-10-30T12:00+01:00 0%
-      2027-10-30T18:04+01:00 80%
-      2027-10-30T23:00+01:00 30%
-      2027-10-31T05:30+00:00 80%
-      2027-10-31T06:32+00:00 0%
-      2027-10-31T12:00+00:00 end
-    """))
+  with_files(calendars, () => {
+    expect lampcal("town.lamps", "2027-10-30") == printed("""
+      program high-street Sat 2027-10-30
+        2027-10-30T12:00+01:00 0%
+        2027-10-30T17:58+01:00 80%
+        2027-10-30T23:00+01:00 30%
+        2027-10-31T05:30+00:00 80%
+        2027-10-31T06:32+00:00 0%
+        2027-10-31T12:00+00:00 end
+      program park Sat 2027-10-30
+        2027-10-30T12:00+01:00 0%
+        2027-10-30T18:01+01:00 80%
+        2027-10-30T23:00+01:00 30%
+        2027-10-31T05:30+00:00 80%
+        2027-10-31T06:32+00:00 0%
+        2027-10-31T12:00+00:00 end
+      program ring-road Sat 2027-10-30
+        2027-10-30T12:00+01:00 0%
+        2027-10-30T18:04+01:00 80%
+        2027-10-30T23:00+01:00 30%
+        2027-10-31T05:30+00:00 80%
+        2027-10-31T06:32+00:00 0%
+        2027-10-31T12:00+00:00 end
+      """)
+  })
 }
 
 test "a delay is in real minutes when the clocks go back" with scenarios {
@@ -656,13 +665,15 @@ test "a delay is in real minutes when the clocks go back" with scenarios {
       01:58 to 06:00 at 90%
     """
 
-  expect_run(calendars, uk, "2027-10-30", "2027-10-30", printed("""
-    program depot Sat 2027-10-30
-      2027-10-30T12:00+01:00 0%
-      2027-10-31T01:03+00:00 90%
-      2027-10-31T06:00+00:00 0%
-      2027-10-31T12:00+00:00 end
-    """))
+  with_files(calendars, () => {
+    expect lampcal("town.lamps", "2027-10-30") == printed("""
+      program depot Sat 2027-10-30
+        2027-10-30T12:00+01:00 0%
+        2027-10-31T01:03+00:00 90%
+        2027-10-31T06:00+00:00 0%
+        2027-10-31T12:00+00:00 end
+      """)
+  })
 }
 
 test "a delay is in real minutes when the clocks go forward" with scenarios {
@@ -675,13 +686,15 @@ test "a delay is in real minutes when the clocks go forward" with scenarios {
       00:50 to 06:00 at 90%
     """
 
-  expect_run(calendars, uk, "2027-03-27", "2027-03-27", printed("""
-    program depot Sat 2027-03-27
-      2027-03-27T12:00+00:00 0%
-      2027-03-28T02:20+01:00 90%
-      2027-03-28T06:00+01:00 0%
-      2027-03-28T12:00+01:00 end
-    """))
+  with_files(calendars, () => {
+    expect lampcal("town.lamps", "2027-03-27") == printed("""
+      program depot Sat 2027-03-27
+        2027-03-27T12:00+00:00 0%
+        2027-03-28T02:20+01:00 90%
+        2027-03-28T06:00+01:00 0%
+        2027-03-28T12:00+01:00 end
+      """)
+  })
 }
 
 test "a delay leaves a program's first line, and any brightening, alone" with scenarios {
@@ -695,20 +708,22 @@ test "a delay leaves a program's first line, and any brightening, alone" with sc
       09:00 to 12:00 at 0%
     """
 
-  expect_run(calendars, uk, "2027-05-03", "2027-05-04", printed("""
-    program underpass Mon 2027-05-03
-      2027-05-03T12:00+01:00 60%
-      2027-05-03T20:00+01:00 1%
-      2027-05-04T04:00+01:00 60%
-      2027-05-04T09:00+01:00 0%
-      2027-05-04T12:00+01:00 end
-    program underpass Tue 2027-05-04
-      2027-05-04T12:00+01:00 60%
-      2027-05-04T20:00+01:00 1%
-      2027-05-05T04:00+01:00 60%
-      2027-05-05T09:00+01:00 0%
-      2027-05-05T12:00+01:00 end
-    """))
+  with_files(calendars, () => {
+    expect lampcal("town.lamps", "2027-05-03", "2027-05-04") == printed("""
+      program underpass Mon 2027-05-03
+        2027-05-03T12:00+01:00 60%
+        2027-05-03T20:00+01:00 1%
+        2027-05-04T04:00+01:00 60%
+        2027-05-04T09:00+01:00 0%
+        2027-05-04T12:00+01:00 end
+      program underpass Tue 2027-05-04
+        2027-05-04T12:00+01:00 60%
+        2027-05-04T20:00+01:00 1%
+        2027-05-05T04:00+01:00 60%
+        2027-05-05T09:00+01:00 0%
+        2027-05-05T12:00+01:00 end
+      """)
+  })
 }
 
 test "a delay from another file applies each time, whichever layer asks" with scenarios {
@@ -726,10 +741,9 @@ test "a delay from another file applies each time, whichever layer asks" with sc
       23:55 to 00:45 at 100%
     """
 
-  with_tool(() => {
-    scenarios.write_file("delays", "delay 10m for lane, close  # one feeder\n")
-    scenarios.write_file("town", calendars)
-    expect run_night("delays town", "2027-01-08") == printed("""
+  with_files(calendars, () => {
+    scenarios.write_file("delays.lamps", "delay 10m for lane, close  # one feeder\n")
+    expect lampcal("delays.lamps town.lamps", "2027-01-08") == printed("""
       program lane Fri 2027-01-08
         2027-01-08T12:00+00:00 0%
         2027-01-08T17:10+00:00 70%
@@ -771,7 +785,9 @@ test "a delay that's repeated, too long or for an undeclared group is a mistake"
       18:00 to 12:00 at 80%
     """
 
-  expect_run(calendars, uk, "2027-05-03", "2027-05-03", refused(1, "town.lamps:3: error: {error}"))
+  with_files(calendars, () => {
+    expect lampcal("town.lamps", "2027-05-03") == refused(1, "town.lamps:3: error: {error}")
+  })
 }
 
 test "a wait ends with its night, and doesn't follow a 0% that the clocks skip" with scenarios {
@@ -786,19 +802,21 @@ test "a wait ends with its night, and doesn't follow a 0% that the clocks skip" 
       11:55 to 12:00 at 50%
     """
 
-  expect_run(calendars, uk, "2027-03-27", "2027-03-28", printed("""
-    program depot Sat 2027-03-27
-      2027-03-27T12:00+00:00 50%
-      2027-03-28T02:00+01:00 90%
-      2027-03-28T07:00+01:00 0%
-      2027-03-28T12:00+01:00 end
-    program depot Sun 2027-03-28
-      2027-03-28T12:00+01:00 50%
-      2027-03-29T01:10+01:00 0%
-      2027-03-29T02:00+01:00 90%
-      2027-03-29T07:00+01:00 0%
-      2027-03-29T12:00+01:00 end
-    """))
+  with_files(calendars, () => {
+    expect lampcal("town.lamps", "2027-03-27", "2027-03-28") == printed("""
+      program depot Sat 2027-03-27
+        2027-03-27T12:00+00:00 50%
+        2027-03-28T02:00+01:00 90%
+        2027-03-28T07:00+01:00 0%
+        2027-03-28T12:00+01:00 end
+      program depot Sun 2027-03-28
+        2027-03-28T12:00+01:00 50%
+        2027-03-29T01:10+01:00 0%
+        2027-03-29T02:00+01:00 90%
+        2027-03-29T07:00+01:00 0%
+        2027-03-29T12:00+01:00 end
+      """)
+  })
 }
 
 test "a weekday before its date is a mistake, and doesn't mean every week" with scenarios {
@@ -811,9 +829,11 @@ test "a weekday before its date is a mistake, and doesn't mean every week" with 
       20:00 to 02:00 at 100%
     """
 
-  expect_run(calendars, uk, "2027-01-01", "2027-12-31", refused(1, """
-    town.lamps:5: error: `Friday, 24 December` would mean every Friday as well, so leave out the weekday or, to mean both, put them on separate lines
-    """))
+  with_files(calendars, () => {
+    expect lampcal("town.lamps", "2027-01-01", "2027-12-31") == refused(1, """
+      town.lamps:5: error: `Friday, 24 December` would mean every Friday as well, so leave out the weekday or, to mean both, put them on separate lines
+      """)
+  })
 }
 
 test "1.30h is a mistake, and isn't taken as 78 minutes" with scenarios {
@@ -828,23 +848,24 @@ test "1.30h is a mistake, and isn't taken as 78 minutes" with scenarios {
 
   advice =
     "has a decimal point, so write the amount in whole hours and minutes, such as 20m or 1h30m"
-  night = "2027-10-20"
-  expect_run(
-    calendars,
-    uk,
-    night,
-    night,
-    refused(1, "town.lamps:6: error: `sunset+1.30h` {advice}"),
-  )
-  clocks = "offset +00:00\n2027-03-28 01:00 forward 0.30h"
-  expect_run(park, clocks, night, night, refused(1, "town.clocks:2: error: `0.30h` {advice}"))
+  with_files(calendars, () => {
+    expect lampcal("town.lamps", "2027-10-20")
+      == refused(1, "town.lamps:6: error: `sunset+1.30h` {advice}")
+  })
+
+  with_files(one_calendar, "offset +00:00\n2027-03-28 01:00 forward 0.30h", () => {
+    expect lampcal("town.lamps", "2027-10-20")
+      == refused(1, "town.clocks:2: error: `0.30h` {advice}")
+  })
 }
 
 test "a zero-width space can't make two groups that look the same" with scenarios {
   calendars = "groups park, park\u{200b}\ncalendar base layer 1\n  12:00 to 12:00 at 50%\n"
-  expect_run(calendars, uk, "2027-07-01", "2027-07-01", refused(1, """
-    town.lamps:1: error: this line has the invisible character U+200B, so remove it or retype the line
-    """))
+  with_files(calendars, () => {
+    expect lampcal("town.lamps", "2027-07-01") == refused(1, """
+      town.lamps:1: error: this line has the invisible character U+200B, so remove it or retype the line
+      """)
+  })
 }
 
 test "a byte-order mark, a pasted comment, and weekdays that are plainly apart from dates"
@@ -863,20 +884,22 @@ test "a byte-order mark, a pasted comment, and weekdays that are plainly apart f
       22:00 to 23:00 at 10%
     """
 
-  expect_run(calendars, uk, "2027-12-23", "2027-12-24", printed("""
-    program park Thu 2027-12-23
-      2027-12-23T12:00+00:00 50%
-      2027-12-23T20:00+00:00 100%
-      2027-12-23T21:00+00:00 50%
-      2027-12-24T12:00+00:00 end
-    program park Fri 2027-12-24
-      2027-12-24T12:00+00:00 50%
-      2027-12-24T20:00+00:00 100%
-      2027-12-24T21:00+00:00 50%
-      2027-12-24T22:00+00:00 10%
-      2027-12-24T23:00+00:00 50%
-      2027-12-25T12:00+00:00 end
-    """))
+  with_files(calendars, () => {
+    expect lampcal("town.lamps", "2027-12-23", "2027-12-24") == printed("""
+      program park Thu 2027-12-23
+        2027-12-23T12:00+00:00 50%
+        2027-12-23T20:00+00:00 100%
+        2027-12-23T21:00+00:00 50%
+        2027-12-24T12:00+00:00 end
+      program park Fri 2027-12-24
+        2027-12-24T12:00+00:00 50%
+        2027-12-24T20:00+00:00 100%
+        2027-12-24T21:00+00:00 50%
+        2027-12-24T22:00+00:00 10%
+        2027-12-24T23:00+00:00 50%
+        2027-12-25T12:00+00:00 end
+      """)
+  })
 }
 
 test "a slip above a `groups` line is blamed, and not a line that uses its groups" with scenarios {
@@ -887,11 +910,11 @@ test "a slip above a `groups` line is blamed, and not a line that uses its group
     ("calendar bats layer 2\nfor park\n02:00 to 04:00 at 5%", "Town lamps 2027\ngroups park", 1),
   )
 
-  with_tool(() => {
+  with_files(() => {
     scenarios.write_file("other.lamps", other)
     scenarios.write_file("town.lamps", "{top}\n{base}")
     for files in ["other.lamps town.lamps", "town.lamps other.lamps"] {
-      expect run_night(files, "2027-10-30") == refused(
+      expect lampcal(files, "2027-10-30") == refused(
         1,
         "town.lamps:{line}: error: expected a line such as `calendar weekend layer 2`",
       )
@@ -901,7 +924,7 @@ test "a slip above a `groups` line is blamed, and not a line that uses its group
 
 test "a rule in the skipped hour doesn't run, and does on the next night" with scenarios {
   calendars = """
-    {park}
+    {one_calendar}
     calendar late layer 2
       on sat
       01:30 to 03:00 at 5%
@@ -909,22 +932,24 @@ test "a rule in the skipped hour doesn't run, and does on the next night" with s
       01:10 to 01:50 at 100%
     """
 
-  expect_run(calendars, uk, "2027-03-27", "2027-03-28", printed("""
-    program park Sat 2027-03-27
-      2027-03-27T12:00+00:00 0%
-      2027-03-27T18:00+00:00 80%
-      2027-03-28T02:00+01:00 5%
-      2027-03-28T03:00+01:00 80%
-      2027-03-28T07:00+01:00 0%
-      2027-03-28T12:00+01:00 end
-    program park Sun 2027-03-28
-      2027-03-28T12:00+01:00 0%
-      2027-03-28T18:00+01:00 80%
-      2027-03-29T01:10+01:00 100%
-      2027-03-29T01:50+01:00 80%
-      2027-03-29T07:00+01:00 0%
-      2027-03-29T12:00+01:00 end
-    """))
+  with_files(calendars, () => {
+    expect lampcal("town.lamps", "2027-03-27", "2027-03-28") == printed("""
+      program park Sat 2027-03-27
+        2027-03-27T12:00+00:00 0%
+        2027-03-27T18:00+00:00 80%
+        2027-03-28T02:00+01:00 5%
+        2027-03-28T03:00+01:00 80%
+        2027-03-28T07:00+01:00 0%
+        2027-03-28T12:00+01:00 end
+      program park Sun 2027-03-28
+        2027-03-28T12:00+01:00 0%
+        2027-03-28T18:00+01:00 80%
+        2027-03-29T01:10+01:00 100%
+        2027-03-29T01:50+01:00 80%
+        2027-03-29T07:00+01:00 0%
+        2027-03-29T12:00+01:00 end
+      """)
+  })
 }
 
 test "a wait swallows a level, a short spell and the last minutes of a night" with scenarios {
@@ -940,13 +965,15 @@ test "a wait swallows a level, a short spell and the last minutes of a night" wi
       11:55 to 12:00 at 50%
     """
 
-  expect_run(calendars, uk, "2027-01-08", "2027-01-08", printed("""
-    program lane Fri 2027-01-08
-      2027-01-08T12:00+00:00 0%
-      2027-01-08T18:10+00:00 40%
-      2027-01-08T22:00+00:00 0%
-      2027-01-09T12:00+00:00 end
-    """))
+  with_files(calendars, () => {
+    expect lampcal("town.lamps", "2027-01-08") == printed("""
+      program lane Fri 2027-01-08
+        2027-01-08T12:00+00:00 0%
+        2027-01-08T18:10+00:00 40%
+        2027-01-08T22:00+00:00 0%
+        2027-01-09T12:00+00:00 end
+      """)
+  })
 }
 
 test "errors come night by night, even for a conflict that a higher layer hides" with scenarios {
@@ -967,13 +994,15 @@ test "errors come night by night, even for a conflict that a higher layer hides"
       23:00 to 05:00 at 0%
     """
 
-  expect_run(calendars, uk, "2027-01-07", "2027-01-09", refused(1, """
-    error: no rule covers 07:00 to 12:00 for park on the night of Thu 2027-01-07
-    error: two rules on layer 2 disagree from 01:00 to 02:00 for park on the night of Fri 2027-01-08
-      town.lamps:10: calendar market: 22:00 to 02:00 at 90%
-      town.lamps:12: calendar bats: 01:00 to 04:00 at 5%
-    error: no rule covers 07:00 to 12:00 for square on the night of Fri 2027-01-08
-    """))
+  with_files(calendars, () => {
+    expect lampcal("town.lamps", "2027-01-07", "2027-01-09") == refused(1, """
+      error: no rule covers 07:00 to 12:00 for park on the night of Thu 2027-01-07
+      error: two rules on layer 2 disagree from 01:00 to 02:00 for park on the night of Fri 2027-01-08
+        town.lamps:10: calendar market: 22:00 to 02:00 at 90%
+        town.lamps:12: calendar bats: 01:00 to 04:00 at 5%
+      error: no rule covers 07:00 to 12:00 for square on the night of Fri 2027-01-08
+      """)
+  })
 }
 
 test "which of two mistakes in the calendar files is reported" with scenarios {
@@ -982,36 +1011,35 @@ test "which of two mistakes in the calendar files is reported" with scenarios {
     (
       "groups park\ncalendar base layer 1\n  12:00 to 12:00 at 500%",
       "location 91N 0W",
-      "b:1: error: `91N` isn't a latitude from 0 to 90 with N or S, such as 51.53N",
+      "b.lamps:1: error: `91N` isn't a latitude from 0 to 90 with N or S, such as 51.53N",
     ),
     (
       "delay 3m for prak\ngroups park\nlocation 91N 0W\n{base}",
       "",
-      "a:1: error: no `groups` line declares `prak`",
+      "a.lamps:1: error: no `groups` line declares `prak`",
     ),
     (
       "delay 3m for prak",
       "groups park, high street\n{base}",
-      "b:1: error: a group's name has to be one word, which `high street` isn't",
+      "b.lamps:1: error: a group's name has to be one word, which `high street` isn't",
     ),
     (
       "groups park\n{base}\ncalendar dark layer 2\nsunset to sunrise at 80%\nlocation 51.53N 0.21W",
       "",
-      "a:6: error: `location` goes at the top of a file, above its calendars",
+      "a.lamps:6: error: `location` goes at the top of a file, above its calendars",
     ),
   )
 
-  with_tool(() => {
-    scenarios.write_file("a", first)
-    scenarios.write_file("b", second)
-    expect run_night("a b", "2027-07-01") == refused(1, error)
+  with_files(() => {
+    scenarios.write_file("a.lamps", first)
+    scenarios.write_file("b.lamps", second)
+    expect lampcal("a.lamps b.lamps", "2027-07-01") == refused(1, error)
   })
 }
 
 test "--out is refused as an input before any mistake" with scenarios {
-  with_tool(() => {
-    scenarios.write_file("town", "groups park\ncalendar base layer top\n")
-    expect run_night("town --out ./uk", "2027-07-01")
+  with_files("groups park\ncalendar base layer top\n", () => {
+    expect lampcal("town.lamps --out ./town.clocks", "2027-07-01")
       == refused(2, "lampcal: --out is one of the inputs (see --help)")
   })
 }

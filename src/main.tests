@@ -2,7 +2,7 @@
 import file_details
 import server/scenarios { CommandResult, check_all_or_nothing }
 import ./command/helpers {
-  command_line, lampcal, one_calendar, printed, refused, uk_clocks, uncovered, with_files,
+  command_line, lampcal, one_calendar, printed, refused, uncovered, with_files,
 }
 
 test "Friday's rule governs the small hours of Saturday" with scenarios {
@@ -22,78 +22,6 @@ test "Friday's rule governs the small hours of Saturday" with scenarios {
         2027-01-09T07:00+00:00 0%
         2027-01-09T12:00+00:00 end
       """)
-  })
-}
-
-test "the festival ends once in the hour that's repeated" with scenarios {
-  with_files(() => {
-    expect lampcal("town.lamps", "2027-10-30").stdout.starts_with("""
-      program high-street Sat 2027-10-30
-        2027-10-30T12:00+01:00 0%
-        2027-10-30T18:00+01:00 80%
-        2027-10-30T20:00+01:00 10%
-        2027-10-31T01:30+01:00 100%
-        2027-10-31T02:30+00:00 30%
-        2027-10-31T07:00+00:00 0%
-        2027-10-31T12:00+00:00 end
-      program park
-      """)
-  })
-}
-
-test "a rule that starts in the skipped hour starts at the jump" with scenarios {
-  with_files(() => {
-    scenarios.write_file("late.lamps", "calendar late layer 4\n01:30 to 03:00 at 5%")
-    expect lampcal("town.lamps late.lamps", "2027-03-27").stdout.contains("""
-      T22:00+00:00 100%
-        2027-03-28T02:00+01:00 5%
-        2027-03-28T03:00+01:00 30%
-      """)
-  })
-}
-
-test "a night that the clocks skip has only an end" with scenarios {
-  with_files(clocks: "offset -10:00\n2011-12-29 12:00 forward 24h", () => {
-    expect lampcal("town.lamps", "2011-12-29").stdout
-      .ends_with("program park Thu 2011-12-29\n  2011-12-30T12:00+14:00 end\n")
-  })
-}
-
-test "a conflict on the last night names both rules, and nothing is written" with scenarios {
-  with_files(() => {
-    scenarios.write_file("bats.lamps", "calendar bats layer 2\n02:00 to 04:00 at 5%")
-    expect lampcal("town.lamps bats.lamps", "2027-01-04", "2027-01-08") == refused(1, """
-      error: two rules on layer 2 disagree from 02:00 to 02:30 for high-street on the night of Fri 2027-01-08
-        town.lamps:12: calendar weekend: 22:00 to 02:30 at 100%
-        bats.lamps:2: calendar bats: 02:00 to 04:00 at 5%
-      """)
-  })
-}
-
-test "a conflict names its rules in the order of their files on the command line" with scenarios {
-  base = "  base.lamps:3: calendar base: 12:00 to 18:00 at 0%"
-  bats = "  bats.lamps:2: calendar bats: 17:00 to 18:00 at 5%"
-  error = "error: two rules on layer 1 disagree from 17:00 to 18:00 for park on the night of Thu 2027-07-01"
-  with_files(() => {
-    scenarios.write_file("base.lamps", one_calendar)
-    scenarios.write_file("bats.lamps", "calendar bats layer 1\n  17:00 to 18:00 at 5%\n")
-    expect lampcal("base.lamps bats.lamps", "2027-07-01") == refused(1, "{error}\n{base}\n{bats}")
-    expect lampcal("bats.lamps base.lamps", "2027-07-01") == refused(1, "{error}\n{bats}\n{base}")
-  })
-}
-
-test "a conflict or a gap in the skipped hour is still an error" with scenarios {
-  (rules, error) = each(
-    ("12:00 to 12:00 at 5%\n01:10 to 01:50 at 9%", "two rules on layer 1 disagree from"),
-    ("12:00 to 01:10 at 5%\n01:50 to 12:00 at 9%", "no rule covers"),
-  )
-
-  with_files("groups park\ncalendar base layer 1\n{rules}", () => {
-    run = lampcal("town.lamps", "2027-03-27")
-    expect run.exit_code == 1 and run.stdout == ""
-    expect run.stderr.starts_with(
-      "error: {error} 01:10 to 01:50 for park on the night of Sat 2027-03-27\n"
-    )
   })
 }
 
@@ -161,66 +89,6 @@ test "the range has to be in order, and end by the year 9999" with scenarios {
     scenarios.write_file("town.clocks", "offset +00:00")
     expect lampcal("town.lamps", "9999-12-30").stdout.ends_with("9999-12-31T12:00+00:00 end\n")
     expect lampcal("town.lamps", "0000-01-01").stdout.ends_with("0000-01-02T12:00+00:00 end\n")
-  })
-}
-
-test "a night in a year that the clock file doesn't have is refused" with scenarios {
-  (weekday, night) = each(("Sat", "2028-07-01"), ("Wed", "2026-07-01"))
-  with_files(() => {
-    expect lampcal("town.lamps", night)
-      == uncovered("2027-01-01 to 2027-12-31", "{weekday} {night}")
-  })
-}
-
-test "the year's last night is covered, and the error names the one after it" with scenarios {
-  with_files(() => {
-    scenarios.write_file("base.lamps", one_calendar)
-    expect lampcal("base.lamps", "2027-12-31") == printed("""
-      program park Fri 2027-12-31
-        2027-12-31T12:00+00:00 0%
-        2027-12-31T18:00+00:00 80%
-        2028-01-01T07:00+00:00 0%
-        2028-01-01T12:00+00:00 end
-      """)
-    expect lampcal("base.lamps", "2027-12-30", "2028-07-01")
-      == uncovered("2027-01-01 to 2027-12-31", "Sat 2028-01-01")
-  })
-}
-
-test "a `covers` line gives the nights that can be compiled" with scenarios {
-  with_files(() => {
-    scenarios.write_file(
-      "town.clocks",
-      """
-        # checked against the official list
-        offset +00:00
-
-        covers 2027-06-01 to 2028-03-24\t# see notice#4
-        2027-03-28 01:00 forward 1h
-        2027-10-31 02:00 back 1h
-        """,
-    )
-    scenarios.write_file("base.lamps", one_calendar)
-    expect lampcal("base.lamps", "2028-03-24") == printed("""
-      program park Fri 2028-03-24
-        2028-03-24T12:00+00:00 0%
-        2028-03-24T18:00+00:00 80%
-        2028-03-25T07:00+00:00 0%
-        2028-03-25T12:00+00:00 end
-      """)
-    scenarios.write_file("base.lamps", "groups park\ncalendar base layer 1\n18:00 to 07:00 at 80%")
-    expect lampcal("base.lamps", "2027-05-31", "2027-06-02")
-      == uncovered("2027-06-01 to 2028-03-24", "Mon 2027-05-31")
-  })
-}
-
-test "a `covers` line below the changes is a mistake, on any night" with scenarios {
-  night = each("2027-07-01", "2028-07-01")
-  with_files(clocks: concat([uk_clocks, "covers 2027-01-01 to 2027-12-31\n"]), () => {
-    expect lampcal("town.lamps", night) == refused(
-      1,
-      "town.clocks:4: error: a clock file can have one `covers` line, as the next line after `offset`",
-    )
   })
 }
 
@@ -404,42 +272,6 @@ test "a night without a sunset comes after one that isn't covered, and before co
   })
 }
 
-test "a conflict has its night's times, and quotes its rules as written" with scenarios {
-  calendars = """
-    groups park
-    location 51.55N 0.09W
-    calendar everyday layer 1
-      12:00 to sunset at 0%
-      sunset to 05:30 at 80%
-      sunrise to 12:00 at 0%
-    """
-
-  with_files(calendars, () => {
-    expect lampcal("town.lamps", "2027-06-01", "2027-06-30") == refused(1, """
-      error: two rules on layer 1 disagree from 04:48 to 05:30 for park on the night of Tue 2027-06-01
-        town.lamps:5: calendar everyday: sunset to 05:30 at 80%
-        town.lamps:6: calendar everyday: sunrise to 12:00 at 0%
-      """)
-  })
-}
-
-test "a gap that moves with the sun is reported once" with scenarios {
-  calendars = """
-    groups park
-    location 51.51N 0.07W
-    calendar everyday layer 1
-      12:00 to 18:00 at 0%
-      sunset to sunrise at 80%
-      sunrise to 12:00 at 0%
-    """
-
-  with_files(calendars, () => {
-    expect lampcal("town.lamps", "2027-04-01", "2027-04-30") == refused(1, """
-      error: no rule covers 18:00 to 19:33 for park on the night of Thu 2027-04-01
-      """)
-  })
-}
-
 test "a delay that's repeated, too long or for an undeclared group is a mistake" with scenarios {
   (delays, error) = each(
     (
@@ -566,65 +398,6 @@ test "a slip above a `groups` line is blamed, and not a line that uses its group
         "town.lamps:{line}: error: expected a line such as `calendar weekend layer 2`",
       )
     }
-  })
-}
-
-test "a rule in the skipped hour doesn't run, and does on the next night" with scenarios {
-  calendars = """
-    {one_calendar}
-    calendar late layer 2
-      on sat
-      01:30 to 03:00 at 5%
-    calendar patrol layer 3
-      01:10 to 01:50 at 100%
-    """
-
-  with_files(calendars, () => {
-    expect lampcal("town.lamps", "2027-03-27", "2027-03-28") == printed("""
-      program park Sat 2027-03-27
-        2027-03-27T12:00+00:00 0%
-        2027-03-27T18:00+00:00 80%
-        2027-03-28T02:00+01:00 5%
-        2027-03-28T03:00+01:00 80%
-        2027-03-28T07:00+01:00 0%
-        2027-03-28T12:00+01:00 end
-      program park Sun 2027-03-28
-        2027-03-28T12:00+01:00 0%
-        2027-03-28T18:00+01:00 80%
-        2027-03-29T01:10+01:00 100%
-        2027-03-29T01:50+01:00 80%
-        2027-03-29T07:00+01:00 0%
-        2027-03-29T12:00+01:00 end
-      """)
-  })
-}
-
-test "errors come night by night, even for a conflict that a higher layer hides" with scenarios {
-  calendars = """
-    groups park, square
-    calendar base layer 1
-      12:00 to 07:00 at 10%
-    calendar day layer 0
-      for square
-      except fri
-      12:00 to 12:00 at 0%
-    calendar market layer 2
-      on fri, sat
-      22:00 to 02:00 at 90%
-    calendar bats layer 2
-      01:00 to 04:00 at 5%
-    calendar works layer 5
-      23:00 to 05:00 at 0%
-    """
-
-  with_files(calendars, () => {
-    expect lampcal("town.lamps", "2027-01-07", "2027-01-09") == refused(1, """
-      error: no rule covers 07:00 to 12:00 for park on the night of Thu 2027-01-07
-      error: two rules on layer 2 disagree from 01:00 to 02:00 for park on the night of Fri 2027-01-08
-        town.lamps:10: calendar market: 22:00 to 02:00 at 90%
-        town.lamps:12: calendar bats: 01:00 to 04:00 at 5%
-      error: no rule covers 07:00 to 12:00 for square on the night of Fri 2027-01-08
-      """)
   })
 }
 

@@ -457,7 +457,7 @@ fn model_errors(nights: [List<List<Laid>>], job: Job) -> List<Text> {
   errors
 }
 
-fn check_against_model(
+fn run_and_compare(
   calendars: [Calendar],
   job: Job,
   covers: Covers?,
@@ -519,9 +519,22 @@ fn check_against_model(
   }
 }
 
+// The jumps may be in any order.
+fn check_against_model(
+  calendars: [Calendar],
+  job: Job,
+  covers: Covers?,
+  jumps: [Jump],
+  place: Place? = none,
+) {
+  scenarios.run(main.main, autostart: false, () => {
+    run_and_compare(calendars, job, covers, jumps.sorted_by(jump => jump.reading()), place)
+  })
+}
+
 test "any calendars are compiled or refused as the model says" (calendars: Calendars, job: Job)
     with scenarios {
-  scenarios.run(main.main, autostart: false, () => check_against_model(calendars, job, none, []))
+  check_against_model(calendars, job, none, [])
 }
 
 // A base on the lowest layer leaves no gaps, so that more cases get as far as real time.
@@ -534,14 +547,7 @@ const base = Calendar {
 
 test "programs match the model across clock changes" (calendars: Calendars, job: Job, jumps: Jumps)
     with scenarios {
-  scenarios.run(main.main, autostart: false, () => {
-    check_against_model(
-      [base] + calendars,
-      job,
-      every_night,
-      jumps.sorted_by(jump => jump.reading()),
-    )
-  })
+  check_against_model([base] + calendars, job, every_night, jumps)
 }
 
 test "just the nights that the clock file covers are compiled" (
@@ -549,9 +555,7 @@ test "just the nights that the clock file covers are compiled" (
   covers: Covers?,
   jumps: Jumps,
 ) with scenarios {
-  scenarios.run(main.main, autostart: false, () => {
-    check_against_model([base], job, covers, jumps.sorted_by(jump => jump.reading()))
-  })
+  check_against_model([base], job, covers, jumps)
 }
 
 // Most long lists of rules have a conflict. This drops each rule that might cause one.
@@ -580,14 +584,7 @@ fn without_conflicts(calendars: [Calendar]) -> List<Calendar> {
 
 test "many rules that agree match the model" (calendars: Calendars, job: Job, jumps: Jumps)
     with scenarios {
-  scenarios.run(main.main, autostart: false, () => {
-    check_against_model(
-      without_conflicts([base] + calendars),
-      job,
-      every_night,
-      jumps.sorted_by(jump => jump.reading()),
-    )
-  })
+  check_against_model(without_conflicts([base] + calendars), job, every_night, jumps)
 }
 
 test "calendars that follow the sun are compiled or refused as the model says" (
@@ -596,9 +593,7 @@ test "calendars that follow the sun are compiled or refused as the model says" (
   jumps: Jumps,
   place: Place,
 ) with scenarios {
-  scenarios.run(main.main, autostart: false, () => {
-    check_against_model(calendars, job, every_night, jumps.sorted_by(jump => jump.reading()), place)
-  })
+  check_against_model(calendars, job, every_night, jumps, place)
 }
 
 // Puts each rule on a layer of its own above the base, so that there are no conflicts or gaps.
@@ -613,15 +608,7 @@ test "programs that follow the sun match the model across clock changes" (
   jumps: Jumps,
   place: Place,
 ) with scenarios {
-  scenarios.run(main.main, autostart: false, () => {
-    check_against_model(
-      stacked(entries),
-      job,
-      every_night,
-      jumps.sorted_by(jump => jump.reading()),
-      place,
-    )
-  })
+  check_against_model(stacked(entries), job, every_night, jumps, place)
 }
 
 // Generated cases seldom put a change just before a sun time.
@@ -636,9 +623,7 @@ test "each change of the clocks meets each sun time as the model says" with scen
   ]
 
   job = Job { season: :autumn, nights: 2, zone: :paris, is_saved: false }
-  scenarios.run(main.main, autostart: false, () => {
-    check_against_model(stacked(entries), job, every_night, [jump], Place.temperate)
-  })
+  check_against_model(stacked(entries), job, every_night, [jump], Place.temperate)
 }
 
 // Generated cases seldom change the level or the clocks during a wait.
@@ -651,7 +636,5 @@ test "each change of the level or the clocks meets a wait as the model says" wit
   })
 
   job = Job { season: :autumn, nights: 2, zone: :paris, is_saved: false, waits: [1, 29, 30] }
-  scenarios.run(main.main, autostart: false, () => {
-    check_against_model(calendars, job, every_night, [jump])
-  })
+  check_against_model(calendars, job, every_night, [jump])
 }

@@ -38,7 +38,7 @@ test "every level and any layer is read as it's written" {
   }
 }
 
-test "a comment runs from the first # to the end of its line" {
+test "a comment runs to the end of its line, and may hold another #" {
   expect town("# groups a # b\ngroups park # was #1, then #2\n  #").groups == ["park"]
 }
 

@@ -5,6 +5,11 @@ fn clocks_with(changes: [(Int, Int)]) -> Clocks {
   clocks
 }
 
+// A clock at UTC that changes once, in the night of 1 January 1970.
+pub fn clocks_changing(hours_after_noon: Int, offset_minutes: Int) -> Clocks {
+  clocks_with([((12 + hours_after_noon) * 60, offset_minutes)])
+}
+
 test "a clock that never changes keeps its offset" {
   expect Clocks.new(330).reaches(1000) == 670
   expect Clocks.new(-1439).reaches(0) == 1439

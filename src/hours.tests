@@ -1,3 +1,4 @@
+import ./clocks { clocks_changing }
 import ./night { parse_clock_time }
 
 // The night of 1 January 1970, by a clock that starts at UTC. The sun is down from 18:00 to 06:00.
@@ -10,12 +11,6 @@ fn fixed(text: Str) -> Time { :fixed(parse_clock_time(text) else panic("not a ti
 
 fn laid(start: Time, end: Time, clocks: Clocks = Clocks.new(0)) -> Text {
   if Hours { start, end }.span(sky, clocks) is some(span) { "{span}" } else { "nothing" }
-}
-
-fn clocks_changing(hour: Int, offset_minutes: Int) -> Clocks {
-  var clocks = Clocks.new(0)
-  expect clocks.add_change(hour * 60, offset_minutes)
-  clocks
 }
 
 test "either end may follow the sun" {
@@ -38,13 +33,13 @@ test "a sun time outside its night is taken as the night's start or end" {
 }
 
 test "an amount is real minutes, across a skipped hour" {
-  clocks = clocks_changing(25, 60)  // 01:00 becomes 02:00.
+  clocks = clocks_changing(13, 60)  // 01:00 becomes 02:00.
   expect laid(:sun(:sunrise, -301), :sun(:sunrise, 0), clocks) == "00:59 to 07:00"
   expect laid(:sun(:sunrise, -300), :sun(:sunrise, 0), clocks) == "02:00 to 07:00"
 }
 
 test "a sun time waits until a repeat is over" {
-  clocks = clocks_changing(26, -60)  // 02:00 becomes 01:00.
+  clocks = clocks_changing(14, -60)  // 02:00 becomes 01:00.
   (amount, start) = each((-241, "01:59"), (-240, "02:00"), (-181, "02:00"), (-179, "02:01"))
   expect laid(:sun(:sunrise, amount), :sun(:sunrise, 0), clocks) == "{start} to 05:00"
 }

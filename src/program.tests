@@ -1,14 +1,9 @@
+import ./clocks { clocks_changing }
 import ./layers { Rule }
 import ./night { Span }
 
 // Times here are hours after noon on this date, by a clock that starts at UTC.
 const evening = Date { year: 1970, month: 1, day: 1 }
-
-fn clocks_changing(hour: Int, offset_minutes: Int) -> Clocks {
-  var clocks = Clocks.new(0)
-  expect clocks.add_change(720 + hour * 60, offset_minutes)
-  clocks
-}
 
 // Returns the start, end and level of each period, for a plan that takes each level at its hour.
 fn periods(levels: [(Int, Int)], clocks: Clocks) -> List<(Int, Int, Int)> {

@@ -2,6 +2,7 @@
 # Compiles a city's year, in which no two groups or nights share their calendars, and checks that
 # every group's programs join up with no gap or overlap.
 set -eu
+. "$(dirname "$0")/helpers.sh"
 
 awk 'BEGIN {
   for (g = 0; g < 1000; g++) print "groups g" g
@@ -14,9 +15,9 @@ awk 'BEGIN {
     printf "calendar own-%d layer 2\nfor g%d\n01:%02d to 04:00 at %d%%\n", g, g, g % 60, g % 50
   }
 }' > city
-printf 'offset +00:00\n2027-03-28 01:00 forward 1h\n2027-10-31 02:00 back 1h\n' > clocks
+write_uk_clocks
 
-"$PROGRAM" city --clocks clocks --from 2027-01-01 --to 2027-12-31 --out programs
+expect_exit 0 city $year --out programs
 
 awk '
   $1 == "program" { group = $2; count++; is_first = 1; next }

@@ -2,8 +2,9 @@
 # Compiles a year for 1,000 groups that follow the sun, and again with delays for two in three of
 # them. Only the lines at which those groups come on may move, each by its group's amount.
 set -eu
+. "$(dirname "$0")/helpers.sh"
 
-printf 'offset +00:00\n2027-03-28 01:00 forward 1h\n2027-10-31 02:00 back 1h\n' > clocks
+write_uk_clocks
 
 # No wait here reaches the next line, midnight or a clock change.
 awk 'BEGIN {
@@ -14,9 +15,8 @@ awk 'BEGIN {
 }' > city
 awk 'BEGIN { for (g = 0; g < 1000; g++) if (g % 3) printf "delay %dm for g%d\n", 1 + g % 30, g }' > delays
 
-year='--clocks clocks --from 2027-01-01 --to 2027-12-31'
-"$PROGRAM" city $year --out prompt
-"$PROGRAM" delays city $year --out delayed
+expect_exit 0 city $year --out prompt
+expect_exit 0 delays city $year --out delayed
 
 awk '
   $1 == "program" { g = substr($2, 2); delay = g % 3 ? 1 + g % 30 : 0 }

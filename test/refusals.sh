@@ -3,7 +3,9 @@
 # share it. Each run takes a few seconds if an error is only worked out once, and a minute or more
 # if it's worked out again for every group or night that has it.
 set -eu
+. "$(dirname "$0")/helpers.sh"
 
+time_limit=30
 echo 'offset +00:00' > clocks
 
 # Writes a calendar for each of 336 nights, and one for each of 500 groups, with the given mistake.
@@ -36,26 +38,18 @@ write_city() {
       if (mistake ~ /weekends/) print "on fri to sun"
       printf "01:00 to 04:00 at %d%%\n", g % 100
     }
-  }' > city
+  }' > "$1.lamps"
 }
 
 expect_errors() {
   write_city "$1"
-  code=0
-  timeout 30 "$PROGRAM" city --clocks clocks --from 2027-01-01 --to 2027-12-31 2> err || code=$?
-  found="exit code $code and $(grep -c '^error' err || true) errors"
-  if [ "$found" != "exit code 1 and $2 errors" ]; then
-    echo "$1: expected exit code 1 and $2 errors, but got $found"
-    has_failed=1
-  fi
+  expect_year "$1.lamps" 1 0 "$2"
 }
 
 # A calendar disagrees with each one that it meets, apart from the few that have its level.
-has_failed=0
 expect_errors no-for $((500 * 495 / 2))
 expect_errors own-no-for $((500 * 495 / 2))
 expect_errors own-zones $((500 * 245 / 2))
 expect_errors own-zones-weekends $((500 * 245 / 2))
 expect_errors no-on $((336 * 332 / 2))
 expect_errors gap $((500 * 3))
-exit $has_failed

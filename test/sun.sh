@@ -2,8 +2,9 @@
 # Compiles a year for 1,000 groups that each follow the sun in their own way, and refuses it with a
 # mistake in every group. Each run takes a few seconds.
 set -eu
+. "$(dirname "$0")/helpers.sh"
 
-printf 'offset +00:00\n2027-03-28 01:00 forward 1h\n2027-10-31 02:00 back 1h\n' > clocks
+write_uk_clocks
 
 write_city() {
   awk -v mistake="$1" 'BEGIN {
@@ -18,23 +19,18 @@ write_city() {
       printf "23:00 to sunrise-%dm at 30%%\n", 1 + g % 97
       if (mistake == "overlap") print "03:30 to sunrise at 80%"
     }
-  }' > city
+  }' > "$1.lamps"
 }
 
-expect_run() {
+# expect_city MISTAKE CODE PROGRAMS ERRORS
+expect_city() {
   write_city "$1"
-  code=0
-  timeout 60 "$PROGRAM" city --clocks clocks --from 2027-01-01 --to 2027-12-31 > out 2> err || code=$?
-  found="exit $code, $(grep -c '^program' out || true) programs, $(grep -c '^error' err || true) errors"
-  if [ "$found" != "$2" ]; then
-    echo "$1: expected $2, but got $found"
-    exit 1
-  fi
+  expect_year "$1.lamps" "$2" "$3" "$4"
 }
 
-expect_run none 'exit 0, 365000 programs, 0 errors'
-expect_run gap 'exit 1, 0 programs, 2000 errors'
-expect_run overlap 'exit 1, 0 programs, 1000 errors'
+expect_city none 0 365000 0
+expect_city gap 1 0 2000
+expect_city overlap 1 0 1000
 
 # Each of 500 calendars disagrees with all the others, apart from the few that have its level.
-expect_run no-for "exit 1, 0 programs, $((500 * 495 / 2 + 500 * 495)) errors"
+expect_city no-for 1 0 $((500 * 495 / 2 + 500 * 495))

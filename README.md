@@ -1,12 +1,44 @@
 # lampcal
 
-Compiles layered dimming calendars into one program for each group of streetlights and each night,
-including the nights when the clocks change. Rules may have fixed times, or follow the sun.
+lampcal is a command for street lighting staff. You write calendars that say how bright each group of
+lamps should be through the night, and stack them in layers, such as an everyday base, a weekend pattern
+and a festival. lampcal turns them into one program for each group and each night, including the nights
+when the clocks change. A program lists the moments at which the brightness changes.
 
-    stet release -o out/lampcal    # builds it
+## A first run
+
+You need a calendar file and a clock file. This calendar file is examples/town.lamps. It has two groups
+of lamps and three calendars, and a higher layer wins for the hours that it covers:
+
+    groups high-street, park
+
+    calendar everyday layer 1
+      12:00 to 18:00 at 0%
+      18:00 to 23:00 at 80%
+      23:00 to 07:00 at 30%
+      07:00 to 12:00 at 0%
+
+    calendar weekend layer 2
+      for high-street
+      on fri, sat
+      22:00 to 02:30 at 100%
+
+    calendar lantern-festival layer 3
+      during 2027-10-29 to 2027-10-30
+      20:00 to 01:30 at 10%   # dim, so that the lanterns show
+
+The clock file says when the clocks change. This is examples/uk.clocks:
+
+    offset +00:00
+    2027-03-28 01:00 forward 1h
+    2027-10-31 02:00 back 1h
+
+From the top of this project, build the command, and then compile the night when the UK's clocks go back:
+
+    stet build -o out/lampcal
     out/lampcal examples/town.lamps --clocks examples/uk.clocks --from 2027-10-30 --to 2027-10-30
 
-That's the night when the UK's clocks go back. It prints:
+It prints:
 
     program high-street Sat 2027-10-30
       2027-10-30T12:00+01:00 0%
@@ -25,33 +57,15 @@ That's the night when the UK's clocks go back. It prints:
       2027-10-31T12:00+00:00 end
 
 Each level lasts until the next line. A moment is the local time with its offset from UTC, so it's
-never ambiguous. You can name several calendar files. `--from` and `--to` are both included, and
-`--out FILE` saves the programs in place of printing them.
+never ambiguous.
 
-**`--out` only replaces a file that's empty, or begins with `program` and a space,** even through a
-link. It looks as the run begins. Any other ordinary file is left untouched, as is one that can't be
-read, and the exit code is 2. Devices and pipes, such as `/dev/stdout`, aren't checked.
+You can name several calendar files. `--from` and `--to` are both included, and `--out FILE`
+[saves the programs](#saving-the-programs) in place of printing them.
+
+After an error in the files, no program is written, and the exit code is 1. It's 2 for a wrong option
+or a file that can't be read, and 3 if the programs couldn't be written.
 
 ## Calendars
-
-This is examples/town.lamps:
-
-    groups high-street, park
-
-    calendar everyday layer 1
-      12:00 to 18:00 at 0%
-      18:00 to 23:00 at 80%
-      23:00 to 07:00 at 30%
-      07:00 to 12:00 at 0%
-
-    calendar weekend layer 2
-      for high-street
-      on fri, sat
-      22:00 to 02:30 at 100%
-
-    calendar lantern-festival layer 3
-      during 2027-10-29 to 2027-10-30
-      20:00 to 01:30 at 10%   # dim, so that the lanterns show
 
 **A night runs from 12:00 to 12:00, and goes by its evening's date.** So `on fri` governs 02:00 on
 Saturday morning.
@@ -94,14 +108,11 @@ minute, or if two rules on one layer give it different levels. If bats.lamps hol
     calendar bats layer 2
       02:00 to 04:00 at 5%
 
-then adding it to the command above gives:
+then adding it to the first run's command gives:
 
     error: two rules on layer 2 disagree from 02:00 to 02:30 for high-street on the night of Sat 2027-10-30
       examples/town.lamps:12: calendar weekend: 22:00 to 02:30 at 100%
       bats.lamps:2: calendar bats: 02:00 to 04:00 at 5%
-
-After an error in the files, no program is written, and the exit code is 1. It's 2 for a wrong option
-or a file that can't be read, and 3 if the programs couldn't be written.
 
 ## Following the sun
 
@@ -119,7 +130,7 @@ This is examples/park.lamps. Its daylight layer turns the everyday one off while
       12:00 to sunset+20m at 0%
       sunrise-20m to 12:00 at 0%
 
-On the same night as above, it gives:
+On the first run's night, it gives:
 
     program park Sat 2027-10-30
       2027-10-30T12:00+01:00 0%
@@ -182,15 +193,10 @@ high-street comes on at 17:58, park at 18:01 and ring-road at 18:04.
 
 ## Clock changes
 
-This is examples/uk.clocks:
-
-    offset +00:00
-    2027-03-28 01:00 forward 1h
-    2027-10-31 02:00 back 1h
-
-The first line is the offset from UTC before any change, and is all that's needed where the clocks
-never change. Each change, in order, has the ordinary date and the time on the clock as it's about to
-move, and an amount such as `1h` or `30m`. No two may have the same date and time.
+A clock file's first line, such as `offset +00:00`, is the offset from UTC before any change. That's all
+that's needed where the clocks never change. The changes follow in order, as in
+`2027-03-28 01:00 forward 1h`. Each has the ordinary date and the time on the clock as it's about to
+move, `forward` or `back`, and an amount. No two may have the same date and time.
 
 **Only the nights that the clock file covers can be compiled.** To say which those are, put one line
 such as `covers 2027-01-01 to 2028-03-24` next after `offset`. It goes by the evenings' dates and
@@ -212,88 +218,77 @@ of the last one, which is noon on the day after its date.
   that they had at 01:59 until the clock gets to 02:00, so they never go through the hour twice. Only
   the end of a delay can fall in the repeat.
 
-## What's proved, and what's tested
+## Saving the programs
 
-The proofs stop at text: they start from the lines and values that were read, and end before anything
-is put into words. They say nothing of a run that crashes or runs out of memory.
+**`--out` only replaces a file that's empty, or begins with `program` and a space,** even through a
+link. Any other ordinary file is left untouched, as is one of the run's inputs or a file that can't be
+read, and the exit code is 2. Devices and pipes, such as `/dev/stdout`, aren't read first.
 
-Proved of the programs, before any delay:
-- In a run that succeeds, every group gets one program for each night from `--from` to `--to`, in order.
-  It's made from just the calendars that name that group and that night, by `for`, `on`, `during` and
-  `except`.
-- Each minute takes its level from the highest layer that has a rule for it.
-- A rule covers just the time from its start to its end, or none if its end isn't after its start. One
-  with only fixed times covers the same time whatever the sun does.
-- A night's times before noon fall on the date after its evening's.
-- Every real moment of a night has exactly one brightness. A program's moments are in order, and each
-  night ends just as the next begins.
-- The lamps follow the latest time that the clock has shown, through any skip or repeat.
-- A sun time takes effect at its real moment, whatever the clocks do, except to wait out a repeat or to
-  stay within its night. Finding the sunset and the sunrise is only tested.
+This guard has two limits. It looks only as the run begins, and it takes any file that begins that way
+for programs.
 
-Proved of delays:
-- Each time that a program would go from 0% to a higher level after its first line, the lamps stay off
-  for the group's delay, in real minutes, or until the night ends.
-- At every other moment they have the level that they would have had anyway, and every moment still has
-  exactly one brightness.
-- The program of a group with no delay is left as it is.
+## What's proved, and what's only tested
 
-Proved of errors. In each case the command reports the error, writes no program and exits with 1:
-- A night that the clock file doesn't cover is refused. The error is for the first such night.
-- A night is refused if a rule follows the sun on it, and no sunset and sunrise were found. The error is
-  for the first such night.
-- After those checks, the calendars are refused if, and only if, they have a conflict or a gap for some
-  group on one of the nights. A conflict is two rules on one layer that disagree, and a gap is a time
-  that no rule covers.
-- Every conflict and gap is reported, though one error may stand for many nights. Each one that's
-  reported is real, for the group, night and times that it gives.
-- A conflict names the earlier of its two rules first. That "earlier" goes by file on the command line,
-  and then by line, is only tested.
+The proofs start from the lines and values that were read, and end before anything is put into words.
+They say nothing of a run that crashes or runs out of memory.
 
-Proved of reading and writing:
-- Every file on the command line is read.
-- A calendar keeps all that its `for`, `on`, `during` and `except` lines list, and no more. Each of its
-  other lines becomes a rule on its layer.
-- A `delay` line, once found, gives its amount to each group that it lists, and to no other.
-- Each change in the clock file is read, in order. It moves the clocks at its date and time, by its
-  amount and in its direction, and affects no earlier moment. They never move twice for one date and
-  time.
-- The command only starts writing programs after all its files have compiled, and changes no file but
-  `--out`. It doesn't write that unless the system has said that it's none of the inputs.
-- If `--out` is an ordinary file, it's only written after it's been read, and found to be empty or to
-  begin with `program` and a space. The names of standard output and error, and links to them, are let
-  off. That those replace nothing is only tested.
+### Proved
 
-These are only tested:
-- Splitting a file into calendars, lines, comments, lists and words. Three tests put a `#`, each
-  no-break space and each invisible character at each position of every kind of line.
-- What each name, weekday, date, range, time, amount, offset, location, layer and level is read as, and
-  which of a rule's times is its start.
-- That every `groups`, `location` and `delay` line is found, and that every group in a `groups` line is
-  kept.
-- That the groups, calendars, location, delays and clock changes which were read all reach the compiler,
-  unchanged and in order.
-- Which mistakes in a file are refused, and that a right file isn't.
-- Which line an error blames, and that a group is never called undeclared if a `groups` line names it.
-- When the sun sets and rises in a night. Ten sunsets and sunrises are compared with times worked out
-  by NOAA's steps, and the search is compared with one that looks at every minute.
-- That mistakes in the files are reported before a night that isn't covered, that before one without a
-  sunset and a sunrise, and that before conflicts and gaps.
-- That an option given twice is refused.
-- The text of programs and errors, including each line's date, time and offset.
-- That a program has a line only where its brightness changes, and that its text reaches the output.
-- That a conflict or a gap is reported only once, with the first night and group that have it, and which
-  gaps on different nights count as the same one.
-- That `--out` is never left half written, and that it does replace an empty file or old programs.
+- **Every moment has one brightness.** A run that succeeds makes one program for each group and each
+  night that you ask for. Its moments are in order, every real moment of the night has exactly one
+  brightness, and each night ends just as the next begins.
+- **The right rule wins.** A program is made from just the calendars that name its group and its night,
+  and the hours after midnight belong to the evening before. A rule covers just the time from its start
+  to its end. Before any delay, each minute takes its level from the highest layer that covers it.
+- **Clock changes are followed.** Before any delay, the lamps follow the latest time that the clock has
+  shown. A sun time keeps its real moment, except to wait out a repeat or to stay within its night.
+- **A delay only keeps lamps off.** Each time that they're due to come on after a program's first line,
+  they stay off for the group's delay, or until the night ends. No other moment or group is affected.
+- **Errors are real, and none is missed.** Once the files are read, a night is refused if the clock file
+  doesn't cover it, or if it needs a sunset and a sunrise and none were found. After those checks, the
+  calendars are refused if, and only if, they have a conflict or a gap on one of the nights. Each is
+  reported, though one error may stand for many nights.
+- **Your files are spared.** No program is written until all the files have compiled, and no file changes
+  but `--out`. That's only written once it has passed the [guard above](#saving-the-programs), which lets
+  the names of standard output and error through unread.
 
-Eight tests compare the whole command, its errors included, with a model that watches the clock a
-minute at a time. They generate calendars with several rules and limits in three files, a delay or none
-for each group, up to three clock changes from one of six offsets, a `covers` line or none, and up to
-three nights at one of seven times of year. Three of them have rules that follow the sun, at up to five
-places, and one changes the level and the clocks during a wait. Three more compile a year for 1,000
-groups, with fixed times, sun times and delays, which takes about a second. Others check that a year
-with the same mistake made hundreds of times is refused in seconds.
+### Only tested
 
-Checked at run time: that a moment which is printed lies in the years 0000 to 9999, that a rule which
-follows the sun has a location, and that no sum or index is out of range. The command crashes if one of
-those fails, which no known input causes.
+- **Reading the files is mostly tested.** That includes splitting them into lines and calendars, what each
+  word means, which mistakes are refused, which line is blamed, and that all that was read reaches the
+  compiler. It's proved that every file is read, and that no line of a calendar, group of a `delay` line
+  or clock change is dropped as those are put together.
+- **The times of sunset and sunrise are tested** against ten that were worked out by NOAA's steps, and
+  against a search that looks at every minute.
+- **The choice and order of errors are tested,** as is reporting a conflict or a gap only once, with the
+  first night and group that have it.
+- **What's printed is tested.** That includes each date, time and offset, the words of each error, that
+  a program has a line only where its brightness changes, and that the text reaches the output.
+- **The options and saving are tested.** An option can't be given twice. `--out` does replace old
+  programs, is never left half written, and replaces nothing if it names standard output or error.
+
+The tests also compare the whole command with a slow model that watches the clock a minute at a time, on
+generated calendars, delays and clock changes. Scripts compile a year for 1,000 groups.
+
+A few things are checked on every run instead: that a printed moment lies in the years 0000 to 9999, that
+a rule which follows the sun has a location, and that no sum or index is out of range. The command
+crashes if one of those fails, which no known input causes.
+
+## Working on the code
+
+A change has to pass `stet prove --thorough` and then `stet test --thorough --scripts`. To ship it, run
+`stet release -o out/lampcal`.
+
+Start at src/main.stet. A run goes through these modules in src/:
+
+| Step | Modules |
+|-|-|
+| It checks `--out`. | out_guard |
+| It reads the files. | calendar_file with sections and declarations, and clock_file |
+| It checks the nights, and finds the sun's times. | coverage, almanac and sun |
+| It plans each night on the clock's face. | schedule, recipes and layers |
+| If that fails, it lists the errors. | problems, conflicts, gaps and sighting |
+| It lays each plan onto real time, and writes it. | program, clocks and listing |
+
+A module's tests are beside it. Those of the whole command are in src/main.tests and src/command/, the
+slow model is src/model.tests, and the scripts in test/ try the built program.
